@@ -1,0 +1,11 @@
+// Returns the text on the screen after these keys are typed.
+fn screen_after(keys: Str) -> Text {
+  var app = App {}, session = ui.Session.new((80, 24))
+  session.send_keys(keys)
+  frame = session.render((edit provider) => with ui.View = edit provider { show(edit app) })
+  frame.text()
+}
+
+test "one key records a ball" {
+  expect screen_after("401").contains("Total 5") and screen_after("401").contains("4 • 1")
+}
