@@ -1,6 +1,6 @@
 // The batting and bowling figures, which are rebuilt from the record after every change.
 import ./ball { Player, Wicket }
-import ./innings { Entry, Innings, Over, balls_per_over }
+import ./record { Entry, Innings, Over, balls_per_over }
 
 pub data Exit { wicket: Wicket, bowler: Player }
 

@@ -1,5 +1,5 @@
 import ./ball { Kind, Play, Runs }
-import ./innings { Pair }
+import ./record { Pair }
 
 fn entry(kind: Kind, runs: Runs = 0, wicket: Wicket? = none, bowler: Player = 9) -> Entry {
   Entry { batters: Pair { striker: 0, non_striker: 1 }, bowler, play: Play { kind, runs, wicket } }

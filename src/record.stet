@@ -1,0 +1,95 @@
+// The record of an innings. It holds only what the scorer saw, and every figure is worked out from
+// it. Each entry names its own batters and bowler, so correcting one can't silently change another.
+import ./ball { End, Play, Player }
+
+pub const balls_per_over = 6
+
+pub data Pair { striker: Player, non_striker: Player }
+  where striker != non_striker, "can't have one batter at both ends"
+
+pub fn Pair.at(self, end: End) -> Player {
+  if end is :striker { @striker } else { @non_striker }
+}
+
+pub fn Pair.has(self, player: Player) -> Bool { @striker == player or @non_striker == player }
+pub fn Pair.swapped(self) -> Pair { Pair { striker: @non_striker, non_striker: @striker } }
+
+pub fn Pair.replacing(self, leaving: Player, newcomer: Player) -> Pair {
+  require not @has(newcomer)
+
+  if @striker == leaving {
+    Pair { ..self, striker: newcomer }
+  } else {
+    Pair { ..self, non_striker: newcomer }
+  }
+}
+
+// Where one ball leaves the batters for the next. One of them may have to be replaced.
+pub data Crease { batters: Pair, departed: Player? = none }
+
+pub data Entry {
+  batters: Pair,
+  bowler: Player,
+  play: Play,
+  // Set if the scorer said that `batters` is right, although the ball before left them like this.
+  in_spite_of: Crease? = none,
+}
+
+// Returns the batter who was dismissed or retired.
+pub fn Entry.departed(self) -> Player? { @play.wicket.map(wicket => @batters.at(wicket.end)) }
+
+pub data Over {
+  entries: List<Entry> = [],
+  // Who bowls any ball that's added to the end.
+  bowler: Player? = none,
+  // The number of balls after which the umpire called over, if the scorer has agreed to a miscount.
+  agreed_balls: Size? = none,
+}
+
+pub fn Over.balls(self) -> Size { @entries.count(entry => entry.play.kind.is_legal) }
+
+pub fn Over.is_complete(self) -> Bool { @balls() == balls_per_over or @agreed_balls == @balls() }
+
+// The scorer's choice of batters for the next ball. It lapses if a correction changes the crease.
+pub data Choice { batters: Pair, in_spite_of: Crease }
+
+// The last over is the one in progress, even if it has no balls yet.
+pub data Innings {
+  openers: Pair = Pair { striker: 0, non_striker: 1 },
+  overs: List<Over> = [Over {}],
+  choice: Choice? = none,
+} where not overs.is_empty(), "needs an over in progress"
+
+// An entry, or the gap after an over's last one.
+pub data Place { over: Size, index: Size }
+
+pub fn Innings.has(self, place: Place) -> Bool {
+  place.over < @overs.size and place.index <= @overs[place.over].entries.size
+}
+
+pub fn Innings.entry_at(self, place: Place) -> Entry? {
+  (try @overs.get(place.over)).entries.get(place.index)
+}
+
+pub fn Innings.end_of(self, over: Size) -> Place {
+  Place { over, index: @overs[over].entries.size }
+}
+
+// Returns where the next ball will go.
+pub fn Innings.end(self) -> Place { @end_of(@overs.size - 1) }
+
+pub fn Innings.entries_before(self, place: Place) -> List<Entry> {
+  @overs[..place.over].flat_map(over => over.entries) + @overs[place.over].entries[..place.index]
+}
+
+pub fn Innings.entries(self) -> List<Entry> { @overs.flat_map(over => over.entries) }
+
+// Returns how far the innings has got, as in "12.3".
+pub fn Innings.overs_text(self) -> Text {
+  overs_text((@overs.size - 1) * balls_per_over + @overs[@overs.size - 1].balls())
+}
+
+pub fn overs_text(balls: Int) -> Text {
+  (overs, rest) = (balls / balls_per_over, balls % balls_per_over)
+  if rest == 0 { "{overs}" } else { "{overs}.{rest}" }
+}

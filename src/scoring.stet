@@ -1,0 +1,88 @@
+// The changes that the scorer can make to an innings.
+import ./ball { End, Play, Player, Wicket }
+import ./record { Choice, Crease, Entry, Innings, Over, Pair, Place, balls_per_over }
+import ./strike { batters_at, bowler_at, crease_at, expected_batters, follows_from }
+
+pub type Refusal = no_batter | no_bowler
+
+// Adds a ball before the one at `place`. At the end of the innings, that records the next ball.
+pub fn insert(edit innings: Innings, place: Place, play: Play, side_size: Size) {
+  require innings.has(place)
+
+  is_next_ball = place == innings.end()
+  batters = if is_next_ball {
+    batters_at(innings, place, side_size)
+  } else {
+    expected_batters(innings, place, side_size)
+  }
+
+  var entry = Entry {
+    batters: batters else fail Refusal.no_batter,
+    bowler: bowler_at(innings, place) else fail Refusal.no_bowler,
+    play,
+  }
+
+  vouch_for(edit entry, crease_at(innings, place))
+
+  edit over = innings.overs[place.over]
+  over.entries.insert(place.index, entry)
+  over.bowler = over.bowler else entry.bowler
+  if is_next_ball { innings.choice = none }
+  close_full_over(edit innings.overs)
+}
+
+fn vouch_for(edit entry: Entry, crease: Crease) {
+  entry.in_spite_of = if follows_from(entry.batters, crease) { none } else { crease }
+}
+
+fn close_full_over(edit overs: List<Over>) {
+  if overs.last() is some(over) and over.balls() >= balls_per_over { overs.push(Over {}) }
+}
+
+// Says who is batting at one place. No other ball changes.
+pub fn set_batters(edit innings: Innings, place: Place, batters: Pair) {
+  require innings.entry_at(place) is not none or place == innings.end()
+
+  if place == Place { over: 0, index: 0 } { innings.openers = batters }
+  crease = crease_at(innings, place)
+  if place == innings.end() {
+    innings.choice = Choice { batters, in_spite_of: crease }
+  } else {
+    edit entry = innings.overs[place.over].entries[place.index]
+    move_batters(edit entry, batters)
+    vouch_for(edit entry, crease)
+  }
+}
+
+// The scorer saw who was run out or retired, so that stays with the batter and not with the end.
+fn move_batters(edit entry: Entry, batters: Pair) {
+  if entry.play.wicket is some(wicket) and wicket.how.can_be_either_batter {
+    gone = entry.batters.at(wicket.end)
+    if batters.has(gone) {
+      end: End = if batters.striker == gone { :striker } else { :non_striker }
+      entry.play = Play { ..entry.play, wicket: Wicket { ..wicket, end } }
+    }
+  }
+
+  entry.batters = batters
+}
+
+// Says who bowled from `place` to the end of its over.
+pub fn set_bowler(edit innings: Innings, place: Place, bowler: Player) {
+  require innings.has(place)
+
+  edit over = innings.overs[place.over]
+  over.bowler = bowler
+  for edit entry in over.entries[place.index..] { entry.bowler = bowler }
+}
+
+// Says that the umpire called over just before `place`, however many balls had been bowled.
+pub fn call_over(edit innings: Innings, place: Place) {
+  require innings.has(place)
+
+  edit over = innings.overs[place.over]
+  rest = over.entries.split_off(place.index)
+  over.agreed_balls = over.balls()
+  next = Over { bowler: rest.last()?.bowler, entries: rest }
+  innings.overs.insert(place.over + 1, next)
+}

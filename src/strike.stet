@@ -1,0 +1,88 @@
+// Who should be facing and bowling at any point, going by the balls before it.
+import ./ball { Play, Player }
+import ./record { Crease, Entry, Innings, Pair, Place }
+
+// A batter who is run out is taken to have crossed on the run that failed.
+fn have_crossed(play: Play) -> Bool {
+  if not play.kind.is_delivery { return false }
+  runs_begun = if play.wicket?.how == :run_out { play.runs + 1 } else { play.runs }
+  runs_begun % 2 == 1
+}
+
+fn crease_after(entries: [Entry], start: Crease) -> Crease {
+  last = entries.last() else return start
+  Crease {
+    batters: if have_crossed(last.play) { last.batters.swapped() } else { last.batters },
+    departed: last.departed(),
+  }
+}
+
+pub fn crease_at(innings: Innings, place: Place) -> Crease {
+  var crease = Crease { batters: innings.openers }
+  for over in innings.overs[..place.over] {
+    crease = crease_after(over.entries, crease)
+    crease.batters = crease.batters.swapped()
+  }
+
+  crease_after(innings.overs[place.over].entries[..place.index], crease)
+}
+
+// Anyone else may stand where a batter has departed.
+pub fn follows_from(batters: Pair, crease: Crease) -> Bool {
+  gone = crease.departed else return batters == crease.batters
+  if batters.has(gone) { return false }
+  batters.striker == crease.batters.striker or batters.non_striker == crease.batters.non_striker
+}
+
+pub fn is_out(batter: Player, entries: [Entry]) -> Bool {
+  entries.any(entry => entry.play.is_dismissal() and entry.departed() == batter)
+}
+
+fn has_batted(batter: Player, entries: [Entry]) -> Bool {
+  entries.any(entry => entry.batters.has(batter))
+}
+
+// Returns the players who could come in, with those who have retired after the rest.
+pub fn waiting_batters(at_crease: Pair, earlier: [Entry], side_size: Size) -> List<Player> {
+  List
+    .filled_by(side_size, player => Size(player))
+    .filter(player => not at_crease.has(player) and not is_out(player, earlier))
+    .sorted_by(player => has_batted(player, earlier))
+}
+
+// Returns who should be batting, or none if the side is all out. A vacancy goes to one of the pair
+// that's recorded next if it can, and otherwise to the next on the team sheet.
+pub fn expected_batters(innings: Innings, place: Place, side_size: Size) -> Pair? {
+  crease = crease_at(innings, place)
+  gone = crease.departed else return crease.batters
+  earlier = innings.entries_before(place)
+  waiting = waiting_batters(crease.batters, earlier, side_size)
+  recorded = innings.entries().get(earlier.size)?.batters
+  newcomer =
+    waiting.first_where(player => recorded is some(pair) and pair.has(player)) else waiting.first()
+  if newcomer is some(player) { return crease.batters.replacing(gone, player) }
+
+  // With nobody else left, a batter who has just retired may carry on.
+  if is_out(gone, earlier) { none } else { crease.batters }
+}
+
+// Returns who is recorded at this place, or who would be if a ball were added there.
+pub fn batters_at(innings: Innings, place: Place, side_size: Size) -> Pair? {
+  if innings.entry_at(place) is some(entry) { return entry.batters }
+  if place == innings.end()
+      and innings.choice is some(choice)
+      and choice.in_spite_of == crease_at(innings, place) {
+    return choice.batters
+  }
+
+  expected_batters(innings, place, side_size)
+}
+
+// Unless the scorer says otherwise, a bowler carries on from the same end.
+pub fn bowler_at(innings: Innings, place: Place) -> Player? {
+  if innings.entry_at(place) is some(entry) { return entry.bowler }
+  if innings.overs[place.over].bowler is some(chosen) { return chosen }
+  if place.over < 2 { return none }
+  same_end = innings.overs[place.over - 2].bowler
+  if same_end == innings.overs[place.over - 1].bowler { none } else { same_end }
+}
