@@ -78,6 +78,15 @@ pub fn Innings.end_of(self, over: Size) -> Place {
 // Returns where the next ball will go.
 pub fn Innings.end(self) -> Place { @end_of(@overs.size - 1) }
 
+pub fn Innings.places(self) -> List<Place> {
+  var places = List<Place>()
+  for over in 0..@overs.size {
+    for index in 0..=@overs[over].entries.size { places.push(Place { over, index }) }
+  }
+
+  places
+}
+
 pub fn Innings.entries_before(self, place: Place) -> List<Entry> {
   @overs[..place.over].flat_map(over => over.entries) + @overs[place.over].entries[..place.index]
 }

@@ -1,6 +1,7 @@
 // The changes that the scorer can make to an innings.
 import ./ball { End, Play, Player, Wicket }
 import ./record { Choice, Crease, Entry, Innings, Over, Pair, Place, balls_per_over }
+import ./queries { doubt_at }
 import ./strike { batters_at, bowler_at, crease_at, expected_batters, follows_from }
 
 pub type Refusal = no_batter | no_bowler
@@ -31,6 +32,74 @@ pub fn insert(edit innings: Innings, place: Place, play: Play, side_size: Size) 
   close_full_over(edit innings.overs)
 }
 
+// Changes what happened on one ball, but not who faced or bowled it.
+pub fn amend(edit innings: Innings, place: Place, play: Play) {
+  require innings.entry_at(place) is not none
+
+  innings.overs[place.over].entries[place.index].play = play
+  close_full_over(edit innings.overs)
+}
+
+pub fn remove(edit innings: Innings, place: Place) {
+  require innings.entry_at(place) is not none
+
+  _ = innings.overs[place.over].entries.remove(place.index)
+}
+
+// Removing the last over reopens the one before it, so that one mustn't be full.
+pub fn can_remove_over(innings: Innings, over: Size) -> Bool {
+  if over >= innings.overs.size or not innings.overs[over].entries.is_empty() { return false }
+  over < innings.overs.size - 1 or (over > 0 and innings.overs[over - 1].balls() < balls_per_over)
+}
+
+pub fn remove_over(edit innings: Innings, over: Size) {
+  require can_remove_over(innings, over)
+
+  if over == innings.overs.size - 1 { innings.overs[over - 1].agreed_balls = none }
+  _ = innings.overs.remove(over)
+}
+
+// Settles a query by saying that the record is right. That can't excuse a batter who is out.
+pub fn keep(edit innings: Innings, place: Place) {
+  require innings.has(place)
+
+  crease = crease_at(innings, place)
+  edit over = innings.overs[place.over]
+  if place.index < over.entries.size {
+    vouch_for(edit over.entries[place.index], crease)
+  } else {
+    over.agreed_balls = over.balls()
+  }
+}
+
+// Settles a query by giving the ball to the batters who should have been there, and so on for the
+// balls after it. It stops short of any that the scorer must have watched closely: a wicket, or one
+// whose batters were set by hand. Returns the number of balls that it changed.
+pub fn follow_on(edit innings: Innings, from: Place, side_size: Size) -> Int {
+  require innings.entry_at(from) is not none
+
+  var changed = 0
+  for place in innings.places() {
+    if (place.over, place.index) < (from.over, from.index) { continue }
+    entry = innings.entry_at(place) else continue
+    was_watched = entry.play.wicket is not none or entry.in_spite_of is not none
+    if doubt_at(innings, place) is none or (was_watched and place != from) { break }
+
+    batters = expected_batters(innings, place, side_size) else break
+    put_batters(edit innings, place, batters)
+    changed += 1
+  }
+
+  changed
+}
+
+fn put_batters(edit innings: Innings, place: Place, batters: Pair) {
+  crease = crease_at(innings, place)
+  edit entry = innings.overs[place.over].entries[place.index]
+  move_batters(edit entry, batters)
+  vouch_for(edit entry, crease)
+}
+
 fn vouch_for(edit entry: Entry, crease: Crease) {
   entry.in_spite_of = if follows_from(entry.batters, crease) { none } else { crease }
 }
@@ -44,13 +113,10 @@ pub fn set_batters(edit innings: Innings, place: Place, batters: Pair) {
   require innings.entry_at(place) is not none or place == innings.end()
 
   if place == Place { over: 0, index: 0 } { innings.openers = batters }
-  crease = crease_at(innings, place)
   if place == innings.end() {
-    innings.choice = Choice { batters, in_spite_of: crease }
+    innings.choice = Choice { batters, in_spite_of: crease_at(innings, place) }
   } else {
-    edit entry = innings.overs[place.over].entries[place.index]
-    move_batters(edit entry, batters)
-    vouch_for(edit entry, crease)
+    put_batters(edit innings, place, batters)
   }
 }
 

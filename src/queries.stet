@@ -1,0 +1,49 @@
+// The places where the record doesn't add up, which only the scorer can settle.
+import ./ball { Player }
+import ./record { Innings, Pair, Place }
+import ./strike { crease_at, follows_from, is_out }
+
+pub type Doubt =
+  | wrong_batters  // They aren't where the ball before left them.
+  | already_out(Player)
+  | miscounted(Size)  // The over ended after this many legal balls.
+
+pub data Query { place: Place, doubt: Doubt }
+
+// A batter who carries on after being out is queried once, and not at every ball.
+fn returning_after_dismissal(innings: Innings, place: Place, batters: Pair) -> Player? {
+  crease = crease_at(innings, place)
+  for batter in [batters.striker, batters.non_striker] {
+    is_new = not crease.batters.has(batter) or crease.departed == batter
+    if is_new and is_out(batter, innings.entries_before(place)) { return batter }
+  }
+
+  none
+}
+
+pub fn doubt_at(innings: Innings, place: Place) -> Doubt? {
+  require innings.has(place)
+
+  entry = innings.entry_at(place) else {
+    over = innings.overs[place.over]
+    if place == innings.end() or over.is_complete() { return none }
+    return :miscounted(over.balls())
+  }
+
+  if returning_after_dismissal(innings, place, entry.batters) is some(batter) {
+    return :already_out(batter)
+  }
+
+  crease = crease_at(innings, place)
+  if follows_from(entry.batters, crease) or entry.in_spite_of == crease {
+    none
+  } else {
+    :wrong_batters
+  }
+}
+
+// Returns the queries in the order of play.
+pub fn open_queries(innings: Innings) -> List<Query> {
+  innings.places()
+    .filter_map(place => doubt_at(innings, place).map(doubt => Query { place, doubt }))
+}
