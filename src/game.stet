@@ -1,0 +1,97 @@
+// A whole match: the two teams, their innings and the result.
+import ./ball { Player }
+import ./figures { Figures }
+import ./record { Innings, Pair }
+import ./strike
+
+// Side 0 bats first.
+pub type Side = Int where 0 <= it <= 1
+
+pub fn other(side: Side) -> Side { 1 - side }
+
+// A name is blank until the scorer has found it out.
+pub data Team { name: Text = "", players: List<Text> = List.filled(11, "") }
+  where players.size >= 2, "needs at least two players"
+
+pub type OverLimit = Int where it >= 1
+
+pub data Terms { teams: [Team; 2] = [Team {}, Team {}], over_limit: OverLimit? = none }
+
+// An innings that's called off is declared if it's the first, and drawn if it's the second.
+pub type Ending = finished | called_off
+
+pub data Game {
+  terms: Terms = Terms {},
+  innings: [Innings; 2] = [Innings {}, Innings {}],
+  // How the scorer closed each innings.
+  endings: [Ending?; 2] = [none, none],
+}
+
+pub fn Game.team_name(self, side: Side) -> Text {
+  name = @terms.teams[side].name
+  if not name.is_empty() { name } else if side == 0 { "First side" } else { "Second side" }
+}
+
+pub fn Game.player_name(self, side: Side, player: Player) -> Text {
+  name = @terms.teams[side].players[player]
+  if name.is_empty() { "Player {player + 1}" } else { name }
+}
+
+pub fn Game.side_size(self, side: Side) -> Size { @terms.teams[side].players.size }
+
+pub fn Game.batting_side(self) -> Side {
+  if @endings[0] is none { 0 } else { 1 }
+}
+
+pub fn Game.figures(self, side: Side) -> Figures { Figures.of(@innings[side].entries()) }
+
+pub fn Game.target(self) -> Int { @figures(0).total + 1 }
+
+pub type Finish = target_reached | all_out | overs_bowled | closed
+
+// Returns why no more balls are due in this innings, if none are.
+pub fn Game.finish(self, side: Side) -> Finish? {
+  innings = @innings[side]
+  if side == 1 and @figures(1).total >= @target() { return :target_reached }
+  if strike.batters_at(innings, innings.end(), @side_size(side)) is none { return :all_out }
+  if @terms.over_limit is some(limit) and innings.overs.size > limit { return :overs_bowled }
+  if @endings[side] is none { none } else { :closed }
+}
+
+pub fn Game.result(self) -> Text? {
+  if @batting_side() == 0 { return none }
+  finish = try @finish(1)
+  chase = @figures(1)
+  target = @target()
+  if finish is :target_reached {
+    // Whatever happens after the winning run is no part of the match.
+    in_hand = @side_size(1) - 1 - chase.falls.count(fall => fall.total < target)
+    return "{@team_name(1)} won by {in_hand.with_noun("wicket", "wickets")}"
+  }
+
+  if finish is :closed and @endings[1] == :called_off { return "Match drawn" }
+  margin = target - 1 - chase.total
+  if margin == 0 {
+    "Match tied"
+  } else {
+    "{@team_name(0)} won by {margin.with_noun("run", "runs")}"
+  }
+}
+
+// Returns whether everyone whom the record names is on a team sheet.
+pub fn Game.knows_every_player(self) -> Bool {
+  names_only(@innings[0], @side_size(0), @side_size(1))
+    and names_only(@innings[1], @side_size(1), @side_size(0))
+}
+
+fn names_only(innings: Innings, batters: Size, fielders: Size) -> Bool {
+  entries = innings.entries()
+  var pairs: List<Pair> = [innings.openers] + entries.map(entry => entry.batters)
+  if innings.choice is some(choice) { pairs.push(choice.batters) }
+
+  in_field = entries.map(entry => entry.bowler)
+    + entries.filter_map(entry => entry.play.wicket?.fielder)
+    + innings.overs.filter_map(over => over.bowler)
+  pairs.all(pair => pair.striker < batters and pair.non_striker < batters)
+    and in_field.all(player => player < fielders)
+}
