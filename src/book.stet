@@ -1,0 +1,91 @@
+// A match, with the history that lets any change be undone. A step in the history holds just the
+// overs that changed, so that all of it can be saved after every ball.
+import ./game { Ending, Game, Side, Terms }
+import ./record { Choice, Innings, Over, Pair, Place }
+
+// Puts `overs` in place of those from `start` up to `end`.
+data InningsPatch { openers: Pair, choice: Choice?, start: Size, end: Size, overs: List<Over> }
+
+fn InningsPatch.between(from: Innings, to: Innings) -> InningsPatch {
+  shorter = min(from.overs.size, to.overs.size)
+  var start = 0
+  while start < shorter and from.overs[start] == to.overs[start] { start += 1 }
+
+  var end = from.overs.size, to_end = to.overs.size
+  while end > start and to_end > start and from.overs[end - 1] == to.overs[to_end - 1] {
+    end -= 1
+    to_end -= 1
+  }
+
+  InningsPatch {
+    openers: to.openers,
+    choice: to.choice,
+    start,
+    end,
+    overs: to.overs[start..to_end],
+  }
+}
+
+// Returns none if the patch doesn't fit, which takes a damaged file.
+fn patched_innings(innings: Innings, changes: InningsPatch?) -> Innings? {
+  patch = changes else return innings
+  if not patch.start <= patch.end <= innings.overs.size { return none }
+  overs = innings.overs[..patch.start] + patch.overs + innings.overs[patch.end..]
+  if overs.is_empty() { return none }
+  Innings { openers: patch.openers, overs, choice: patch.choice }
+}
+
+// A part that's none stays as it is.
+data Patch { terms: Terms?, first: InningsPatch?, second: InningsPatch?, endings: [Ending?; 2] }
+
+fn Patch.between(from: Game, to: Game) -> Patch {
+  Patch {
+    terms: if from.terms == to.terms { none } else { to.terms },
+    first: changes_between(from.innings[0], to.innings[0]),
+    second: changes_between(from.innings[1], to.innings[1]),
+    endings: to.endings,
+  }
+}
+
+fn changes_between(from: Innings, to: Innings) -> InningsPatch? {
+  if from == to { none } else { InningsPatch.between(from, to) }
+}
+
+fn patched(game: Game, patch: Patch) -> Game? {
+  Game {
+    terms: patch.terms else game.terms,
+    innings: [
+      try patched_innings(game.innings[0], patch.first),
+      try patched_innings(game.innings[1], patch.second),
+    ],
+    endings: patch.endings,
+  }
+}
+
+// What a change was, in the scorer's words, and where it was made.
+pub data Label { what: Text, side: Side, place: Place }
+
+data Step { label: Label, patch: Patch }
+
+pub type Book { pub readonly game: Game, to_undo: List<Step>, to_redo: List<Step> }
+
+pub fn Book.new(game: Game = Game {}) -> Book { Book { game, to_undo: [], to_redo: [] } }
+
+pub fn Book.change(edit self, game: Game, label: Label) {
+  @to_undo.push(Step { label, patch: Patch.between(game, @game) })
+  @to_redo.clear()
+  @game = game
+}
+
+// Returns none if there's nothing to undo.
+pub fn Book.undo(edit self) -> Label? { take_step(edit @game, edit @to_undo, edit @to_redo) }
+
+pub fn Book.redo(edit self) -> Label? { take_step(edit @game, edit @to_redo, edit @to_undo) }
+
+fn take_step(edit game: Game, edit ahead: List<Step>, edit behind: List<Step>) -> Label? {
+  step = try ahead.pop()
+  next = patched(game, step.patch) else panic("a step of the history doesn't fit the match")
+  behind.push(Step { label: step.label, patch: Patch.between(next, game) })
+  game = next
+  step.label
+}
