@@ -7,6 +7,7 @@ import screen_io { ScreenIo }
 import terminal
 import extra/term_ui as ui
 import ./app { App }
+import ./book { Book }
 import ./view
 
 // Scores a cricket match.
@@ -30,7 +31,7 @@ fn run_on_screen(edit app: App) -> ui.Ending {
 
 fn main() -> u8 {
   _ = cli.read<Options>("scorebook") catch e { return cli.report(e) }
-  var app = App {}
+  var app = App.new(Book.new())
   ending = run_on_screen(edit app) catch e {
     return io.report(1, "scorebook: can't use the terminal: {e}")
   }

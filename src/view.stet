@@ -1,14 +1,16 @@
 // What the screen shows.
 import extra/term_ui as ui
 import ./app { App }
-import ./ball { Play }
+import ./card { Card }
 
 pub fn show(edit app: App) {
-  ui.label("Total {app.plays.sum(play => play.credit().total())}")
-  ui.text(app.plays.map(play => play.mark()).join(" "))
-  for runs in 0..=9 {
-    if ui.is_pressed(:char(Char(u8('0' + runs)))) { app.plays.push(Play { kind: :hit, runs }) }
-  }
+  ui.intercept_keys(event => {
+    :key(key, :plain) = event else return false
+    app.press(key)
+    if app.wants_to_quit { ui.quit() }
+    true
+  })
 
-  if ui.is_pressed(:char('q')) { ui.quit() }
+  ui.label("Total {Card.of(app.book.game, app.side).score}")
+  if app.mode is :picking(picker) { ui.label(picker.pick.question()) }
 }

@@ -30,7 +30,7 @@ fn main() {
   terminal = Exec.stream(child, :input) else panic("it has no terminal")
   var screen = tui.Pane.new(80, 24, 0)
   wait_for(terminal, edit screen, "Total 0")
-  terminal.add("4".bytes)
+  terminal.add("4j".bytes)
   wait_for(terminal, edit screen, "Total 4")
   terminal.add("q".bytes)
 
