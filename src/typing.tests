@@ -2,6 +2,7 @@
 import extra/tui { Key }
 import ./app { App }
 import ./book { Book }
+import ./game { Game, Team }
 
 pub table key_for(char: Char) -> Key {
   '\r' => :enter
@@ -31,4 +32,28 @@ pub fn marks(app: App) -> Text {
     .map(over => over.entries.map(entry => entry.play.mark()).join(" "))
     .join(" | ")
     .trim()
+}
+
+// Starts a match between two villages, in which j is Yates and k is Zeal.
+pub fn village_app(keys: Str) -> App {
+  var played = Game {}
+  played.terms.over_limit = 20
+  played.terms.teams[0] = Team {
+    name: "Upper Wold",
+    players: [
+      "Abbot", "Baker", "Cole", "Dunn", "Eves", "Featherstonehaugh", "Gale", "Hart", "Ince", "Judd",
+      "Kemp",
+    ],
+  }
+
+  played.terms.teams[1] = Team {
+    name: "Nether End",
+    players: [
+      "Oram", "Pike", "Quill", "Rudd", "Shah", "Tull", "Usher", "Vane", "Webb", "Yates", "Zeal",
+    ],
+  }
+
+  var app = App.new(Book.new(played))
+  type_keys(edit app, keys)
+  app
 }

@@ -1,7 +1,27 @@
-// What the screen shows.
+// The screen: the score, the two cards, the overs, and what the next key will do.
 import extra/term_ui as ui
-import ./app { App }
-import ./card { Card }
+import extra/tui { Frame, Run, Style }
+import ./app { App, Picker, letter }
+import ./ball { Play, Player }
+import ./card { Card, Column, Row, batting_columns, bowling_columns, fit }
+import ./game { other }
+import ./keypad { Hint, Keypad, hint }
+import ./record { Place, balls_per_over }
+import ./strike
+
+part cards_view, overs_view, prompt_view
+
+type Line = List<Run>
+
+const plain = Style {}
+const strong = Style { bold: true }
+const muted = Style { dim: true }
+const heading = Style { color: :green, bold: true }
+const key_style = Style { color: :cyan, bold: true }
+const selection = Style { reverse: true, bold: true }
+const alarm = Style { color: :red, bold: true }
+
+fn run(text: Str, style: Style = plain) -> Run { Run { text, style } }
 
 pub fn show(edit app: App) {
   ui.intercept_keys(event => {
@@ -11,6 +31,62 @@ pub fn show(edit app: App) {
     true
   })
 
-  ui.label("Total {Card.of(app.book.game, app.side).score}")
-  if app.mode is :picking(picker) { ui.label(picker.pick.question()) }
+  ui.canvas((edit frame) => draw(edit frame, app))
+}
+
+// The prompt gets all the rows that it needs, and then the overs get what the cards don't.
+fn draw(edit frame: Frame, app: App) {
+  (width, height) = (frame.columns, frame.rows)
+  card = Card.of(app.book.game, app.side)
+  prompt = prompt_lines(app, width)
+  room = height - prompt.size - 2
+  card_height = min(max(card.batting.size + 2, 13), room - 3)
+
+  put_lines(edit frame, 0, 0, score_lines(app, card, width))
+  draw_cards(edit frame, app, card, 2, card_height)
+  put_lines(edit frame, 0, 2 + card_height, over_lines(app, width, room - card_height))
+  put_lines(edit frame, 0, height - prompt.size, prompt)
+}
+
+fn put_lines(edit frame: Frame, column: Int, row: Int, lines: [Line]) {
+  for at, line in lines { frame.put_row(column, row + at, line) }
+}
+
+// Returns at most `height` of the lines, including the one at `focus`.
+fn window(lines: [Line], focus: Int, height: Int) -> List<Line> {
+  if height <= 0 { return [] }
+  start = max(min(focus - height / 2, lines.size - height), 0)
+  lines[start..].first_items(height)
+}
+
+fn score_lines(app: App, card: Card, width: Size) -> List<Line> {
+  game = app.book.game
+  limit = game.terms.over_limit.map(overs => " of {overs}") else ""
+  score = " {game.team_name(app.side)}  {card.score}   overs {card.overs}{limit}"
+  opponents = "  v {game.team_name(other(app.side))} "
+  banner = Style { color: :green, reverse: true, bold: true }
+  [
+    [
+      run(
+        fit(score, max(width - tui.display_width(opponents), tui.display_width(score))) + opponents,
+        banner,
+      ),
+    ],
+    [run(" {situation(app)}", strong)],
+  ]
+}
+
+fn situation(app: App) -> Text {
+  game = app.book.game
+  if game.result() is some(result) { return result }
+  if game.batting_side() == 0 { return "" }
+
+  var text = "{game.team_name(1)} need {game.target() - game.figures(1).total} to win"
+  if game.terms.over_limit is some(limit) {
+    overs = game.innings[1].overs
+    balls = (limit - overs.size + 1) * balls_per_over - overs[overs.size - 1].balls()
+    text.add(" from {balls.with_noun("ball", "balls")}")
+  }
+
+  text
 }

@@ -1,11 +1,47 @@
-import ./book { Book }
+import ./typing { village_app }
 
-// Returns the text on the screen after these keys are typed.
-fn screen_after(keys: Str) -> Text {
-  var app = App.new(Book.new()), session = ui.Session.new((80, 24))
-  session.send_keys(keys)
-  frame = session.render((edit provider) => with ui.View = edit provider { show(edit app) })
-  frame.text()
+fn frame_of(app: App, size: (Int, Int) = (80, 24)) -> Frame {
+  var frame = Frame.new(size)
+  draw(edit frame, app)
+  frame
 }
 
-test "one key records a ball" { expect screen_after("4j01").contains("Total 5-0") }
+fn screen_after(keys: Str) -> Text { frame_of(village_app(keys)).text() }
+
+const two_overs = "4j1.w.6xcc2.kl1nb4x1rn4.1"
+
+test "the screen shows the batting card, the bowling figures and the overs" {
+  lines = screen_after(two_overs).lines().filter(line => not line.is_blank())
+  expect lines[..13].join("\n") == """
+     Upper Wold  26-2   overs 2 of 20                                  v Nether End
+     Batting                         R   B 4s 6s   Bowling        O  M   R  W wd nb
+     Abbot run out                   5   4  1  0  *Yates          1  0  14  1  1  0
+     Baker c Quill b Yates           6   3  0  1   Zeal           1  0   7  0  0  1
+    *Cole  not out                   8   6  1  0
+     Dunn  not out                   0   0  0  0   Fall of wickets
+     Extras 7 (b 4, lb 1, wd 1, nb 1)              1-12 2-21
+    ────────────────────────────────────────────────────────────────────────────────
+     Over 1  Yates        14 │ 4  1  •  wd  6  W  2
+     Over 2  Zeal         12 │ •  1lb  nb+4b  1+W  4  •  1
+     Over 3  Yates         0 │ _
+     Next: Yates to Cole, with Dunn at the other end
+     . dot  1-9 runs  w wide  n no-ball  b bye  l leg bye  x wicket  r retire
+    """
+}
+
+test "a ball that's half keyed offers only what can come next" {
+  screen = screen_after("4jnx")
+  expect screen.contains("How out, after nb?") and screen.contains("r run out")
+  expect not screen.contains("bowled")
+  expect screen_after("4jxr").contains("s striker, Abbot  n non-striker, Baker")
+}
+
+test "a very long over scrolls to its end" {
+  expect screen_after("4j" + "w.".repeat(30) + "6").contains("wd  6  _")
+}
+
+test "a screen of any size can be drawn" {
+  app = village_app(two_overs + each("", "xc"))
+  size = (each(0, 1, 20, 60, 200), each(0, 1, 8, 60))
+  expect frame_of(app, size).rows == size.1
+}

@@ -29,9 +29,9 @@ fn main() {
   :started(child) = exec.start(program, options) else panic("it didn't start")
   terminal = Exec.stream(child, :input) else panic("it has no terminal")
   var screen = tui.Pane.new(80, 24, 0)
-  wait_for(terminal, edit screen, "Total 0")
+  wait_for(terminal, edit screen, "0-0")
   terminal.add("4j".bytes)
-  wait_for(terminal, edit screen, "Total 4")
+  wait_for(terminal, edit screen, "4-0")
   terminal.add("q".bytes)
 
   // Read to the end, since it can't end while the terminal's buffer is full.

@@ -1,0 +1,69 @@
+// The overs, ball by ball, and a line about the ball that's selected.
+part of view
+
+const bowler_width = 12
+
+fn over_lines(app: App, width: Size, height: Int) -> List<Line> {
+  overs = app.innings().overs.size
+  count = min(max(height - 2, 1), overs)
+  first = max(min(app.cursor.over - count / 2, overs - count), 0)
+  var lines: List<Line> = [[run("─".repeat(width), muted)]]
+  for over in first..first + count { lines.push(over_line(app, over, width)) }
+  lines.push(selection_line(app))
+  lines.first_items(max(height, 0))
+}
+
+fn over_line(app: App, over: Size, width: Size) -> Line {
+  innings = app.innings()
+  entries = innings.overs[over].entries
+  style = if over == app.cursor.over { strong } else { muted }
+  runs = entries.sum(entry => entry.play.credit().total())
+  label = " Over {"{over + 1}".pad_end(3)}{fit(bowler_name(app, Place { over, index: 0 }), bowler_width)}{"{runs}".pad_start(3)} │"
+
+  var cells: Line = []
+  for index in 0..=entries.size { cells.push(ball_cell(app, Place { over, index })) }
+
+  // An over that's too long for the screen scrolls sideways to the cursor.
+  var first = 0
+  if over == app.cursor.over {
+    room = width - tui.display_width(label) - 1
+    while first < app.cursor.index and tui.row_width(cells[first..app.cursor.index + 1]) > room {
+      first += 1
+    }
+  }
+
+  [run(label, style), run(if first > 0 { "…" } else { "" })] + cells[first..]
+}
+
+fn ball_cell(app: App, place: Place) -> Run {
+  is_selected = place == app.cursor
+  entry = app.innings().entry_at(place) else {
+    return if is_selected { run(" _ ", selection) } else { run("") }
+  }
+
+  run(" {entry.play.mark()} ", Style { ..play_style(entry.play), reverse: is_selected })
+}
+
+fn play_style(play: Play) -> Style {
+  if play.wicket is not none { return alarm }
+  if play.is_boundary(4) or play.is_boundary(6) { return heading }
+  if play.kind is :hit { plain } else { Style { color: :magenta } }
+}
+
+fn bowler_name(app: App, place: Place) -> Text {
+  bowler = strike.bowler_at(app.innings(), place) else return "?"
+  app.book.game.player_name(other(app.side), bowler)
+}
+
+fn batter_name(app: App, player: Player?) -> Text {
+  app.book.game.player_name(app.side, player else return "nobody")
+}
+
+fn selection_line(app: App) -> Line {
+  pair = app.batters() else return []
+  [
+    run(" Next: ", muted),
+    run("{bowler_name(app, app.cursor)} to {batter_name(app, pair.striker)}", strong),
+    run(", with {batter_name(app, pair.non_striker)} at the other end", muted),
+  ]
+}
