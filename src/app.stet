@@ -16,9 +16,11 @@ pub data Notice { text: Text = "", is_warning: Bool = false }
 
 pub type App {
   pub readonly book: Book,
+  // This goes up whenever the book changes.
+  pub readonly revision: Int = 0,
   pub readonly mode: Mode = :browsing,
   pub readonly notice: Notice = Notice {},
-  pub readonly wants_to_quit: Bool = false,
+  pub wants_to_quit: Bool = false,
   // The innings on the screen, and the place in it that's selected.
   pub readonly side: Side,
   pub readonly cursor: Place,
@@ -96,10 +98,12 @@ fn App.add_ball(edit self, take game: Game, play: Play) {
 // Every change to the match goes through here, so that it can be undone.
 fn App.commit(edit self, game: Game, what: Str) {
   @book.change(game, Label { what, side: @side, place: @cursor })
+  @revision += 1
 }
 
 fn App.retrace(edit self, verb: Str, done: Str, step: fn(edit Book) -> Label?) {
   label = step(edit @book) else return @warn("There's nothing to {verb}.")
+  @revision += 1
   @cursor = @innings().end()
   @notice = Notice { text: "{done}: {label.what}." }
 }

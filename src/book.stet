@@ -1,5 +1,6 @@
 // A match, with the history that lets any change be undone. A step in the history holds just the
 // overs that changed, so that all of it can be saved after every ball.
+import json { Json }
 import ./game { Ending, Game, Side, Terms }
 import ./record { Choice, Innings, Over, Pair, Place }
 
@@ -53,7 +54,7 @@ fn changes_between(from: Innings, to: Innings) -> InningsPatch? {
 
 fn patched(game: Game, patch: Patch) -> Game? {
   Game {
-    terms: patch.terms else game.terms,
+    terms: patch.terms else copy game.terms,
     innings: [
       try patched_innings(game.innings[0], patch.first),
       try patched_innings(game.innings[1], patch.second),
@@ -88,4 +89,33 @@ fn take_step(edit game: Game, edit ahead: List<Step>, edit behind: List<Step>) -
   behind.push(Step { label: step.label, patch: Patch.between(next, game) })
   game = next
   step.label
+}
+
+data Saved { game: Game, to_undo: List<Step>, to_redo: List<Step> }
+Saved is Json { is_saved = true }
+
+pub fn Book.to_json(self) -> Text {
+  json.encode(Saved { game: @game, to_undo: @to_undo, to_redo: @to_redo })
+}
+
+pub table Damage | message: LogLine {
+  unknown_player | "it names a player who isn't on the team sheet"
+  broken_history | "its history doesn't fit the match"
+}
+
+// The whole history is tried now, so that an undo can't find damage in the middle of a match.
+pub fn Book.from_json(bytes: [u8]) -> Book {
+  saved = json.decode_saved<Saved>(bytes)
+  if not saved.game.knows_every_player() { fail Damage.unknown_player }
+  check_steps(saved.game, saved.to_undo)
+  check_steps(saved.game, saved.to_redo)
+  Book { game: saved.game, to_undo: saved.to_undo, to_redo: saved.to_redo }
+}
+
+fn check_steps(take start: Game, steps: [Step]) {
+  var reached = start
+  for step in reverse steps {
+    reached = patched(reached, step.patch) else fail Damage.broken_history
+    if not reached.knows_every_player() { fail Damage.unknown_player }
+  }
 }

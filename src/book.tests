@@ -36,3 +36,20 @@ test "a step holds only the over that changed" {
   book.change(game_of(runs), label(""))
   expect book.to_undo[0].patch.first?.overs.size == 1
 }
+
+test "a book reads back with its history" {
+  var book = Book.new()
+  book.change(game_of([1]), label("a single"))
+  book.change(game_of([1, 4]), label("a four"))
+  _ = book.undo()
+  expect Book.from_json(book.to_json()) == book
+}
+
+test "a damaged book is refused" {
+  var book = Book.new()
+  book.change(game_of([1]), label("a single"))
+  saved = book.to_json()
+  expect Book.from_json(saved.replace(`"bowler":9`, `"bowler":11`)) fails Damage.unknown_player
+  expect Book.from_json(saved.replace(`"end":1`, `"end":2`)) fails Damage.broken_history
+  expect Book.from_json(saved.replace(`"hit"`, `"stoppage"`)) fails json.Error { .. }
+}

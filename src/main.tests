@@ -1,38 +1,130 @@
-// These tests run the real main on a fake terminal. Time is simulated, so waiting takes no time.
-import sockets { FakeSignals }
-import system { FakeEnv, FakeLog, FakeStdin, FakeStdout }
-import unix { FakeTerminal }
-
-with Env = FakeEnv.new(),
-  Log = FakeLog.new(),
-  Signals = FakeSignals.new(),
-  Stdin = FakeStdin { input: [], stays_open: true },
-  Stdout, Console = FakeStdout.new(),
-  Terminal = FakeTerminal.new()
-
-test "q quits, and the terminal is put back" {
-  // If the q were lost, the program would rightly keep running.
-  run_as_written()
-  Stdin.after(1s, "4j")
-  Stdin.after(2s, "q")
-  expect main() == 0 and Terminal.mode is :normal
-  expect Stdout.out.contains("Batting")
+// These tests run the real main on a simulated machine.
+import server/scenarios {
+  HostProcess, becomes_true, power_loss, read_file, run_command, set_disk_fault, start_command,
+  wait, write_file,
 }
 
-test "Ctrl-C isn't a success" {
-  run_as_written()
-  Stdin.after(1s, "\x03")
-  expect main() == 130
+fn screen(scorer: HostProcess) -> Text {
+  var pane = tui.Pane.new(80, 24, 0)
+  _ = pane.push(scorer.terminal_output().bytes)
+  pane.frame(0).text()
 }
 
-test "the terminal is put back after SIGTERM" {
-  run_as_written()  // If the signal were lost, the program would rightly keep running.
-  Signals.after(1s, :term)
-  _ = main()
-  expect Terminal.mode is :normal and Signals.exit_signal == :term
+// Types the keys, and waits for the screen to show the text.
+fn press(scorer: HostProcess, keys: Str, expected: Str) {
+  scorer.type_text(keys)
+  expect becomes_true(2s, () => screen(scorer).contains(expected))
 }
 
-test "it says so if there's no terminal" {
-  Terminal.attached = false
-  expect main() == 1 and Log.lines.any(line => line.contains("can't use the terminal"))
+fn open_match() -> HostProcess {
+  scorer = start_command("wold", has_terminal: true)
+  expect becomes_true(2s, () => screen(scorer).contains("First side"))
+  scorer
+}
+
+fn saved_balls() -> Int {
+  saved = read_file("wold/book.json") else return 0
+  Book.from_json(saved).game.innings[0].entries().size
+}
+
+test "a match is saved with its scorecard, and q quits" with scenarios {
+  scenarios.run(main, autostart: false, () => {
+    scorer = open_match()
+    scorer.type_text("4j6q")
+    expect scorer.wait_for_exit(1s) == 0 and saved_balls() == 2
+    expect read_file("wold/scorecard.txt") is some(text) and text.contains("First side 10-0")
+  })
+}
+
+test "after a dead battery, the match carries on and can still be undone" with scenarios {
+  scenarios.run(main, autostart: false, () => {
+    press(open_match(), "4j6", "10-0")
+    power_loss()
+    scorer = open_match()
+    press(scorer, "1", "11-0")
+    press(scorer, "uu", "4-0")
+    scorer.type_text("\x03")
+    expect scorer.wait_for_exit(1s) == 130
+  })
+}
+
+test "whatever fails, a ball that was shown with no warning is in the book" with scenarios {
+  scenarios.run(main, autostart: false, () => {
+    scorer = open_match()
+    press(scorer, "1j", "1-0")
+
+    var shown = 1
+    simulate(
+      () => for total in 2..=3 {
+        scorer.type_text("1")
+        wait(300ms)
+        text = screen(scorer)
+        if text.contains(" {total}-0 ") and not text.contains("NOT SAVED") { shown = total }
+      }
+    )
+
+    power_loss()
+    expect shown <= saved_balls() <= 3
+  })
+}
+
+test "scoring goes on with a full disk, and is saved once there's room" with scenarios {
+  scenarios.run(main, autostart: false, () => {
+    scorer = open_match()
+    set_disk_fault(:full)
+    press(scorer, "4j", "NOT SAVED")
+    press(scorer, "q6", "10-0")
+    set_disk_fault(:ok)
+    expect becomes_true(3s, () => not screen(scorer).contains("NOT SAVED")) and saved_balls() == 2
+    scorer.type_text("q")
+    expect scorer.wait_for_exit(1s) == 0
+  })
+}
+
+test "a book that can't be saved is printed at the end" with scenarios {
+  scenarios.run(main, autostart: false, () => {
+    scorer = open_match()
+    set_disk_fault(:full)
+    press(scorer, "4j", "NOT SAVED")
+    scorer.type_text("\x03")
+    expect scorer.wait_for_exit(1s) == 1 and scorer.terminal_output().contains(`"runs":4`)
+  })
+}
+
+test "a second copy can't open the same match" with scenarios {
+  scenarios.run(main, autostart: false, () => {
+    first = open_match()
+    first.type_text("4j")
+    second = start_command("wold", has_terminal: true)
+    second.type_text("6j6q")
+    expect second.wait_for_exit(1s) == 1 and screen(second).contains("open in another window")
+    first.type_text("q")
+    expect first.wait_for_exit(1s) == 0 and saved_balls() == 1
+  })
+}
+
+test "a damaged book is left alone" with scenarios {
+  scenarios.run(main, autostart: false, () => {
+    write_file("wold/book.json", "shopping list")
+    outcome = run_command("wold")
+    expect outcome.exit_code == 1 and outcome.stderr.contains("damaged")
+    expect read_file("wold/book.json") == "shopping list"
+  })
+}
+
+test "it says so if there's no terminal" with scenarios {
+  scenarios.run(main, autostart: false, () => {
+    outcome = run_command("wold")
+    expect outcome.exit_code == 1 and outcome.stderr.contains("can't use the terminal")
+  })
+}
+
+test "SIGTERM puts the terminal back" with scenarios {
+  scenarios.run(main, autostart: false, () => {
+    scorer = open_match()
+    press(scorer, "4j", "4-0")
+    scorer.signal(:term)
+    expect scorer.wait_for_exit(6s) == 143 and scorer.terminal_output().contains("\x1b[?1049l")
+    expect saved_balls() == 1
+  })
 }

@@ -1,5 +1,4 @@
 // The screen: the score, the two cards, the overs, and what the next key will do.
-import extra/term_ui as ui
 import extra/tui { Frame, Run, Style }
 import ./app { App, Picker, letter }
 import ./ball { Play, Player }
@@ -23,22 +22,13 @@ const alarm = Style { color: :red, bold: true }
 
 fn run(text: Str, style: Style = plain) -> Run { Run { text, style } }
 
-pub fn show(edit app: App) {
-  ui.intercept_keys(event => {
-    :key(key, :plain) = event else return false
-    app.press(key)
-    if app.wants_to_quit { ui.quit() }
-    true
-  })
-
-  ui.canvas((edit frame) => draw(edit frame, app))
-}
-
+// `trouble` says what couldn't be saved, if anything.
+//
 // The prompt gets all the rows that it needs, and then the overs get what the cards don't.
-fn draw(edit frame: Frame, app: App) {
+pub fn draw(edit frame: Frame, app: App, trouble: Str = "") {
   (width, height) = (frame.columns, frame.rows)
   card = Card.of(app.book.game, app.side)
-  prompt = prompt_lines(app, width)
+  prompt = paragraph(trouble, Style { ..alarm, reverse: true }, width) + prompt_lines(app, width)
   room = height - prompt.size - 2
   card_height = min(max(card.batting.size + 2, 13), room - 3)
 
