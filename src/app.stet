@@ -2,15 +2,21 @@
 import extra/tui { Key }
 import ./ball { Play, Player, Wicket }
 import ./book { Book, Label }
+import ./card { Card }
 import ./game { Game, Side, other }
 import ./keypad { Keypad }
+import ./queries { doubt_at }
 import ./record { Innings, Pair, Place }
 import ./scoring
 import ./strike
 
-part picking
+part moving, picking
 
-pub type Mode = browsing | keying(Keypad) | picking(Picker)
+// What a ball is being keyed for. It's undecided if the scorer just starts typing while looking
+// back, which could mean either a correction or that play has resumed.
+pub type Purpose = next_ball | amend | insert(Place) | undecided
+
+pub type Mode = browsing | keying(Purpose, Keypad) | placing(Play) | picking(Picker)
 
 pub data Notice { text: Text = "", is_warning: Bool = false }
 
@@ -24,6 +30,8 @@ pub type App {
   // The innings on the screen, and the place in it that's selected.
   pub readonly side: Side,
   pub readonly cursor: Place,
+  // That innings as it stood before the latest correction, so that the screen can show the change.
+  pub readonly before: Card? = none,
 }
 
 pub fn App.new(book: Book) -> App {
@@ -32,6 +40,11 @@ pub fn App.new(book: Book) -> App {
 }
 
 pub fn App.innings(self) -> read Innings { @book.game.innings[@side] }
+
+// Returns whether the cursor is where the next ball of the match will go.
+pub fn App.is_at_play(self) -> Bool {
+  @side == @book.game.batting_side() and @cursor == @innings().end()
+}
 
 pub fn App.batters(self) -> Pair? {
   strike.batters_at(@innings(), @cursor, @book.game.side_size(@side))
@@ -43,24 +56,44 @@ pub fn App.press(edit self, key: Key) {
   if key is :escape and mode is not :browsing { return }
   match mode {
     :browsing => @browse(key)
-    :keying(keypad) => @key_ball(keypad, key)
+    :keying(purpose, keypad) => @key_ball(purpose, keypad, key)
+    :placing(play) => @place_ball(play, key)
     :picking(picker) => @pick(picker, key)
   }
 }
 
 fn App.browse(edit self, key: Key) {
   match key {
+    :left => @step_back()
+    :right => @step_on()
+    :up => @go_to_over(@cursor.over - 1)
+    :down => @go_to_over(@cursor.over + 1)
+    :page_up => @go_to_over(@cursor.over - overs_per_page)
+    :page_down => @go_to_over(@cursor.over + overs_per_page)
+    :tab => @switch_innings()
+    :escape => @go_to_play()
+    :enter => @begin_amending()
+    :char('i') => @mode = :keying(:insert(@cursor), :ready)
+    :char('I') => @mode = :keying(:insert(@place_after_cursor()), :ready)
+    :char('d') | :delete => @remove()
     :char('u') => @retrace("undo", "Undid", book => book.undo())
     :char('U') => @retrace("redo", "Redid", book => book.redo())
     :char('q') => @wants_to_quit = true
-    :char(char) if Keypad.ready.press(char) is not none => @key_ball(:ready, key)
+    :char(char) if Keypad.ready.press(char) is not none => {
+      @key_ball(if @is_at_play() { :next_ball } else { :undecided }, :ready, key)
+    }
     else => {}
   }
 }
 
 fn App.warn(edit self, text: Str) { @notice = Notice { text, is_warning: true } }
 
-fn App.key_ball(edit self, keypad: Keypad, key: Key) {
+fn App.begin_amending(edit self) {
+  if @innings().entry_at(@cursor) is none { return @warn("Move back to a ball to amend it.") }
+  @mode = :keying(:amend, :ready)
+}
+
+fn App.key_ball(edit self, purpose: Purpose, keypad: Keypad, key: Key) {
   press = match key {
     :char(char) => keypad.press(char)
     :enter if keypad is :runs(_) => keypad.press('.')
@@ -68,42 +101,102 @@ fn App.key_ball(edit self, keypad: Keypad, key: Key) {
   }
 
   match press {
-    none => @mode = :keying(keypad)
-    some(:more(next)) => @mode = :keying(next)
-    some(:done(play)) => if play.wicket?.how is some(:caught | :stumped) {
-      @ask(:fielder(play))
-    } else {
-      @record(play)
-    }
+    none => @mode = :keying(purpose, keypad)
+    some(:more(next)) => @mode = :keying(purpose, next)
+    some(:done(play)) => @ask_for_fielder(purpose, play)
   }
 }
 
-fn App.record(edit self, play: Play) {
-  if @book.game.finish(@side) is not none { return @warn("Not recorded: the innings is over.") }
-  @add_ball(@book.game, play)
+fn App.place_ball(edit self, play: Play, key: Key) {
+  match key {
+    :enter if @innings().entry_at(@cursor) is not none => @ask_for_fielder(:amend, play)
+    :char('i') => @ask_for_fielder(:insert(@cursor), play)
+    :char('n') => {
+      @go_to_play()
+      @ask_for_fielder(:next_ball, play)
+    }
+    else => @mode = :placing(play)
+  }
 }
 
-fn App.add_ball(edit self, take game: Game, play: Play) {
-  scoring.insert(edit game.innings[@side], @cursor, play, game.side_size(@side)) catch refusal {
+// Until the purpose is decided, it isn't known which side is fielding.
+fn App.ask_for_fielder(edit self, purpose: Purpose, play: Play) {
+  if play.wicket?.how is some(:caught | :stumped) and purpose is not :undecided {
+    @ask(:fielder(purpose, play))
+  } else {
+    @enter_ball(purpose, play)
+  }
+}
+
+fn App.enter_ball(edit self, purpose: Purpose, play: Play) {
+  match purpose {
+    :next_ball => {
+      if @book.game.finish(@side) is not none { return @warn("Not recorded: the innings is over.") }
+      @insert(@book.game, @cursor, play)
+    }
+    :insert(place) => @insert(@book.game, place, play)
+    :amend => @amend(play)
+    :undecided => @mode = :placing(play)
+  }
+}
+
+fn App.insert(edit self, take game: Game, place: Place, play: Play) {
+  @cursor = place
+  scoring.insert(edit game.innings[@side], place, play, game.side_size(@side)) catch refusal {
     return match refusal {
       :no_bowler => @ask(:bowler_for(play))
       :no_batter => @warn("Not recorded: there's nobody left to bat.")
     }
   }
 
-  @commit(game, "{play.mark()} in over {@cursor.over + 1}")
-  @cursor = @innings().end()
+  verb = if @is_at_play() { "Recorded" } else { "Inserted" }
+  @commit(game, "{verb} {play.mark()} in over {place.over + 1}")
+}
+
+fn App.amend(edit self, play: Play) {
+  place = @cursor
+  was = @innings().entry_at(place) else panic("no ball is selected to amend")
+  what = "Amended {was.play.mark()} to {play.mark()} in over {place.over + 1}"
+  @edit_innings(what, innings => scoring.amend(edit innings, place, play))
+}
+
+fn App.remove(edit self) {
+  place = @cursor
+  if @innings().entry_at(place) is some(entry) {
+    what = "Removed {entry.play.mark()} from over {place.over + 1}"
+    @edit_innings(what, innings => scoring.remove(edit innings, place))
+  } else if scoring.can_remove_over(@innings(), place.over) {
+    @edit_innings(
+      "Removed over {place.over + 1}",
+      innings => scoring.remove_over(edit innings, place.over),
+    )
+  } else {
+    @warn("Move back to a ball to remove it.")
+  }
+}
+
+fn App.edit_innings(edit self, what: Str, change: fn(edit Innings)) {
+  var game = copy @book.game
+  change(edit game.innings[@side])
+  @commit(game, what)
 }
 
 // Every change to the match goes through here, so that it can be undone.
 fn App.commit(edit self, game: Game, what: Str) {
-  @book.change(game, Label { what, side: @side, place: @cursor })
+  if game == @book.game { return }
+  label = Label { what, side: @side, place: if @is_at_play() { none } else { @cursor } }
+  @before = if @is_at_play() { none } else { Card.of(@book.game, @side) }
+  @book.change(game, label)
   @revision += 1
+  @go_to_change(label)
+  @notice = Notice { text: "{what}." }
 }
 
 fn App.retrace(edit self, verb: Str, done: Str, step: fn(edit Book) -> Label?) {
+  was = copy @book.game
   label = step(edit @book) else return @warn("There's nothing to {verb}.")
   @revision += 1
-  @cursor = @innings().end()
+  @go_to_change(label)
+  @before = Card.of(was, @side)
   @notice = Notice { text: "{done}: {label.what}." }
 }

@@ -1,4 +1,4 @@
-import ./typing { app_after, marks }
+import ./typing { app_after, marks, type_keys }
 
 test "the first ball of each opening over asks for its bowler" {
   expect app_after("4").mode is :picking(_) and marks(app_after("4")) == ""
@@ -25,4 +25,34 @@ test "a ball can be undone and redone" {
 test "no ball is recorded once the side is all out" {
   app = app_after("xbjxbxbxbxbxbxbkxbxbxb4")
   expect app.innings().entries().size == 10 and app.notice.is_warning
+}
+
+test "an earlier ball can be amended, removed, or have one put beside it" {
+  start = "2j46←←"
+  expect marks(app_after(start + "\rl4")) == "2 4lb 6"
+  expect marks(app_after(start + "d")) == "2 6"
+  expect marks(app_after(start + "iw.")) == "2 wd 4 6"
+  expect marks(app_after(start + "Iw.")) == "2 4 wd 6"
+}
+
+test "a correction is undone at the place where it was made" {
+  var app = app_after("2j46←←\rl4⎋u")
+  expect marks(app) == "2 4 6" and app.cursor == Place { over: 0, index: 1 }
+  type_keys(edit app, "u")
+  expect marks(app) == "2 4" and app.is_at_play()
+}
+
+test "a ball that's keyed while looking back overwrites nothing until it's placed" {
+  start = "2j4←←6"
+  expect marks(app_after(start)) == "2 4" and marks(app_after(start + "⎋")) == "2 4"
+  expect marks(app_after(start + "\r")) == "6 4"
+  expect marks(app_after(start + "i")) == "6 2 4"
+  expect marks(app_after(start + "n")) == "2 4 6"
+}
+
+test "the arrows go from ball to ball, and stop at the ends" {
+  start = ".j......k"
+  expect app_after(start + "←←").cursor == Place { over: 0, index: 5 }
+  expect app_after(start + "↑↑←←←").cursor == Place { over: 0, index: 0 }
+  expect app_after(start + "↑→→→↓→").is_at_play()
 }

@@ -63,8 +63,8 @@ fn patched(game: Game, patch: Patch) -> Game? {
   }
 }
 
-// What a change was, in the scorer's words, and where it was made.
-pub data Label { what: Text, side: Side, place: Place }
+// What a change was, in the scorer's words, and where it was made if it was a correction.
+pub data Label { what: Text, side: Side, place: Place? }
 
 data Step { label: Label, patch: Patch }
 

@@ -24,34 +24,27 @@ fn batting_lines(app: App, card: Card, width: Int, height: Int) -> List<Line> {
   var columns = copy batting_columns
   columns[0].width = max(room - name_width, 0)
 
+  before = app.before else card
   rows = card.batting.map(
-    row => card_line(
-      row,
-      columns,
-      name_width,
-      is_active: pair is some(batters) and batters.has(row.player),
-      is_marked: pair?.striker == row.player,
-    )
+    row => card_line(row, before.batting, columns, name_width, batter_emphasis(pair, row.player))
   )
   focus = card.batting.find_where(row => pair?.striker == row.player) else rows.size
   var lines =
     [heading_line("Batting", batting_columns[1..], room)] + window(rows, focus, height - 2)
-  lines.push([run(" Extras ", muted), run(card.extras)])
+  extras_style = if before.extras == card.extras { plain } else { changed_figure }
+  lines.push([run(" Extras ", muted), run(card.extras, extras_style)])
   lines.first_items(max(height, 0))
 }
 
 fn bowling_lines(app: App, card: Card, width: Int, height: Int) -> List<Line> {
   bowler = strike.bowler_at(app.innings(), app.cursor)
   name_width = width - 1 - bowling_columns.sum(column => column.width)
-  rows = card.bowling.map(
-    row => card_line(
-      row,
-      bowling_columns,
-      name_width,
-      is_active: bowler == row.player,
-      is_marked: bowler == row.player,
-    )
-  )
+  before = app.before else card
+  rows = card.bowling.map(row => {
+    emphasis: Emphasis = if bowler == row.player { :starred } else { :usual }
+    card_line(row, before.bowling, bowling_columns, name_width, emphasis)
+  })
+
   focus = card.bowling.find_where(row => bowler == row.player) else rows.size
   var lines =
     [heading_line("Bowling", bowling_columns, name_width)] + window(rows, focus, height - 1)
@@ -68,28 +61,42 @@ fn heading_line(title: Str, columns: [Column], name_width: Int) -> Line {
   [run(" " + fit(title, name_width) + titles.join(""), heading)]
 }
 
+// The pair at the crease stand out, and the striker and the bowler also have a star.
+type Emphasis = usual | active | starred
+
+fn batter_emphasis(pair: Pair?, batter: Player) -> Emphasis {
+  if pair?.striker == batter {
+    :starred
+  } else if pair?.non_striker == batter {
+    :active
+  } else {
+    :usual
+  }
+}
+
+// `earlier` is the same table before the latest correction.
 fn card_line(
   row: Row,
+  earlier: [Row],
   columns: [Column],
   name_width: Int,
-  is_active: Bool,
-  is_marked: Bool,
+  emphasis: Emphasis,
 ) -> Line {
-  style = if is_active { strong } else { plain }
+  style = if emphasis is :usual { plain } else { strong }
+  was = earlier.first_where(old_row => old_row.player == row.player)
   var line: Line = [
-    run(if is_marked { "*" } else { " " }, key_style),
+    run(if emphasis is :starred { "*" } else { " " }, key_style),
     run(fit(row.name, name_width - 1) + " ", style),
   ]
   for at, column in columns {
     cell = row.cells[at]
-    is_number = not column.title.is_empty()
-    line.push(
-      if is_number {
-        run(cell.pad_start(column.width), style)
-      } else {
-        run(fit(cell, column.width), muted)
-      }
-    )
+    is_changed = not (was is some(old_row) and old_row.cells[at] == cell)
+    if column.title.is_empty() {
+      line.push(run(fit(cell, column.width), if is_changed { changed_figure } else { muted }))
+    } else {
+      line.push(run(" ".repeat(max(column.width - cell.size, 0))))
+      line.push(run(cell, if is_changed { changed_figure } else { style }))
+    }
   }
 
   line

@@ -60,10 +60,19 @@ fn batter_name(app: App, player: Player?) -> Text {
 }
 
 fn selection_line(app: App) -> Line {
+  if app.is_at_play() and app.book.game.finish(app.side) is not none { return [] }
   pair = app.batters() else return []
   [
-    run(" Next: ", muted),
+    run(" {place_name(app, app.cursor)}: ", if app.is_at_play() { muted } else { key_style }),
     run("{bowler_name(app, app.cursor)} to {batter_name(app, pair.striker)}", strong),
     run(", with {batter_name(app, pair.non_striker)} at the other end", muted),
   ]
+}
+
+fn place_name(app: App, place: Place) -> Text {
+  if app.innings().entry_at(place) is not none {
+    return "Over {place.over + 1}, ball {place.index + 1}"
+  }
+
+  if place == app.cursor and app.is_at_play() { "Next" } else { "End of over {place.over + 1}" }
 }

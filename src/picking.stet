@@ -2,7 +2,7 @@
 part of app
 
 // Some of these hold a ball that's waiting for the answer.
-pub type Pick = fielder(Play) | bowler_for(Play)
+pub type Pick = fielder(Purpose, Play) | bowler_for(Play)
 
 pub data Picker { pick: Pick, selected: Size? = none }
 
@@ -13,7 +13,7 @@ pub fn letter(player: Player) -> Char? {
 
 pub fn Pick.question(self) -> Str {
   match self {
-    :fielder(_) => "Which fielder?"
+    :fielder(_, _) => "Which fielder?"
     :bowler_for(_) => "Who is bowling?"
   }
 }
@@ -35,7 +35,7 @@ fn App.pick(edit self, picker: Picker, key: Key) {
     }
     :enter => {
       if selected is some(row) { return @choose(picker.pick, players[row]) }
-      if picker.pick is :fielder(play) { return @record(play) }
+      if picker.pick is :fielder(purpose, play) { return @enter_ball(purpose, play) }
     }
     :down => selected = if selected is some(row) { (row + 1) % players.size } else { 0 }
     :up => selected = ((selected else 0) + players.size - 1) % players.size
@@ -48,13 +48,13 @@ fn App.pick(edit self, picker: Picker, key: Key) {
 fn App.choose(edit self, pick: Pick, player: Player) {
   var game = copy @book.game
   match pick {
-    :fielder(play) => @record(Play {
-      ..play,
-      wicket: play.wicket.map(wicket => Wicket { ..wicket, fielder: player }),
-    })
+    :fielder(purpose, play) => {
+      wicket = play.wicket.map(fallen => Wicket { ..fallen, fielder: player })
+      @enter_ball(purpose, Play { ..play, wicket })
+    }
     :bowler_for(play) => {
       scoring.set_bowler(edit game.innings[@side], @cursor, player)
-      @add_ball(game, play)
+      @insert(game, @cursor, play)
     }
   }
 }

@@ -1,14 +1,62 @@
 // The foot of the screen: what has just happened, the question that's waiting, and its keys.
 part of view
 
-fn prompt_lines(app: App, width: Size) -> List<Line> {
-  notice = paragraph(app.notice.text, if app.notice.is_warning { alarm } else { plain }, width)
-  notice + match app.mode {
-    :browsing =>
-      hint_lines(keypad_hints(app, :ready) + [hint("u", "undo"), hint("q", "quit")], width)
-    :keying(keypad) => ask(keypad.question(), keypad_hints(app, keypad), width)
+fn prompt_lines(app: App, card: Card, width: Size) -> List<Line> {
+  match app.mode {
+    :browsing => notice_lines(app, card, width) + hint_lines(browsing_hints(app), width)
+    :keying(purpose, keypad) =>
+      ask(purpose_text(purpose) + keypad.question(), keypad_hints(app, keypad), width)
+    :placing(play) =>
+      ask("You're looking back. Where does {play.mark()} go?", placing_hints(app), width)
     :picking(picker) => picker_lines(app, picker, width)
   }
+}
+
+// The cards highlight every change too, so a long list of them can be cut short.
+const most_notice_lines = 4
+
+fn notice_lines(app: App, card: Card, width: Size) -> List<Line> {
+  if app.notice.is_warning { return paragraph(app.notice.text, alarm, width) }
+  before = app.before else return paragraph(app.notice.text, plain, width)
+  phrases = changes(before, card)
+  summary = if phrases.is_empty() { "No figure changed." } else { "Changed: {phrases.join("; ")}." }
+  lines = paragraph("{app.notice.text} {summary}".trim(), changed, width)
+  if lines.size <= most_notice_lines { return lines }
+  lines[..most_notice_lines - 1] + paragraph("…and more, highlighted above.", changed, width)
+}
+
+fn browsing_hints(app: App) -> List<Hint> {
+  if app.is_at_play() {
+    return keypad_hints(app, :ready)
+      + [hint("←", "look back"), hint("u", "undo"), hint("q", "quit")]
+  }
+
+  [
+    hint("←→↑↓", "move"),
+    hint("Enter", "amend"),
+    hint("i/I", "insert before/after"),
+    hint("d", "remove"),
+    hint("u", "undo"),
+    hint("Esc", "back to play"),
+  ]
+}
+
+table purpose_text(purpose: Purpose) -> Str {
+  :amend     => "Amending. "
+  :insert(_) => "Inserting. "
+  else       => ""
+}
+
+fn placing_hints(app: App) -> List<Hint> {
+  var hints: List<Hint> = [
+    hint("i", "insert it here"),
+    hint("n", "it's the next ball of the match"),
+  ]
+  if app.innings().entry_at(app.cursor) is not none {
+    hints.insert(0, hint("Enter", "amend this ball"))
+  }
+
+  hints
 }
 
 fn paragraph(text: Str, style: Style, width: Size) -> List<Line> {
@@ -49,7 +97,7 @@ fn picker_lines(app: App, picker: Picker, width: Size) -> List<Line> {
   side = app.side_picked_from(picker.pick)
   var hints = app.candidates(picker.pick)
     .map(player => hint("{letter(player) else ' '}", app.book.game.player_name(side, player)))
-  if picker.pick is :fielder(_) and picker.selected is none {
+  if picker.pick is :fielder(_, _) and picker.selected is none {
     hints.push(hint("Enter", "substitute or not known"))
   }
 

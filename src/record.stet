@@ -62,6 +62,7 @@ pub data Innings {
 
 // An entry, or the gap after an over's last one.
 pub data Place { over: Size, index: Size }
+Place is Ordered
 
 pub fn Innings.has(self, place: Place) -> Bool {
   place.over < @overs.size and place.index <= @overs[place.over].entries.size
@@ -77,6 +78,11 @@ pub fn Innings.end_of(self, over: Size) -> Place {
 
 // Returns where the next ball will go.
 pub fn Innings.end(self) -> Place { @end_of(@overs.size - 1) }
+
+pub fn Innings.nearest(self, place: Place) -> Place {
+  if place.over >= @overs.size { return @end() }
+  if @has(place) { place } else { @end_of(place.over) }
+}
 
 pub fn Innings.places(self) -> List<Place> {
   var places = List<Place>()

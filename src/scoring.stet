@@ -80,7 +80,7 @@ pub fn follow_on(edit innings: Innings, from: Place, side_size: Size) -> Int {
 
   var changed = 0
   for place in innings.places() {
-    if (place.over, place.index) < (from.over, from.index) { continue }
+    if place < from { continue }
     entry = innings.entry_at(place) else continue
     was_watched = entry.play.wicket is not none or entry.in_spite_of is not none
     if doubt_at(innings, place) is none or (was_watched and place != from) { break }

@@ -1,11 +1,11 @@
 // The screen: the score, the two cards, the overs, and what the next key will do.
 import extra/tui { Frame, Run, Style }
-import ./app { App, Picker, letter }
+import ./app { App, Picker, Purpose, letter }
 import ./ball { Play, Player }
-import ./card { Card, Column, Row, batting_columns, bowling_columns, fit }
+import ./card { Card, Column, Row, batting_columns, bowling_columns, changes, fit }
 import ./game { other }
 import ./keypad { Hint, Keypad, hint }
-import ./record { Place, balls_per_over }
+import ./record { Pair, Place, balls_per_over }
 import ./strike
 
 part cards_view, overs_view, prompt_view
@@ -18,6 +18,8 @@ const muted = Style { dim: true }
 const heading = Style { color: :green, bold: true }
 const key_style = Style { color: :cyan, bold: true }
 const selection = Style { reverse: true, bold: true }
+const changed = Style { color: :yellow }
+const changed_figure = Style { color: :yellow, reverse: true }
 const alarm = Style { color: :red, bold: true }
 
 fn run(text: Str, style: Style = plain) -> Run { Run { text, style } }
@@ -28,7 +30,8 @@ fn run(text: Str, style: Style = plain) -> Run { Run { text, style } }
 pub fn draw(edit frame: Frame, app: App, trouble: Str = "") {
   (width, height) = (frame.columns, frame.rows)
   card = Card.of(app.book.game, app.side)
-  prompt = paragraph(trouble, Style { ..alarm, reverse: true }, width) + prompt_lines(app, width)
+  prompt =
+    paragraph(trouble, Style { ..alarm, reverse: true }, width) + prompt_lines(app, card, width)
   room = height - prompt.size - 2
   card_height = min(max(card.batting.size + 2, 13), room - 3)
 
@@ -55,15 +58,8 @@ fn score_lines(app: App, card: Card, width: Size) -> List<Line> {
   score = " {game.team_name(app.side)}  {card.score}   overs {card.overs}{limit}"
   opponents = "  v {game.team_name(other(app.side))} "
   banner = Style { color: :green, reverse: true, bold: true }
-  [
-    [
-      run(
-        fit(score, max(width - tui.display_width(opponents), tui.display_width(score))) + opponents,
-        banner,
-      ),
-    ],
-    [run(" {situation(app)}", strong)],
-  ]
+  gap = max(width - tui.display_width(score + opponents), 0)
+  [[run(score + " ".repeat(gap) + opponents, banner)], [run(" {situation(app)}", strong)]]
 }
 
 fn situation(app: App) -> Text {

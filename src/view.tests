@@ -12,7 +12,7 @@ const two_overs = "4j1.w.6xcc2.kl1nb4x1rn4.1"
 
 test "the screen shows the batting card, the bowling figures and the overs" {
   lines = screen_after(two_overs).lines().filter(line => not line.is_blank())
-  expect lines[..13].join("\n") == """
+  expect lines[..14].join("\n") == """
      Upper Wold  26-2   overs 2 of 20                                  v Nether End
      Batting                         R   B 4s 6s   Bowling        O  M   R  W wd nb
      Abbot run out                   5   4  1  0  *Yates          1  0  14  1  1  0
@@ -25,6 +25,7 @@ test "the screen shows the batting card, the bowling figures and the overs" {
      Over 2  Zeal         12 │ •  1lb  nb+4b  1+W  4  •  1
      Over 3  Yates         0 │ _
      Next: Yates to Cole, with Dunn at the other end
+     Recorded 1 in over 2.
      . dot  1-9 runs  w wide  n no-ball  b bye  l leg bye  x wicket  r retire
     """
 }
@@ -44,4 +45,13 @@ test "a screen of any size can be drawn" {
   app = village_app(two_overs + each("", "xc"))
   size = (each(0, 1, 20, 60, 200), each(0, 1, 8, 60))
   expect frame_of(app, size).rows == size.1
+}
+
+test "a four that was really leg byes shows which figures changed" {
+  frame = frame_of(village_app(two_overs + "↑↑\rl4"))
+  expect frame.text()
+    .contains("Amended 4 to 4lb in over 1. Changed: Abbot runs 5→1, fours 1→0; Yates")
+  expect frame.text().contains("Over 1, ball 1: Yates to Abbot")
+  marked = frame.runs().flat_map(line => line.filter(part => part.style == changed_figure))
+  expect marked.map(part => part.text) == ["1", "0", "10", "11 (b 4, lb 5, wd 1, nb 1)"]
 }
