@@ -5,12 +5,12 @@ import ./book { Book, Label }
 import ./card { Card }
 import ./game { Game, Side, other }
 import ./keypad { Keypad }
-import ./queries { doubt_at }
+import ./queries { Doubt, doubt_at, open_queries }
 import ./record { Innings, Pair, Place }
 import ./scoring
 import ./strike
 
-part moving, picking
+part moving, picking, settling
 
 // What a ball is being keyed for. It's undecided if the scorer just starts typing while looking
 // back, which could mean either a correction or that play has resumed.
@@ -76,6 +76,9 @@ fn App.browse(edit self, key: Key) {
     :char('i') => @mode = :keying(:insert(@cursor), :ready)
     :char('I') => @mode = :keying(:insert(@place_after_cursor()), :ready)
     :char('d') | :delete => @remove()
+    :char('g') => @go_to_next_query()
+    :char('f') => @fix()
+    :char('k') => @keep()
     :char('u') => @retrace("undo", "Undid", book => book.undo())
     :char('U') => @retrace("redo", "Redid", book => book.redo())
     :char('q') => @wants_to_quit = true
@@ -189,6 +192,7 @@ fn App.commit(edit self, game: Game, what: Str) {
   @book.change(game, label)
   @revision += 1
   @go_to_change(label)
+  @point_at_doubt()
   @notice = Notice { text: "{what}." }
 }
 

@@ -56,3 +56,27 @@ test "the arrows go from ball to ball, and stop at the ends" {
   expect app_after(start + "↑↑←←←").cursor == Place { over: 0, index: 0 }
   expect app_after(start + "↑→→→↓→").is_at_play()
 }
+
+test "a correction that casts doubt takes the cursor there" {
+  app = app_after("1j4.←←←\r2")
+  expect app.cursor == Place { over: 0, index: 1 } and app.doubt() == :wrong_batters
+  expect app_after("1j4.←←←\r2f").book.game.figures(0).batting[0].runs == 6
+  expect app_after("1j4.←←←\r2k").book.game.figures(0).batting[0].runs == 2
+  expect app_after("1j4.←←←\r2" + each("f", "k")).queries().is_empty()
+}
+
+test "a query can wait while play goes on" {
+  var app = app_after(".j......k↑\rw.")
+  expect app.cursor == Place { over: 0, index: 6 } and app.doubt() == :miscounted(5)
+  type_keys(edit app, "⎋4gi2")
+  expect marks(app) == "• wd • • • • 2 | • 4" and app.queries().is_empty()
+}
+
+test "an over that hadn't really ended carries on" {
+  app = app_after(".j.....←\rw.f4")
+  expect marks(app) == "• • • • • wd 4 |" and app.queries().is_empty()
+}
+
+test "undoing a settlement brings the query back" {
+  expect app_after("1j4.←←←\r2" + each("fu", "ku")).doubt() == :wrong_batters
+}

@@ -37,11 +37,14 @@ fn over_line(app: App, over: Size, width: Size) -> Line {
 
 fn ball_cell(app: App, place: Place) -> Run {
   is_selected = place == app.cursor
-  entry = app.innings().entry_at(place) else {
-    return if is_selected { run(" _ ", selection) } else { run("") }
+  entry = app.innings().entry_at(place)
+  mark = entry?.play.mark() else ""
+  if doubt_at(app.innings(), place) is not none {
+    return run(" {mark}? ", Style { ..queried, reverse: is_selected })
   }
 
-  run(" {entry.play.mark()} ", Style { ..play_style(entry.play), reverse: is_selected })
+  play = entry?.play else return if is_selected { run(" _ ", selection) } else { run("") }
+  run(" {mark} ", Style { ..play_style(play), reverse: is_selected })
 }
 
 fn play_style(play: Play) -> Style {

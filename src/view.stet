@@ -5,10 +5,11 @@ import ./ball { Play, Player }
 import ./card { Card, Column, Row, batting_columns, bowling_columns, changes, fit }
 import ./game { other }
 import ./keypad { Hint, Keypad, hint }
+import ./queries { Doubt, doubt_at }
 import ./record { Pair, Place, balls_per_over }
 import ./strike
 
-part cards_view, overs_view, prompt_view
+part cards_view, overs_view, prompt_view, queries_view
 
 type Line = List<Run>
 
@@ -20,6 +21,7 @@ const key_style = Style { color: :cyan, bold: true }
 const selection = Style { reverse: true, bold: true }
 const changed = Style { color: :yellow }
 const changed_figure = Style { color: :yellow, reverse: true }
+const queried = Style { color: :yellow, bold: true }
 const alarm = Style { color: :red, bold: true }
 
 fn run(text: Str, style: Style = plain) -> Run { Run { text, style } }

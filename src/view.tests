@@ -55,3 +55,15 @@ test "a four that was really leg byes shows which figures changed" {
   marked = frame.runs().flat_map(line => line.filter(part => part.style == changed_figure))
   expect marked.map(part => part.text) == ["1", "0", "10", "11 (b 4, lb 5, wd 1, nb 1)"]
 }
+
+test "a query is marked in its over, and explained" {
+  screen = screen_after("1j4.←←←\r2")
+  expect screen.contains("2  4?  •")
+  expect screen.contains("Who faced this? The ball before leaves Abbot on strike, with Baker.")
+  expect screen.contains("f fix: Abbot faced, and follow on  k keep: the book is right")
+}
+
+test "a short over stays on the screen after going back to play" {
+  expect screen_after(".j......k↑d").contains("Over 1 has 5 legal balls.")
+  expect screen_after(".j......k↑d⎋").contains("1 query to settle, from over 1. Press g")
+}

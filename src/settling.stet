@@ -1,0 +1,69 @@
+// Pointing the scorer at queries, and settling them.
+part of app
+
+pub fn App.doubt(self) -> Doubt? { doubt_at(@innings(), @cursor) }
+
+// Returns the queries of both innings, in the order of play.
+pub fn App.queries(self) -> List<(Side, Place)> {
+  var found = List<(Side, Place)>()
+  for side in 0..=1 {
+    for query in open_queries(@book.game.innings[side]) { found.push((side, query.place)) }
+  }
+
+  found
+}
+
+fn App.go_to_next_query(edit self) {
+  all = @queries()
+  first = all.first() else return @warn("There's nothing to settle.")
+  (side, place) = all.first_where(query => query > (@side, @cursor)) else first
+  if side != @side { @before = none }
+  (@side, @cursor) = (side, place)
+}
+
+// A correction can only cast doubt on its own ball and those after it.
+fn App.point_at_doubt(edit self) {
+  all = open_queries(@innings())
+  query = all.first_where(open => open.place >= @cursor) else return
+  @cursor = query.place
+}
+
+fn App.keep(edit self) {
+  place = @cursor
+  what: Text = match @doubt() {
+    none => return @warn("There's no query here.")
+    some(:already_out(_)) => return @warn("A batter who is out can't bat again.")
+    some(:wrong_batters) => "Kept the batters in over {place.over + 1}"
+    some(:miscounted(balls)) => "Kept over {place.over + 1} at {balls.with_noun("ball", "balls")}"
+  }
+
+  @edit_innings(what, innings => scoring.keep(edit innings, place))
+}
+
+// An over can be reopened only if nothing has been bowled since.
+pub fn App.can_reopen_over(self) -> Bool {
+  next = @cursor.over + 1
+  next == @innings().end().over and scoring.can_remove_over(@innings(), next)
+}
+
+fn App.fix(edit self) {
+  place = @cursor
+  doubt = @doubt() else return @warn("There's no query here.")
+  if doubt is :miscounted(_) {
+    if not @can_reopen_over() {
+      return @warn("Insert or remove a ball, or keep the over as it is.")
+    }
+
+    what = "Reopened over {place.over + 1}"
+    return @edit_innings(what, innings => scoring.remove_over(edit innings, place.over + 1))
+  }
+
+  var game = copy @book.game
+  changed = scoring.follow_on(edit game.innings[@side], place, game.side_size(@side))
+  if changed == 0 {
+    return @warn("There's nobody left to bat. Amend a wicket, or remove this ball.")
+  }
+
+  balls = changed.with_noun("ball", "balls")
+  @commit(game, "Changed the batters for {balls} from over {place.over + 1}")
+}
