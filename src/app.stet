@@ -1,22 +1,22 @@
 // The state of the interface, and what each key does to it. It uses no ports.
 import extra/tui { Key }
-import ./ball { Play, Player, Wicket }
+import ./ball { End, Play, Player, Wicket }
 import ./book { Book, Label }
 import ./card { Card }
-import ./game { Game, Side, other }
+import ./game { Ending, Game, Side, other }
 import ./keypad { Keypad }
 import ./queries { Doubt, doubt_at, open_queries }
 import ./record { Innings, Pair, Place }
 import ./scoring
 import ./strike
 
-part moving, picking, settling
+part changing, moving, picking, settling
 
 // What a ball is being keyed for. It's undecided if the scorer just starts typing while looking
 // back, which could mean either a correction or that play has resumed.
 pub type Purpose = next_ball | amend | insert(Place) | undecided
 
-pub type Mode = browsing | keying(Purpose, Keypad) | placing(Play) | picking(Picker)
+pub type Mode = browsing | keying(Purpose, Keypad) | placing(Play) | picking(Picker) | ending
 
 pub data Notice { text: Text = "", is_warning: Bool = false }
 
@@ -59,6 +59,7 @@ pub fn App.press(edit self, key: Key) {
     :keying(purpose, keypad) => @key_ball(purpose, keypad, key)
     :placing(play) => @place_ball(play, key)
     :picking(picker) => @pick(picker, key)
+    :ending => @answer_ending(key)
   }
 }
 
@@ -76,6 +77,13 @@ fn App.browse(edit self, key: Key) {
     :char('i') => @mode = :keying(:insert(@cursor), :ready)
     :char('I') => @mode = :keying(:insert(@place_after_cursor()), :ready)
     :char('d') | :delete => @remove()
+    :char('s') => @swap_ends()
+    :char('S') => @ask_for_batter(:striker)
+    :char('N') => @ask_for_batter(:non_striker)
+    :char('c') => @ask(:bowler(Place { ..@cursor, index: 0 }))
+    :char('C') => @ask(:bowler(@cursor))
+    :char('o') => @call_over()
+    :char('e') => @begin_ending()
     :char('g') => @go_to_next_query()
     :char('f') => @fix()
     :char('k') => @keep()

@@ -80,3 +80,36 @@ test "an over that hadn't really ended carries on" {
 test "undoing a settlement brings the query back" {
   expect app_after("1j4.←←←\r2" + each("fu", "ku")).doubt() == :wrong_batters
 }
+
+test "the scorer can swap the batters, and send in anyone who isn't out" {
+  expect app_after("s").batters() == Pair { striker: 1, non_striker: 0 }
+  expect app_after("SdNe").batters() == Pair { striker: 3, non_striker: 4 }
+  expect app_after("xbjSah").batters() == Pair { striker: 7, non_striker: 1 }
+}
+
+test "swapping the batters on an earlier ball puts the next in doubt" {
+  app = app_after(".j..←←s")
+  expect app.cursor.index == 2 and app.doubt() == :wrong_batters
+}
+
+test "a bowler can be given a whole over, or the rest of one" {
+  bowlers = app_after(".j.caCb.").innings().entries().map(entry => entry.bowler)
+  expect bowlers == [0, 0, 1] and app_after(".j.ca").before is not none
+}
+
+test "an over can end early, or be split in two" {
+  expect marks(app_after(".j....o4k")) == "• • • • • | 4"
+    and app_after(".j....o").queries().is_empty()
+  expect marks(app_after(".j24←o")) == "• 2 | 4"
+}
+
+test "a whole match, with a correction to the first innings at tea" {
+  var app = app_after("4j4ed")
+  expect app.side == 1 and app.book.game.target() == 9
+  type_keys(edit app, "\t←\r6⎋6j4")
+  expect app.book.game.result() is none
+  type_keys(edit app, "1")
+  expect app.book.game.result() == "Second side won by 10 wickets"
+  type_keys(edit app, "4")
+  expect marks(app) == "6 4 1" and app.notice.is_warning
+}

@@ -2,7 +2,7 @@
 part of app
 
 // Some of these hold a ball that's waiting for the answer.
-pub type Pick = fielder(Purpose, Play) | bowler_for(Play)
+pub type Pick = fielder(Purpose, Play) | bowler_for(Play) | bowler(from: Place) | batter(Pair, End)
 
 pub data Picker { pick: Pick, selected: Size? = none }
 
@@ -11,17 +11,27 @@ pub fn letter(player: Player) -> Char? {
   if player < 26 { Char(u8('a' + player)) } else { none }
 }
 
-pub fn Pick.question(self) -> Str {
+pub fn Pick.question(self) -> Text {
   match self {
     :fielder(_, _) => "Which fielder?"
     :bowler_for(_) => "Who is bowling?"
+    :bowler(from) if from.index == 0 => "Who bowls the whole of over {from.over + 1}?"
+    :bowler(from) => "Who bowls the rest of over {from.over + 1}?"
+    :batter(_, :striker) => "Who is on strike?"
+    :batter(_, :non_striker) => "Who is the non-striker?"
   }
 }
 
-pub fn App.side_picked_from(self, _pick: Pick) -> Side { other(@side) }
+pub fn App.side_picked_from(self, pick: Pick) -> Side {
+  if pick is :batter(_, _) { @side } else { other(@side) }
+}
 
+// There's always at least one, since a batter can change places with the other.
 pub fn App.candidates(self, pick: Pick) -> List<Player> {
-  List.filled_by(@book.game.side_size(@side_picked_from(pick)), player => Player(player))
+  side_size = @book.game.side_size(@side_picked_from(pick))
+  :batter(pair, end) = pick else return List.filled_by(side_size, player => Player(player))
+  waiting = strike.waiting_batters(pair, @innings().entries_before(@cursor), side_size)
+  (waiting + [pair.swapped().at(end)]).sorted()
 }
 
 fn App.ask(edit self, pick: Pick) { @mode = :picking(Picker { pick }) }
@@ -46,13 +56,15 @@ fn App.pick(edit self, picker: Picker, key: Key) {
 }
 
 fn App.choose(edit self, pick: Pick, player: Player) {
-  var game = copy @book.game
   match pick {
     :fielder(purpose, play) => {
       wicket = play.wicket.map(fallen => Wicket { ..fallen, fielder: player })
       @enter_ball(purpose, Play { ..play, wicket })
     }
+    :bowler(from) => @put_bowler(from, player)
+    :batter(pair, end) => @put_batter(pair, end, player)
     :bowler_for(play) => {
+      var game = copy @book.game
       scoring.set_bowler(edit game.innings[@side], @cursor, player)
       @insert(game, @cursor, play)
     }

@@ -11,6 +11,7 @@ fn prompt_lines(app: App, card: Card, width: Size) -> List<Line> {
     :placing(play) =>
       ask("You're looking back. Where does {play.mark()} go?", placing_hints(app), width)
     :picking(picker) => picker_lines(app, picker, width)
+    :ending => ask("How does the innings end?", ending_hints(app), width)
   }
 }
 
@@ -29,8 +30,7 @@ fn notice_lines(app: App, card: Card, width: Size) -> List<Line> {
 
 fn browsing_hints(app: App) -> List<Hint> {
   if app.is_at_play() {
-    return keypad_hints(app, :ready)
-      + [hint("←", "look back"), hint("u", "undo"), hint("q", "quit")]
+    return playing_hints(app) + [hint("←", "look back"), hint("u", "undo"), hint("q", "quit")]
   }
 
   [
@@ -40,6 +40,19 @@ fn browsing_hints(app: App) -> List<Hint> {
     hint("d", "remove"),
     hint("u", "undo"),
     hint("Esc", "back to play"),
+  ]
+}
+
+fn playing_hints(app: App) -> List<Hint> {
+  if app.book.game.result() is not none { return [hint("Tab", "other innings")] }
+  if app.book.game.finish(app.side) is not none { return [hint("e", "start the second innings")] }
+  keypad_hints(app, :ready) + [hint("s", "swap ends"), hint("S/N", "batter"), hint("c", "bowler")]
+}
+
+fn ending_hints(app: App) -> List<Hint> {
+  [
+    hint("d", if app.side == 0 { "declared" } else { "drawn" }),
+    hint("a", "all out: nobody else can bat"),
   ]
 }
 

@@ -67,7 +67,13 @@ fn score_lines(app: App, card: Card, width: Size) -> List<Line> {
 fn situation(app: App) -> Text {
   game = app.book.game
   if game.result() is some(result) { return result }
-  if game.batting_side() == 0 { return "" }
+  if game.batting_side() == 0 {
+    return match game.finish(0) {
+      none => ""
+      some(:all_out) => "All out"
+      else => "The overs are up"
+    }
+  }
 
   var text = "{game.team_name(1)} need {game.target() - game.figures(1).total} to win"
   if game.terms.over_limit is some(limit) {

@@ -67,3 +67,8 @@ test "a short over stays on the screen after going back to play" {
   expect screen_after(".j......k↑d").contains("Over 1 has 5 legal balls.")
   expect screen_after(".j......k↑d⎋").contains("1 query to settle, from over 1. Press g")
 }
+
+test "the chase shows what's needed, and then the result" {
+  expect screen_after("4jed1j").contains("Nether End need 4 to win from 119 balls")
+  expect screen_after("4jed6j").contains("Nether End won by 10 wickets")
+}

@@ -1,0 +1,70 @@
+// The changes between balls: of ends, batters, bowler, over and innings.
+part of app
+
+// Returns the batters, if the cursor is on a ball or at the next one.
+fn App.selected_batters(edit self) -> Pair? {
+  if @innings().entry_at(@cursor) is not none or @is_at_play() {
+    if @batters() is some(pair) { return pair }
+  }
+
+  @warn("Nobody is batting here.")
+  none
+}
+
+fn App.set_batters(edit self, batters: Pair, what: Str) {
+  place = @cursor
+  @edit_innings(what, innings => scoring.set_batters(edit innings, place, batters))
+}
+
+fn App.swap_ends(edit self) {
+  pair = @selected_batters() else return
+  @set_batters(pair.swapped(), "Swapped ends in over {@cursor.over + 1}")
+}
+
+fn App.ask_for_batter(edit self, end: End) {
+  pair = @selected_batters() else return
+  @ask(:batter(pair, end))
+}
+
+fn App.put_batter(edit self, pair: Pair, end: End, player: Player) {
+  batters = if pair.has(player) { pair.swapped() } else { pair.replacing(pair.at(end), player) }
+  @set_batters(batters, "Put in {@book.game.player_name(@side, player)}")
+}
+
+fn App.put_bowler(edit self, from: Place, player: Player) {
+  was = Card.of(@book.game, @side)
+  what = "Gave over {from.over + 1} to {@book.game.player_name(other(@side), player)}"
+  @edit_innings(what, innings => scoring.set_bowler(edit innings, from, player))
+
+  // Even at the point of play, this may correct the balls that the over already has.
+  if @innings().entry_at(from) is not none { @before = was }
+}
+
+fn App.call_over(edit self) {
+  place = @cursor
+  if place.index == 0 or not (@is_at_play() or @innings().entry_at(place) is not none) {
+    return @warn("An over already ends here.")
+  }
+
+  @edit_innings("Ended over {place.over + 1}", innings => scoring.call_over(edit innings, place))
+}
+
+fn App.begin_ending(edit self) {
+  @go_to_play()
+  if @book.game.result() is not none { return @warn("The match is over.") }
+  if @book.game.finish(@side) is none { @mode = :ending } else { @end_innings(:finished) }
+}
+
+fn App.answer_ending(edit self, key: Key) {
+  match key {
+    :char('d') => @end_innings(:called_off)
+    :char('a') => @end_innings(:finished)
+    else => @mode = :ending
+  }
+}
+
+fn App.end_innings(edit self, ending: Ending) {
+  var game = copy @book.game
+  game.endings[@side] = ending
+  @commit(game, "Closed {game.team_name(@side)}'s innings")
+}
