@@ -3,20 +3,26 @@ import extra/tui { Key }
 import ./ball { End, Play, Player, Wicket }
 import ./book { Book, Label }
 import ./card { Card }
-import ./game { Ending, Game, Side, other }
+import ./game { Ending, Game, OverLimit, Side, Terms, other }
 import ./keypad { Keypad }
 import ./queries { Doubt, doubt_at, open_queries }
 import ./record { Innings, Pair, Place }
 import ./scoring
 import ./strike
 
-part changing, moving, picking, settling
+part changing, moving, picking, settling, teams
 
 // What a ball is being keyed for. It's undecided if the scorer just starts typing while looking
 // back, which could mean either a correction or that play has resumed.
 pub type Purpose = next_ball | amend | insert(Place) | undecided
 
-pub type Mode = browsing | keying(Purpose, Keypad) | placing(Play) | picking(Picker) | ending
+pub type Mode =
+  | browsing
+  | keying(Purpose, Keypad)
+  | placing(Play)
+  | picking(Picker)
+  | ending
+  | teams(Sheet)
 
 pub data Notice { text: Text = "", is_warning: Bool = false }
 
@@ -53,13 +59,14 @@ pub fn App.batters(self) -> Pair? {
 pub fn App.press(edit self, key: Key) {
   @notice = Notice {}
   mode = replace(edit @mode, :browsing)
-  if key is :escape and mode is not :browsing { return }
+  if key is :escape and mode is not :browsing | :teams(_) { return }
   match mode {
     :browsing => @browse(key)
     :keying(purpose, keypad) => @key_ball(purpose, keypad, key)
     :placing(play) => @place_ball(play, key)
     :picking(picker) => @pick(picker, key)
     :ending => @answer_ending(key)
+    :teams(sheet) => @edit_teams(sheet, key)
   }
 }
 
@@ -84,6 +91,7 @@ fn App.browse(edit self, key: Key) {
     :char('C') => @ask(:bowler(@cursor))
     :char('o') => @call_over()
     :char('e') => @begin_ending()
+    :char('t') => @open_teams()
     :char('g') => @go_to_next_query()
     :char('f') => @fix()
     :char('k') => @keep()

@@ -113,3 +113,22 @@ test "a whole match, with a correction to the first innings at tea" {
   type_keys(edit app, "4")
   expect marks(app) == "6 4 1" and app.notice.is_warning
 }
+
+test "the teams can be typed in, and the sides swapped after the toss" {
+  game = app_after("t40\r\rWoldd⌫\r\rAnn\r→Zoë↑↑↑ Nether End ↑ ⎋").book.game
+  expect game.terms.over_limit == 40
+  expect game.team_name(0) == "Nether End" and game.player_name(0, 1) == "Zoë"
+  expect game.team_name(1) == "Wold" and game.player_name(1, 0) == "Ann"
+}
+
+test "a change of name can be undone" { expect app_after("t↓↓Wold⎋u").book.game == Game {} }
+
+test "a side can be larger or smaller, but keeps whoever is in the book" {
+  expect app_after("t↓↓↓+").book.game.side_size(0) == 12
+  expect app_after("t↓↓↓" + "-".repeat(12)).book.game.side_size(0) == 2
+  expect app_after(".jt↓↓↓→---").book.game.side_size(1) == 10
+}
+
+test "the sheet refuses no overs at all, and a new toss once play has begun" {
+  expect app_after(each("t0⎋", "t99999999999999999999⎋", ".jt↓ ")).notice.is_warning
+}

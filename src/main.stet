@@ -10,6 +10,7 @@ import extra/term_ui as ui
 import extra/tui
 import ./app { App }
 import ./book { Book }
+import ./game { Game }
 import ./keeper { Trouble, Unopened }
 import ./view
 
@@ -77,6 +78,7 @@ fn run_on_screen(edit state: State, folder: Path) -> ui.Ending {
 fn score(folder: Path) -> u8 {
   _lock = keeper.claim_folder(folder)
   var state = State { app: App.new(keeper.load(folder) else Book.new()) }
+  if state.app.book.game == Game {} { state.app.open_teams() }
   state.save(folder)
   ending = run_on_screen(edit state, folder)
 

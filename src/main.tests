@@ -19,6 +19,7 @@ fn press(scorer: HostProcess, keys: Str, expected: Str) {
 fn open_match() -> HostProcess {
   scorer = start_command("wold", has_terminal: true)
   expect becomes_true(2s, () => screen(scorer).contains("First side"))
+  press(scorer, "\x1b", "Batting")  // A new match begins at the team sheets.
   scorer
 }
 

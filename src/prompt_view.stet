@@ -11,6 +11,7 @@ fn prompt_lines(app: App, card: Card, width: Size) -> List<Line> {
     :placing(play) =>
       ask("You're looking back. Where does {play.mark()} go?", placing_hints(app), width)
     :picking(picker) => picker_lines(app, picker, width)
+    :teams(sheet) => warning_lines(app, width) + hint_lines(team_hints(sheet), width)
     :ending => ask("How does the innings end?", ending_hints(app), width)
   }
 }
@@ -18,8 +19,12 @@ fn prompt_lines(app: App, card: Card, width: Size) -> List<Line> {
 // The cards highlight every change too, so a long list of them can be cut short.
 const most_notice_lines = 4
 
+fn warning_lines(app: App, width: Size) -> List<Line> {
+  if app.notice.is_warning { paragraph(app.notice.text, alarm, width) } else { [] }
+}
+
 fn notice_lines(app: App, card: Card, width: Size) -> List<Line> {
-  if app.notice.is_warning { return paragraph(app.notice.text, alarm, width) }
+  if app.notice.is_warning { return warning_lines(app, width) }
   before = app.before else return paragraph(app.notice.text, plain, width)
   phrases = changes(before, card)
   summary = if phrases.is_empty() { "No figure changed." } else { "Changed: {phrases.join("; ")}." }

@@ -1,15 +1,15 @@
 // The screen: the score, the two cards, the overs, and what the next key will do.
 import extra/tui { Frame, Run, Style }
-import ./app { App, Picker, Purpose, letter }
+import ./app { App, Field, Picker, Purpose, Sheet, field_text, letter, sheet_fields }
 import ./ball { Play, Player }
 import ./card { Card, Column, Row, batting_columns, bowling_columns, changes, fit }
-import ./game { other }
+import ./game { Side, other }
 import ./keypad { Hint, Keypad, hint }
 import ./queries { Doubt, doubt_at }
 import ./record { Pair, Place, balls_per_over }
 import ./strike
 
-part cards_view, overs_view, prompt_view, queries_view
+part cards_view, overs_view, prompt_view, queries_view, teams_view
 
 type Line = List<Run>
 
@@ -17,6 +17,7 @@ const plain = Style {}
 const strong = Style { bold: true }
 const muted = Style { dim: true }
 const heading = Style { color: :green, bold: true }
+const banner = Style { color: :green, reverse: true, bold: true }
 const key_style = Style { color: :cyan, bold: true }
 const selection = Style { reverse: true, bold: true }
 const changed = Style { color: :yellow }
@@ -34,13 +35,17 @@ pub fn draw(edit frame: Frame, app: App, trouble: Str = "") {
   card = Card.of(app.book.game, app.side)
   prompt =
     paragraph(trouble, Style { ..alarm, reverse: true }, width) + prompt_lines(app, card, width)
+  put_lines(edit frame, 0, height - prompt.size, prompt)
+  if app.mode is :teams(sheet) {
+    return draw_teams(edit frame, app, sheet, height - prompt.size)
+  }
+
   room = height - prompt.size - 2
   card_height = min(max(card.batting.size + 2, 13), room - 3)
 
   put_lines(edit frame, 0, 0, score_lines(app, card, width))
   draw_cards(edit frame, app, card, 2, card_height)
   put_lines(edit frame, 0, 2 + card_height, over_lines(app, width, room - card_height))
-  put_lines(edit frame, 0, height - prompt.size, prompt)
 }
 
 fn put_lines(edit frame: Frame, column: Int, row: Int, lines: [Line]) {
@@ -59,7 +64,6 @@ fn score_lines(app: App, card: Card, width: Size) -> List<Line> {
   limit = game.terms.over_limit.map(overs => " of {overs}") else ""
   score = " {game.team_name(app.side)}  {card.score}   overs {card.overs}{limit}"
   opponents = "  v {game.team_name(other(app.side))} "
-  banner = Style { color: :green, reverse: true, bold: true }
   gap = max(width - tui.display_width(score + opponents), 0)
   [[run(score + " ".repeat(gap) + opponents, banner)], [run(" {situation(app)}", strong)]]
 }
@@ -78,8 +82,8 @@ fn situation(app: App) -> Text {
   var text = "{game.team_name(1)} need {game.target() - game.figures(1).total} to win"
   if game.terms.over_limit is some(limit) {
     overs = game.innings[1].overs
-    balls = (limit - overs.size + 1) * balls_per_over - overs[overs.size - 1].balls()
-    text.add(" from {balls.with_noun("ball", "balls")}")
+    balls = i128(limit - overs.size + 1) * balls_per_over - overs[overs.size - 1].balls()
+    text.add(if balls == 1 { " from the last ball" } else { " from {balls} balls" })
   }
 
   text

@@ -72,3 +72,9 @@ test "the chase shows what's needed, and then the result" {
   expect screen_after("4jed1j").contains("Nether End need 4 to win from 119 balls")
   expect screen_after("4jed6j").contains("Nether End won by 10 wickets")
 }
+
+test "the team sheets show each player's letter" {
+  screen = screen_after("t↓↓→s")
+  expect screen.contains("Overs 20") and screen.contains("Team Nether Ends_")
+  expect screen.contains("j Yates")
+}

@@ -28,8 +28,8 @@ fn main() {
   :started(child) = exec.start("{program} wold", options) else panic("it didn't start")
   terminal = Exec.stream(child, :input) else panic("it has no terminal")
   var screen = tui.Pane.new(80, 24, 0)
-  wait_for(terminal, edit screen, "0-0")
-  terminal.add("4j".bytes)
+  wait_for(terminal, edit screen, "The teams")
+  terminal.add("\x1b4j".bytes)
   wait_for(terminal, edit screen, "4-0")
   terminal.add("q".bytes)
 
