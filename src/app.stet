@@ -23,6 +23,7 @@ pub type Mode =
   | picking(Picker)
   | ending
   | teams(Sheet)
+  | help
 
 pub data Notice { text: Text = "", is_warning: Bool = false }
 
@@ -67,6 +68,7 @@ pub fn App.press(edit self, key: Key) {
     :picking(picker) => @pick(picker, key)
     :ending => @answer_ending(key)
     :teams(sheet) => @edit_teams(sheet, key)
+    :help => {}
   }
 }
 
@@ -92,6 +94,7 @@ fn App.browse(edit self, key: Key) {
     :char('o') => @call_over()
     :char('e') => @begin_ending()
     :char('t') => @open_teams()
+    :char('?') => @mode = :help
     :char('g') => @go_to_next_query()
     :char('f') => @fix()
     :char('k') => @keep()

@@ -12,6 +12,7 @@ fn prompt_lines(app: App, card: Card, width: Size) -> List<Line> {
       ask("You're looking back. Where does {play.mark()} go?", placing_hints(app), width)
     :picking(picker) => picker_lines(app, picker, width)
     :teams(sheet) => warning_lines(app, width) + hint_lines(team_hints(sheet), width)
+    :help => hint_lines([hint("Any key", "back to the scorebook")], width)
     :ending => ask("How does the innings end?", ending_hints(app), width)
   }
 }
@@ -35,7 +36,7 @@ fn notice_lines(app: App, card: Card, width: Size) -> List<Line> {
 
 fn browsing_hints(app: App) -> List<Hint> {
   if app.is_at_play() {
-    return playing_hints(app) + [hint("←", "look back"), hint("u", "undo"), hint("q", "quit")]
+    return playing_hints(app) + [hint("←", "look back"), hint("u", "undo"), hint("?", "all keys")]
   }
 
   [
@@ -49,7 +50,7 @@ fn browsing_hints(app: App) -> List<Hint> {
 }
 
 fn playing_hints(app: App) -> List<Hint> {
-  if app.book.game.result() is not none { return [hint("Tab", "other innings")] }
+  if app.book.game.result() is not none { return [hint("Tab", "other innings"), hint("q", "quit")] }
   if app.book.game.finish(app.side) is not none { return [hint("e", "start the second innings")] }
   keypad_hints(app, :ready) + [hint("s", "swap ends"), hint("S/N", "batter"), hint("c", "bowler")]
 }

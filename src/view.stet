@@ -9,7 +9,7 @@ import ./queries { Doubt, doubt_at }
 import ./record { Pair, Place, balls_per_over }
 import ./strike
 
-part cards_view, overs_view, prompt_view, queries_view, teams_view
+part cards_view, help_view, overs_view, prompt_view, queries_view, teams_view
 
 type Line = List<Run>
 
@@ -36,6 +36,7 @@ pub fn draw(edit frame: Frame, app: App, trouble: Str = "") {
   prompt =
     paragraph(trouble, Style { ..alarm, reverse: true }, width) + prompt_lines(app, card, width)
   put_lines(edit frame, 0, height - prompt.size, prompt)
+  if app.mode is :help { return draw_help(edit frame, height - prompt.size) }
   if app.mode is :teams(sheet) {
     return draw_teams(edit frame, app, sheet, height - prompt.size)
   }

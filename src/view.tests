@@ -78,3 +78,8 @@ test "the team sheets show each player's letter" {
   expect screen.contains("Overs 20") and screen.contains("Team Nether Ends_")
   expect screen.contains("j Yates")
 }
+
+test "the help fits the screen, and the key that closes it records nothing" {
+  expect screen_after("?").contains("end the innings")
+  expect screen_after("?4") == screen_after("")
+}
