@@ -1,4 +1,4 @@
-import ./typing { app_after, marks, type_keys }
+import ./typing { app_after, marks, random_session, type_keys }
 
 test "the first ball of each opening over asks for its bowler" {
   expect app_after("4").mode is :picking(_) and marks(app_after("4")) == ""
@@ -131,4 +131,79 @@ test "a side can be larger or smaller, but keeps whoever is in the book" {
 
 test "the sheet refuses no overs at all, and a new toss once play has begun" {
   expect app_after(each("t0⎋", "t99999999999999999999⎋", ".jt↓ ")).notice.is_warning
+}
+
+test "whatever is typed, every change is counted for saving, and reads back" (seed: u64) {
+  app = random_session(seed, (before, after) => {
+    expect after.book == before.book or after.revision != before.revision
+    expect after.book.game.knows_every_player() and after.innings().has(after.cursor)
+  })
+
+  expect Book.from_json(app.book.to_json()) == app.book
+}
+
+test "whatever is typed, u takes back exactly the last change" (seed: u64) {
+  _ = random_session(seed, (before, after) => {
+    if after.book != before.book and not after.notice.text.starts_with("Undid") {
+      var undone = copy after
+      type_keys(edit undone, "⎋u")
+      expect undone.book.game == before.book.game
+    }
+  })
+}
+
+// This plays the innings through as a spectator would, and shares no rule with the program. It
+// returns the first place where something odd happens that the scorer hasn't vouched for.
+fn first_oddity(innings: Innings) -> Place? {
+  var ends = [innings.openers.striker, innings.openers.non_striker], out = List<Player>()
+  var gone: Player? = none
+  for number, over in innings.overs {
+    var legal = 0
+    for index, entry in over.entries {
+      now = [entry.batters.striker, entry.batters.non_striker]
+      fits = [0, 1].all(end => (now[end] == ends[end]) != (ends[end] == gone))
+      if now.any(batter => out.has(batter)) or (not fits and entry.in_spite_of is none) {
+        return Place { over: number, index }
+      }
+
+      play = entry.play
+      if play.kind is :hit | :bye | :leg_bye { legal += 1 }
+      gone = play.wicket.map(wicket => now[if wicket.end is :striker { 0 } else { 1 }])
+      if gone is some(batter) and play.wicket?.how != :retired { out.push(batter) }
+
+      ends = copy now
+      lengths = play.runs + if play.wicket?.how == :run_out { 1 } else { 0 }
+      if play.kind is not :penalty | :stoppage and lengths % 2 == 1 { ends.swap(0, 1) }
+    }
+
+    is_last = number == innings.overs.size - 1
+    if if is_last { legal >= 6 } else { legal != 6 and over.agreed_balls != legal } {
+      return Place { over: number, index: over.entries.size }
+    }
+
+    ends.swap(0, 1)
+  }
+
+  none
+}
+
+test "whatever is typed, anything odd in the record has a query" (seed: u64) {
+  _ = random_session(seed, (_, after) => {
+    if first_oddity(after.innings()) is some(place) {
+      expect after.queries().has((after.side, place))
+    }
+  })
+}
+
+test "whatever is typed, every query can be settled" (seed: u64) {
+  var app = random_session(seed, (_, _) => {})
+  type_keys(edit app, "⎋⌫⎋")
+  for _ in 0..300 {
+    if app.queries().is_empty() { break }
+    type_keys(edit app, "g")
+    type_keys(edit app, if app.doubt() is some(:miscounted(_)) { "k" } else { "f" })
+    if app.notice.is_warning { type_keys(edit app, "d") }
+  }
+
+  expect app.queries().is_empty()
 }

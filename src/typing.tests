@@ -1,4 +1,5 @@
 // Lets tests type at the interface, with one character for each key.
+import random
 import extra/tui { Key }
 import ./app { App }
 import ./book { Book }
@@ -55,5 +56,34 @@ pub fn village_app(keys: Str) -> App {
 
   var app = App.new(Book.new(played))
   type_keys(edit app, keys)
+  app
+}
+
+// Whole actions make a random session go deep, and single keys break into them.
+const gestures: List<Text> = [
+  ".", "1", "1", "2", "4", "......", "1.1.1.", "w.", "w1", "n4", "nb1", "l1", "p5", "xb", "xcb",
+  "x1rn", "wxsa", "rrs", "rbn", "←", "←←←", "↑", "↑↑", "→", "↓", "\t", "⎋", "\r", "\r1", "\r2",
+  "\rw.", "\rxb", "\rxrn", "i1", "I.", "ixl", "d", "dd", "g", "gf", "gk", "f", "k", "s", "Sc", "Nd",
+  "ca", "Cb", "o", "ea", "ed", "u", "uu", "U", "a", "b", "i", "n", "x", "S", "t↓↓↓-⎋", "t↓↓↓→+⎋",
+  "t↓ ⎋", "t⌫⌫3⎋",
+]
+
+// Types a random session, and calls `check` with the state before and after each key. The sides are
+// small, so that they're often all out.
+pub fn random_session(seed: u64, check: fn(App, App)) -> App {
+  var rng = random.new(seed), played = Game {}
+  for edit team in played.terms.teams { team.players.truncate(5) }
+
+  var app = App.new(Book.new(played))
+  for _ in 0..60 {
+    var keys = copy gestures[rng.below(gestures.size)]
+    if app.mode is :picking(_) { keys = "b" + keys }
+    for char in keys.chars {
+      before = copy app
+      app.press(key_for(char))
+      check(before, app)
+    }
+  }
+
   app
 }

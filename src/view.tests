@@ -1,4 +1,4 @@
-import ./typing { village_app }
+import ./typing { random_session, village_app }
 
 fn frame_of(app: App, size: (Int, Int) = (80, 24)) -> Frame {
   var frame = Frame.new(size)
@@ -82,4 +82,10 @@ test "the team sheets show each player's letter" {
 test "the help fits the screen, and the key that closes it records nothing" {
   expect screen_after("?").contains("end the innings")
   expect screen_after("?4") == screen_after("")
+}
+
+test "whatever is typed, the screen can be drawn" (seed: u64) {
+  set_time_limit(120s)
+  size = if seed % 2 == 0 { (80, 24) } else { (30, 8) }
+  _ = random_session(seed, (_, after) => { expect frame_of(after, size).rows == size.1 })
 }
