@@ -188,10 +188,10 @@ fn App.remove(edit self) {
     what = "Removed {entry.play.mark()} from over {place.over + 1}"
     @edit_innings(what, innings => scoring.remove(edit innings, place))
   } else if scoring.can_remove_over(@innings(), place.over) {
-    @edit_innings(
-      "Removed over {place.over + 1}",
-      innings => scoring.remove_over(edit innings, place.over),
-    )
+    what = "Removed over {place.over + 1}"
+
+    // allow(slow-guard): it counts the balls of one over.
+    @edit_innings(what, innings => scoring.remove_over(edit innings, place.over))
   } else {
     @warn("Move back to a ball to remove it.")
   }

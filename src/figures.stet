@@ -1,5 +1,6 @@
 // The batting and bowling figures, which are rebuilt from the record after every change.
 import ./ball { Player, Wicket }
+import ./laws
 import ./record { Entry, Innings, Over, balls_per_over }
 
 pub data Exit { wicket: Wicket, bowler: Player }
@@ -37,9 +38,84 @@ pub data Figures {
 }
 
 pub fn Figures.of(entries: [Entry]) -> Figures {
+  // The total has every run, and each is on the batting card once.
+  claim result.total == entries.sum(item => laws.runs_scored(item.play))
+  claim result.total == batters_runs(result.batting) + extras_runs(result.extras)
+  claim result.extras.byes == entries.sum(item => laws.byes(item.play))
+  claim result.extras.leg_byes == entries.sum(item => laws.leg_byes(item.play))
+  claim result.extras.wides == entries.sum(item => laws.wides(item.play))
+  claim result.extras.no_balls == entries.sum(item => laws.no_balls(item.play))
+
+  // Each player gets exactly what the Laws give them.
+  claim every player: Player {
+    runs_of(result.batting, player) == entries.sum(item => laws.runs_to(player, item))
+  }
+
+  claim every player: Player {
+    conceded_by(result.bowling, player) == entries.sum(item => laws.runs_against(player, item))
+  }
+
+  claim every player: Player {
+    wickets_of(result.bowling, player) == entries.count(item => laws.is_wicket_to(player, item))
+  }
+
+  // Whatever those rules say, no bowler pays for a bye, a leg bye or a penalty.
+  claim bowlers_runs(result.bowling)
+    == result.total - result.extras.byes - result.extras.leg_byes - result.extras.penalties
+
   var figures = Figures {}
-  for entry in entries { figures.add(entry) }
+  for at, entry in entries {
+    invariant figures.total == entries[..at].sum(item => laws.runs_scored(item.play))
+    invariant figures.total == batters_runs(figures.batting) + extras_runs(figures.extras)
+    invariant figures.extras.byes == entries[..at].sum(item => laws.byes(item.play))
+    invariant figures.extras.leg_byes == entries[..at].sum(item => laws.leg_byes(item.play))
+    invariant figures.extras.wides == entries[..at].sum(item => laws.wides(item.play))
+    invariant figures.extras.no_balls == entries[..at].sum(item => laws.no_balls(item.play))
+    invariant every player: Player {
+      runs_of(figures.batting, player) == entries[..at].sum(item => laws.runs_to(player, item))
+    }
+
+    invariant every player: Player {
+      conceded_by(figures.bowling, player)
+        == entries[..at].sum(item => laws.runs_against(player, item))
+    }
+
+    invariant every player: Player {
+      wickets_of(figures.bowling, player)
+        == entries[..at].count(item => laws.is_wicket_to(player, item))
+    }
+
+    invariant bowlers_runs(figures.bowling)
+      == figures.total - figures.extras.byes - figures.extras.leg_byes - figures.extras.penalties
+
+    figures.add(entry)
+  }
+
   figures
+}
+
+spec fn runs_of(batting: Map<Player, Batting>, player: Player) -> Int {
+  batting.get(player)?.runs else 0
+}
+
+spec fn conceded_by(bowling: Map<Player, Bowling>, player: Player) -> Int {
+  bowling.get(player)?.runs else 0
+}
+
+spec fn wickets_of(bowling: Map<Player, Bowling>, player: Player) -> Int {
+  bowling.get(player)?.wickets else 0
+}
+
+spec fn batters_runs(batting: Map<Player, Batting>) -> Int {
+  batting.values().sum(line => line.runs)
+}
+
+spec fn bowlers_runs(bowling: Map<Player, Bowling>) -> Int {
+  bowling.values().sum(line => line.runs)
+}
+
+spec fn extras_runs(extras: Extras) -> Int {
+  extras.byes + extras.leg_byes + extras.wides + extras.no_balls + extras.penalties
 }
 
 fn Figures.add(edit self, entry: Entry) {
@@ -59,6 +135,11 @@ fn Figures.add(edit self, entry: Entry) {
 }
 
 fn credit_batters(edit batting: Map<Player, Batting>, entry: Entry) {
+  claim batters_runs(batting) == batters_runs(old batting) + laws.off_the_bat(entry.play)
+  claim every player: Player {
+    runs_of(batting, player) == runs_of(old batting, player) + laws.runs_to(player, entry)
+  }
+
   play = entry.play
   edit striker = batting.get_or_insert(entry.batters.striker, Batting {})
   striker.runs += play.credit().batter
@@ -66,17 +147,41 @@ fn credit_batters(edit batting: Map<Player, Batting>, entry: Entry) {
   if play.is_boundary(4) { striker.fours += 1 }
   if play.is_boundary(6) { striker.sixes += 1 }
 
-  for batter in [entry.batters.striker, entry.batters.non_striker] {
-    edit line = batting.get_or_insert(batter, Batting {})
-    if play.wicket is some(wicket) and entry.departed() == batter {
-      line.exit = Exit { wicket, bowler: entry.bowler }
-    } else if line.exit?.wicket.how == :retired {
-      line.exit = none  // The batter has come back.
-    }
+  note_exit(edit batting, entry.batters.striker, entry)
+  note_exit(edit batting, entry.batters.non_striker, entry)
+}
+
+fn note_exit(edit batting: Map<Player, Batting>, batter: Player, entry: Entry) {
+  claim batters_runs(batting) == batters_runs(old batting)
+  claim every player: Player { runs_of(batting, player) == runs_of(old batting, player) }
+
+  edit line = batting.get_or_insert(batter, Batting {})
+  if entry.play.wicket is some(wicket) and entry.departed() == batter {
+    line.exit = Exit { wicket, bowler: entry.bowler }
+  } else if line.exit?.wicket.how == :retired {
+    line.exit = none  // The batter has come back.
   }
 }
 
 fn credit_bowler(edit bowling: Map<Player, Bowling>, entry: Entry) {
+  claim bowlers_runs(bowling) == bowlers_runs(old bowling) + laws.runs_against(entry.bowler, entry)
+  claim every player: Player {
+    conceded_by(bowling, player)
+      == conceded_by(old bowling, player) + laws.runs_against(player, entry)
+  }
+
+  claim every player: Player {
+    wickets_of(bowling, player)
+      == wickets_of(old bowling, player) + if laws.is_wicket_to(player, entry) { 1 } else { 0 }
+  }
+
+  // A run out is never the bowler's wicket.
+  claim every player: Player {
+    if entry.play.wicket?.how == :run_out {
+      wickets_of(bowling, player) == wickets_of(old bowling, player)
+    }
+  }
+
   if not entry.play.kind.is_delivery { return }
   credit = entry.play.credit()
   edit line = bowling.get_or_insert(entry.bowler, Bowling {})

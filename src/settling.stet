@@ -55,6 +55,8 @@ fn App.fix(edit self) {
     }
 
     what = "Reopened over {place.over + 1}"
+
+    // allow(slow-guard): it counts the balls of one over.
     return @edit_innings(what, innings => scoring.remove_over(edit innings, place.over + 1))
   }
 

@@ -1,0 +1,45 @@
+// What the Laws of Cricket say about crediting a ball, for the claims. It's written apart from the
+// code that it checks, and must stay so: it uses none of that code's tables or functions.
+import ./ball { Play, Player }
+import ./record { Entry }
+
+pub spec fn counts_in_over(play: Play) -> Bool { play.kind is :hit | :bye | :leg_bye }
+
+pub spec fn off_the_bat(play: Play) -> Int {
+  if play.kind is :hit | :no_ball { play.runs } else { 0 }
+}
+
+pub spec fn byes(play: Play) -> Int {
+  if play.kind is :bye | :no_ball_bye { play.runs } else { 0 }
+}
+
+pub spec fn leg_byes(play: Play) -> Int {
+  if play.kind is :leg_bye | :no_ball_leg_bye { play.runs } else { 0 }
+}
+
+pub spec fn wides(play: Play) -> Int {
+  if play.kind is :wide { 1 + play.runs } else { 0 }
+}
+
+pub spec fn no_balls(play: Play) -> Int {
+  if play.kind is :no_ball | :no_ball_bye | :no_ball_leg_bye { 1 } else { 0 }
+}
+
+pub spec fn runs_scored(play: Play) -> Int {
+  play.runs + no_balls(play) + if play.kind is :wide { 1 } else { 0 }
+}
+
+pub spec fn runs_to(batter: Player, entry: Entry) -> Int {
+  if entry.batters.striker == batter { off_the_bat(entry.play) } else { 0 }
+}
+
+pub spec fn runs_against(bowler: Player, entry: Entry) -> Int {
+  play = entry.play
+  if entry.bowler == bowler { off_the_bat(play) + wides(play) + no_balls(play) } else { 0 }
+}
+
+pub spec fn is_wicket_to(bowler: Player, entry: Entry) -> Bool {
+  entry.bowler == bowler
+    and entry.play.wicket is some(wicket)
+    and wicket.how is :bowled | :caught | :lbw | :stumped | :hit_wicket
+}
