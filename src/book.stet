@@ -8,12 +8,23 @@ import ./record { Choice, Innings, Over, Pair, Place }
 data InningsPatch { openers: Pair, choice: Choice?, start: Size, end: Size, overs: List<Over> }
 
 fn InningsPatch.between(from: Innings, to: Innings) -> InningsPatch {
+  claim result.start <= result.end <= from.overs.size
+  claim from.overs[..result.start] + result.overs + from.overs[result.end..] == to.overs
+  claim result.openers == to.openers and result.choice == to.choice
+
   shorter = min(from.overs.size, to.overs.size)
   var start = 0
-  while start < shorter and from.overs[start] == to.overs[start] { start += 1 }
+  while start < shorter and from.overs[start] == to.overs[start] {
+    invariant 0 <= start <= shorter and from.overs[..start] == to.overs[..start]
+
+    start += 1
+  }
 
   var end = from.overs.size, to_end = to.overs.size
   while end > start and to_end > start and from.overs[end - 1] == to.overs[to_end - 1] {
+    invariant start <= end <= from.overs.size and start <= to_end <= to.overs.size
+    invariant from.overs[end..] == to.overs[to_end..]
+
     end -= 1
     to_end -= 1
   }
@@ -40,6 +51,8 @@ fn patched_innings(innings: Innings, changes: InningsPatch?) -> Innings? {
 data Patch { terms: Terms?, first: InningsPatch?, second: InningsPatch?, endings: [Ending?; 2] }
 
 fn Patch.between(from: Game, to: Game) -> Patch {
+  claim patched(from, result) == some(to)
+
   Patch {
     terms: if from.terms == to.terms { none } else { to.terms },
     first: changes_between(from.innings[0], to.innings[0]),
@@ -49,6 +62,8 @@ fn Patch.between(from: Game, to: Game) -> Patch {
 }
 
 fn changes_between(from: Innings, to: Innings) -> InningsPatch? {
+  claim patched_innings(from, result) == some(to)
+
   if from == to { none } else { InningsPatch.between(from, to) }
 }
 
@@ -72,16 +87,45 @@ pub type Book { pub readonly game: Game, to_undo: List<Step>, to_redo: List<Step
 
 pub fn Book.new(game: Game = Game {}) -> Book { Book { game, to_undo: [], to_redo: [] } }
 
+// `steps` is `earlier` with one more step, which turns the match `now` into `was`.
+spec fn leads_back(steps: [Step], now: Game, earlier: [Step], was: Game) -> Bool {
+  steps.size == earlier.size + 1
+    and steps[..earlier.size] == earlier
+    and patched(now, steps[earlier.size].patch) == some(was)
+}
+
 pub fn Book.change(edit self, game: Game, label: Label) {
+  claim @game == game and leads_back(@to_undo, @game, old @to_undo, old @game)
+
   @to_undo.push(Step { label, patch: Patch.between(game, @game) })
   @to_redo.clear()
   @game = game
 }
 
 // Returns none if there's nothing to undo.
-pub fn Book.undo(edit self) -> Label? { take_step(edit @game, edit @to_undo, edit @to_redo) }
+pub fn Book.undo(edit self) -> Label? {
+  claim (result is none) == (old @to_undo).is_empty()
+  claim if result is none {
+    self == old self
+  } else {
+    leads_back(old @to_undo, old @game, @to_undo, @game)
+      and leads_back(@to_redo, @game, old @to_redo, old @game)
+  }
 
-pub fn Book.redo(edit self) -> Label? { take_step(edit @game, edit @to_redo, edit @to_undo) }
+  take_step(edit @game, edit @to_undo, edit @to_redo)
+}
+
+pub fn Book.redo(edit self) -> Label? {
+  claim (result is none) == (old @to_redo).is_empty()
+  claim if result is none {
+    self == old self
+  } else {
+    leads_back(old @to_redo, old @game, @to_redo, @game)
+      and leads_back(@to_undo, @game, old @to_undo, old @game)
+  }
+
+  take_step(edit @game, edit @to_redo, edit @to_undo)
+}
 
 fn take_step(edit game: Game, edit ahead: List<Step>, edit behind: List<Step>) -> Label? {
   step = try ahead.pop()

@@ -1,9 +1,11 @@
 // What the Laws of Cricket say about crediting a ball, for the claims. It's written apart from the
 // code that it checks, and must stay so: it uses none of that code's tables or functions.
 import ./ball { Play, Player }
-import ./record { Entry }
+import ./record { Entry, Over }
 
 pub spec fn counts_in_over(play: Play) -> Bool { play.kind is :hit | :bye | :leg_bye }
+
+pub spec fn balls_in(over: Over) -> Int { over.entries.count(entry => counts_in_over(entry.play)) }
 
 pub spec fn off_the_bat(play: Play) -> Int {
   if play.kind is :hit | :no_ball { play.runs } else { 0 }

@@ -1,5 +1,6 @@
 // The places where the record doesn't add up, which only the scorer can settle.
 import ./ball { Player }
+import ./laws
 import ./record { Innings, Pair, Place }
 import ./strike { crease_at, follows_from, is_out }
 
@@ -23,6 +24,14 @@ fn returning_after_dismissal(innings: Innings, place: Place, batters: Pair) -> P
 
 pub fn doubt_at(innings: Innings, place: Place) -> Doubt? {
   require innings.has(place)
+
+  // An over that has ended is queried unless it has six legal balls, or as many as were agreed.
+  claim if place.over < innings.overs.size - 1
+      and place.index == innings.overs[place.over].entries.size {
+    over = innings.overs[place.over]
+    balls = laws.balls_in(over)
+    (result is none) == (balls == 6 or (over.agreed_balls is some(agreed) and agreed == balls))
+  }
 
   entry = innings.entry_at(place) else {
     over = innings.overs[place.over]

@@ -1,6 +1,7 @@
 // The record of an innings. It holds only what the scorer saw, and every figure is worked out from
 // it. Each entry names its own batters and bowler, so correcting one can't silently change another.
 import ./ball { End, Play, Player }
+import ./laws
 
 pub const balls_per_over = 6
 
@@ -46,7 +47,11 @@ pub data Over {
   agreed_balls: Size? = none,
 }
 
-pub fn Over.balls(self) -> Size { @entries.count(entry => entry.play.kind.is_legal) }
+pub fn Over.balls(self) -> Size {
+  claim result == laws.balls_in(self)
+
+  @entries.count(entry => entry.play.kind.is_legal)
+}
 
 pub fn Over.is_complete(self) -> Bool { @balls() == balls_per_over or @agreed_balls == @balls() }
 

@@ -1,14 +1,42 @@
 // The changes that the scorer can make to an innings.
 import ./ball { End, Play, Player, Wicket }
 import ./record { Choice, Crease, Entry, Innings, Over, Pair, Place, balls_per_over }
+import ./laws
 import ./queries { doubt_at }
 import ./strike { batters_at, bowler_at, crease_at, expected_batters, follows_from }
 
 pub type Refusal = no_batter | no_bowler
 
+// Any over that has been added is empty.
+spec fn other_overs_are_kept(was: Innings, now: Innings, changed: Int) -> Bool {
+  now.overs.size >= was.overs.size
+    and (every at in 0..was.overs.size { at == changed or now.overs[at] == was.overs[at] })
+    and (every at in was.overs.size..now.overs.size { now.overs[at].entries.is_empty() })
+}
+
 // Adds a ball before the one at `place`. At the end of the innings, that records the next ball.
 pub fn insert(edit innings: Innings, place: Place, play: Play, side_size: Size) {
   require innings.has(place)
+
+  claim if fails { innings == old innings }
+  claim if succeeds {
+    was = (old innings).overs[place.over].entries
+    now = innings.overs[place.over].entries
+    now.size == was.size + 1
+      and now[place.index].play == play
+      and now[..place.index] == was[..place.index]
+      and now[place.index + 1..] == was[place.index..]
+  }
+
+  claim other_overs_are_kept(old innings, innings, place.over)
+
+  // The over in progress ends at its sixth legal ball, and so never at a wide or a no-ball.
+  claim if succeeds and place.over == (old innings).overs.size - 1 {
+    balls = laws.balls_in((old innings).overs[place.over])
+      + if laws.counts_in_over(play) { 1 } else { 0 }
+    laws.balls_in(innings.overs[place.over]) == balls
+      and innings.overs.size == (old innings).overs.size + if balls >= 6 { 1 } else { 0 }
+  }
 
   is_next_ball = place == innings.end()
   batters = if is_next_ball {
@@ -36,12 +64,29 @@ pub fn insert(edit innings: Innings, place: Place, play: Play, side_size: Size) 
 pub fn amend(edit innings: Innings, place: Place, play: Play) {
   require innings.entry_at(place) is not none
 
+  claim {
+    was = (old innings).overs[place.over].entries
+    now = innings.overs[place.over].entries
+    now.size == was.size and every at in 0..was.size {
+      now[at] == if at == place.index { Entry { ..was[at], play } } else { was[at] }
+    }
+  }
+
+  claim other_overs_are_kept(old innings, innings, place.over)
+
   innings.overs[place.over].entries[place.index].play = play
   close_full_over(edit innings.overs)
 }
 
 pub fn remove(edit innings: Innings, place: Place) {
   require innings.entry_at(place) is not none
+
+  claim {
+    was = (old innings).overs[place.over].entries
+    innings.overs[place.over].entries == was[..place.index] + was[place.index + 1..]
+  }
+
+  claim other_overs_are_kept(old innings, innings, place.over)
 
   _ = innings.overs[place.over].entries.remove(place.index)
 }
