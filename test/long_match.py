@@ -1,0 +1,70 @@
+#!/usr/bin/env python3
+"""Scores two innings of 100 overs on the built program, which is killed at tea and restarted."""
+import fcntl
+import os
+import pty
+import select
+import struct
+import subprocess
+import termios
+import time
+
+ESC, UP, ENTER = "\x1b", "\x1b[A", "\r"
+
+# Six balls, a wide and a no-ball, for 14 runs, of which 12 count against the bowler.
+OVER = "41w..l2n23."
+
+
+class Scorer:
+    def __init__(self):
+        self.keyboard, terminal = pty.openpty()
+        fcntl.ioctl(terminal, termios.TIOCSWINSZ, struct.pack("4H", 24, 80, 0, 0))
+        command = [os.environ["PROGRAM"], "match"]
+        self.program = subprocess.Popen(command, stdin=terminal, stdout=terminal)
+        os.close(terminal)
+        screen = b""
+        while b"First" not in screen:
+            screen += os.read(self.keyboard, 65536)
+
+    def press(self, keys, expected):
+        """Types the keys, and waits until the saved scorecard has the text."""
+        os.write(self.keyboard, keys.encode())
+        deadline = time.monotonic() + 60
+        while expected not in scorecard():
+            assert time.monotonic() < deadline, f"no {expected!r} in\n{scorecard()}"
+            while select.select([self.keyboard], [], [], 0.002)[0]:
+                os.read(self.keyboard, 65536)
+
+    def score_innings(self, side):
+        for over in range(1, 101):
+            bowler = {1: "j", 2: "k"}.get(over, "")
+            self.press(OVER[0] + bowler + OVER[1:], f"{side} side {14 * over}-0 (overs {over})")
+
+    def kill(self):
+        self.program.kill()
+        self.program.wait()
+
+
+def scorecard():
+    with open("match/scorecard.txt") as file:
+        return file.read()
+
+
+scorer = Scorer()
+try:
+    scorer.press(ESC, "First side 0-0")
+    scorer.score_innings("First")
+    scorer.kill()
+
+    # The four that began the sixth over was really leg byes.
+    scorer = Scorer()
+    scorer.press(UP * 95 + ENTER + "l4", "404 (lb 204, wd 100, nb 100)")
+    assert "Player 11      50   0  596" in scorecard(), scorecard()
+    scorer.press("ed", "First side 1400-0 dec")
+    scorer.score_innings("Second")
+
+    started = time.monotonic()
+    scorer.press("1", "Second side won by 10 wickets")
+    print(f"the last ball took {time.monotonic() - started:.3f} s")
+finally:
+    scorer.kill()
