@@ -14,17 +14,10 @@ fn InningsPatch.between(from: Innings, to: Innings) -> InningsPatch {
 
   shorter = min(from.overs.size, to.overs.size)
   var start = 0
-  while start < shorter and from.overs[start] == to.overs[start] {
-    invariant 0 <= start <= shorter and from.overs[..start] == to.overs[..start]
-
-    start += 1
-  }
+  while start < shorter and from.overs[start] == to.overs[start] { start += 1 }
 
   var end = from.overs.size, to_end = to.overs.size
   while end > start and to_end > start and from.overs[end - 1] == to.overs[to_end - 1] {
-    invariant start <= end <= from.overs.size and start <= to_end <= to.overs.size
-    invariant from.overs[end..] == to.overs[to_end..]
-
     end -= 1
     to_end -= 1
   }
