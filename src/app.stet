@@ -173,6 +173,9 @@ fn App.insert(edit self, take game: Game, place: Place, play: Play) {
 
   verb = if @is_at_play() { "Recorded" } else { "Inserted" }
   @commit(game, "{verb} {play.mark()} in over {place.over + 1}")
+  if play.wicket?.how == :run_out and @is_at_play() and @book.game.finish(@side) is none {
+    @notice.text.add(" Check who's on strike: s swaps the ends.")
+  }
 }
 
 fn App.amend(edit self, play: Play) {

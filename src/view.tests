@@ -89,3 +89,7 @@ test "whatever is typed, the screen can be drawn" (seed: u64) {
   size = if seed % 2 == 0 { (80, 24) } else { (30, 8) }
   _ = random_session(seed, (_, after) => { expect frame_of(after, size).rows == size.1 })
 }
+
+test "after a run out, the scorer is asked to check the ends" {
+  expect screen_after(".jxrs").contains("Check who's on strike")
+}
