@@ -11,3 +11,20 @@
 4. Wides and no-balls don't advance the over.
 5. Correcting one ball never changes another behind my back. If it casts doubt on who faced a later ball, or leaves an over short or long, I'm shown where, until I settle it.
 6. Any change can be undone, and that puts the book back exactly as it was.
+
+## Other rules
+- One ball can have up to nine runs hit or run, since that's one key. A 4 or a 6 off the bat is a boundary unless it's keyed as all run, or has a wicket.
+- A no-ball is a ball faced, and a wide isn't. The columns wd and nb count runs.
+- Penalty runs go to the batting side. To award them to the fielding side, insert them in its innings once that has begun.
+- The next batter on the team sheet comes in unless another is chosen. One who retired not out comes back after all the rest.
+- A batter who is run out is taken to have crossed on the run that failed. The fielder isn't recorded.
+- The bowler of two overs ago carries on unless another is chosen. The program asks if there's none, or if that would be two overs running, but it allows any choice.
+- An over that the umpire miscounted counts as one over once it's kept, and can be a maiden. Until then the bowler has just its balls. An over that two bowlers shared is nobody's maiden.
+- Keeping a query holds only for the same facts: five balls agreed doesn't excuse four. A batter who is out can't be kept at the crease.
+- `f` also stops at a ball whose batters were set by hand. On a wicket it changes who was bowled, caught and so on, but not who was run out or retired.
+- "Over 6, ball 3" counts everything that's written in the over, including wides.
+- A ball that's keyed while looking back changes nothing until the scorer says where it goes.
+- The next ball is refused once a side is all out, its overs are up or the target is reached. `i` still inserts one if there's anyone to face it.
+- A win by wickets counts those in hand at the winning run. A second innings that's ended early is a draw, unless the scorer says that nobody else can bat.
+- The scorecard says that it's provisional while a query is open.
+- If the book can't be saved, scoring goes on under a warning, and saving is tried every second. `q` is refused meanwhile, and Ctrl-C prints the book and exits with 1.
