@@ -9,7 +9,7 @@
 2. Every run is credited once, to the right batter or kind of extra, and byes and leg byes never count against the bowler.
 3. A run out is never the bowler's wicket.
 4. Wides and no-balls don't advance the over.
-5. Correcting one ball never changes another behind my back. If it casts doubt on who faced a later ball, or leaves an over short or long, I'm shown where, until I settle it.
+5. Correcting one ball never changes another behind my back. If it casts doubt on who faced a later ball, or leaves an over short or long, I'm shown where, until I settle it. That goes for the batters whom I've chosen for the next ball too, though they haven't faced yet.
 6. Any change can be undone, and that puts the book back exactly as it was.
 
 ## Other rules
@@ -21,6 +21,7 @@
 - The bowler of two overs ago carries on unless another is chosen. The program asks if there's none, or if that would be two overs running, but it allows any choice.
 - An over that the umpire miscounted counts as one over once it's kept, and can be a maiden. Until then the bowler has just its balls. An over that two bowlers shared is nobody's maiden.
 - Keeping a query holds only for the same facts: five balls agreed doesn't excuse four. A batter who is out can't be kept at the crease.
+- If the next ball is keyed while its chosen batters are in doubt, it goes to them, and the query moves to that ball. A choice can't keep a side from being all out.
 - `f` also stops at a ball whose batters were set by hand. On a wicket it changes who was bowled, caught and so on, but not who was run out or retired.
 - "Over 6, ball 3" counts everything that's written in the over, including wides.
 - A ball that's keyed while looking back changes nothing until the scorer says where it goes.

@@ -87,6 +87,48 @@ test "the scorer can swap the batters, and send in anyone who isn't out" {
   expect app_after("xbjSah").batters() == Pair { striker: 7, non_striker: 1 }
 }
 
+// Player 7 is sent in after a wicket, which then turns out to have been a run out.
+const sent_in = "1j1xbSg←\rxrs"
+
+test "a batter who was sent in stays in through a correction, which is queried" {
+  app = app_after(sent_in)
+  expect app.is_at_play() and app.doubt() == :wrong_batters
+  expect app.batters() == Pair { striker: 6, non_striker: 1 }
+  expect app_after(sent_in + "k").batters() == Pair { striker: 6, non_striker: 1 }
+  expect app_after(sent_in + "f").batters() == Pair { striker: 1, non_striker: 6 }
+  expect app_after(sent_in + each("k", "f", "s")).queries().is_empty()
+}
+
+test "a correction that leaves the same vacancy doesn't query the batter who was sent in" {
+  app = app_after("1j1xbSg←\rxl⎋")
+  expect app.batters() == Pair { striker: 6, non_striker: 1 } and app.queries().is_empty()
+}
+
+test "a query about the next ball's batters stays with that ball once it's bowled" {
+  app = app_after(sent_in + "4.")
+  expect app.book.game.figures(0).batting[6].runs == 4
+  expect app.queries() == [(0, Place { over: 0, index: 3 })]
+  expect app_after(sent_in + "k4.").queries().is_empty()
+}
+
+test "a batter who was sent in for a wicket that never fell is queried" {
+  start = "1j1xbSg←" + each("d", "\r.")
+  expect app_after(start).doubt() == :wrong_batters
+  expect app_after(start + "f").batters() == Pair { striker: 0, non_striker: 1 }
+}
+
+test "a batter who was chosen for the next ball can't be kept there once out" {
+  start = ".js←\rxb"
+  expect app_after(start + each("", "k")).doubt() == :already_out(0)
+  expect app_after(start + "f").batters() == Pair { striker: 2, non_striker: 1 }
+}
+
+test "a choice of batters doesn't keep a side from being all out" {
+  start = "t↓↓↓" + "-".repeat(9) + "⎋.js←\rxb"
+  expect marks(app_after(start + "4")) == "W" and app_after(start).book.game.finish(0) == :all_out
+  expect app_after(start + "f").queries().is_empty()
+}
+
 test "swapping the batters on an earlier ball puts the next in doubt" {
   app = app_after(".j..←←s")
   expect app.cursor.index == 2 and app.doubt() == :wrong_batters

@@ -1,7 +1,7 @@
 // The places where the record doesn't add up, which only the scorer can settle.
 import ./ball { Player }
 import ./laws
-import ./record { Innings, Pair, Place }
+import ./record { Crease, Innings, Pair, Place }
 import ./strike { crease_at, follows_from, is_out }
 
 pub type Doubt =
@@ -34,21 +34,25 @@ pub fn doubt_at(innings: Innings, place: Place) -> Doubt? {
   }
 
   entry = innings.entry_at(place) else {
+    if place == innings.end() {
+      choice = try innings.choice
+      return doubt_about(innings, place, choice.batters, choice.in_spite_of)
+    }
+
     over = innings.overs[place.over]
-    if place == innings.end() or over.is_complete() { return none }
-    return :miscounted(over.balls())
+    return if over.is_complete() { none } else { :miscounted(over.balls()) }
   }
 
-  if returning_after_dismissal(innings, place, entry.batters) is some(batter) {
+  doubt_about(innings, place, entry.batters, entry.in_spite_of)
+}
+
+fn doubt_about(innings: Innings, place: Place, batters: Pair, in_spite_of: Crease?) -> Doubt? {
+  if returning_after_dismissal(innings, place, batters) is some(batter) {
     return :already_out(batter)
   }
 
   crease = crease_at(innings, place)
-  if follows_from(entry.batters, crease) or entry.in_spite_of == crease {
-    none
-  } else {
-    :wrong_batters
-  }
+  if follows_from(batters, crease) or in_spite_of == crease { none } else { :wrong_batters }
 }
 
 // Returns the queries in the order of play.

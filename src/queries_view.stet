@@ -23,7 +23,13 @@ fn doubt_text(app: App, doubt: Doubt) -> Text {
     :wrong_batters => {
       pair = expected_pair(app) else return "The side was all out before this ball."
       (striker, partner) = (batter_name(app, pair.striker), batter_name(app, pair.non_striker))
-      "Who faced this? The ball before leaves {striker} on strike, with {partner}."
+      question = if app.cursor == app.innings().end() {
+        "Who faces next?"
+      } else {
+        "Who faced this?"
+      }
+
+      "{question} The ball before leaves {striker} on strike, with {partner}."
     }
   }
 }
@@ -42,7 +48,10 @@ fn settling_hints(app: App, doubt: Doubt) -> List<Hint> {
     return hints
   }
 
-  if expected_pair(app) is some(pair) {
+  if app.cursor == app.innings().end() {
+    outcome = expected_pair(app).map(pair => "{batter_name(app, pair.striker)} faces")
+    hints.push(hint("f", "fix: {outcome else "the side is all out"}"))
+  } else if expected_pair(app) is some(pair) {
     is_wicket = app.innings().entry_at(app.cursor)?.play.wicket is not none
     caution = if is_wicket { " (check who's out)" } else { "" }
     hints.push(hint("f", "fix: {batter_name(app, pair.striker)} faced, and follow on{caution}"))

@@ -55,7 +55,8 @@ pub fn Over.balls(self) -> Size {
 
 pub fn Over.is_complete(self) -> Bool { @balls() == balls_per_over or @agreed_balls == @balls() }
 
-// The scorer's choice of batters for the next ball. It lapses if a correction changes the crease.
+// The scorer's choice of batters for the next ball, and the crease as it was then. As with an
+// entry, a correction can put it in doubt, but never changes it.
 pub data Choice { batters: Pair, in_spite_of: Crease }
 
 // The last over is the one in progress, even if it has no balls yet.

@@ -53,6 +53,11 @@ pub fn insert(edit innings: Innings, place: Place, play: Play, side_size: Size) 
 
   vouch_for(edit entry, crease_at(innings, place))
 
+  // Bowling the ball doesn't settle a query about the batters who were chosen for it.
+  if is_next_ball and entry.in_spite_of is not none and innings.choice is some(choice) {
+    entry.in_spite_of = choice.in_spite_of
+  }
+
   edit over = innings.overs[place.over]
   over.entries.insert(place.index, entry)
   over.bowler = over.bowler else entry.bowler
@@ -109,6 +114,11 @@ pub fn keep(edit innings: Innings, place: Place) {
   require innings.has(place)
 
   crease = crease_at(innings, place)
+  if place == innings.end() {
+    if edit innings.choice is some(choice) { choice.in_spite_of = crease }
+    return
+  }
+
   edit over = innings.overs[place.over]
   if place.index < over.entries.size {
     vouch_for(edit over.entries[place.index], crease)
@@ -136,6 +146,18 @@ pub fn follow_on(edit innings: Innings, from: Place, side_size: Size) -> Int {
   }
 
   changed
+}
+
+// Settles a query about the next ball by putting the batters where the last one left them. One who
+// was sent in still fills a vacancy, if there is one.
+pub fn fix_choice(edit innings: Innings, side_size: Size) {
+  crease = crease_at(innings, innings.end())
+  expected = expected_batters(innings, innings.end(), side_size)
+  innings.choice = if crease.departed is not none and expected is some(batters) {
+    Choice { batters, in_spite_of: crease }
+  } else {
+    none
+  }
 }
 
 fn put_batters(edit innings: Innings, place: Place, batters: Pair) {

@@ -60,6 +60,12 @@ fn App.fix(edit self) {
     return @edit_innings(what, innings => scoring.remove_over(edit innings, place.over + 1))
   }
 
+  if place == @innings().end() {
+    side_size = @book.game.side_size(@side)
+    what = "Changed the batters for the next ball"
+    return @edit_innings(what, innings => scoring.fix_choice(edit innings, side_size))
+  }
+
   var game = copy @book.game
   changed = scoring.follow_on(edit game.innings[@side], place, game.side_size(@side))
   if changed == 0 {

@@ -51,13 +51,13 @@ pub fn waiting_batters(at_crease: Pair, earlier: [Entry], side_size: Size) -> Li
 }
 
 // Returns who should be batting, or none if the side is all out. A vacancy goes to one of the pair
-// that's recorded next if it can, and otherwise to the next on the team sheet.
+// that's recorded or chosen next if it can, and otherwise to the next on the team sheet.
 pub fn expected_batters(innings: Innings, place: Place, side_size: Size) -> Pair? {
   crease = crease_at(innings, place)
   gone = crease.departed else return crease.batters
   earlier = innings.entries_before(place)
   waiting = waiting_batters(crease.batters, earlier, side_size)
-  recorded = innings.entries().get(earlier.size)?.batters
+  recorded = innings.entries().get(earlier.size)?.batters else innings.choice?.batters
   newcomer =
     waiting.first_where(player => recorded is some(pair) and pair.has(player)) else waiting.first()
   if newcomer is some(player) { return crease.batters.replacing(gone, player) }
@@ -69,13 +69,8 @@ pub fn expected_batters(innings: Innings, place: Place, side_size: Size) -> Pair
 // Returns who is recorded at this place, or who would be if a ball were added there.
 pub fn batters_at(innings: Innings, place: Place, side_size: Size) -> Pair? {
   if innings.entry_at(place) is some(entry) { return entry.batters }
-  if place == innings.end()
-      and innings.choice is some(choice)
-      and choice.in_spite_of == crease_at(innings, place) {
-    return choice.batters
-  }
-
-  expected_batters(innings, place, side_size)
+  expected = try expected_batters(innings, place, side_size)
+  if place == innings.end() and innings.choice is some(choice) { choice.batters } else { expected }
 }
 
 // Unless the scorer says otherwise, a bowler carries on from the same end.

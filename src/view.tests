@@ -63,6 +63,13 @@ test "a query is marked in its over, and explained" {
   expect screen.contains("f fix: Abbot faced, and follow on  k keep: the book is right")
 }
 
+test "a query about the next ball's batters is explained" {
+  screen = screen_after("1j1xbSg←\rxrs")
+  expect screen.contains("Next: Yates to Gale, with Baker at the other end")
+  expect screen.contains("Who faces next? The ball before leaves Baker on strike, with Gale.")
+  expect screen.contains("f fix: Baker faces  k keep: the book is right")
+}
+
 test "a short over stays on the screen after going back to play" {
   expect screen_after(".j......k↑d").contains("Over 1 has 5 legal balls.")
   expect screen_after(".j......k↑d⎋").contains("1 query to settle, from over 1. Press g")
