@@ -129,6 +129,12 @@ test "a choice of batters doesn't keep a side from being all out" {
   expect app_after(start + "f").queries().is_empty()
 }
 
+test "calling over changes ends for a batter who was sent in, and settles nothing" {
+  app = app_after("1j1xbSgo")
+  expect app.batters() == Pair { striker: 1, non_striker: 6 } and app.queries().is_empty()
+  expect app_after(sent_in + "o").doubt() == :wrong_batters
+}
+
 test "swapping the batters on an earlier ball puts the next in doubt" {
   app = app_after(".j..←←s")
   expect app.cursor.index == 2 and app.doubt() == :wrong_batters
@@ -143,6 +149,12 @@ test "an over can end early, or be split in two" {
   expect marks(app_after(".j....o4k")) == "• • • • • | 4"
     and app_after(".j....o").queries().is_empty()
   expect marks(app_after(".j24←o")) == "• 2 | 4"
+}
+
+test "a ball that's added to the first part of a split over goes to that part's bowler" {
+  app = app_after(".j.Cb..←←o←I2")
+  expect marks(app) == "• • 2 | • •"
+  expect app.innings().entries().map(entry => entry.bowler) == [9, 9, 9, 1, 1]
 }
 
 test "a whole match, with a correction to the first innings at tea" {

@@ -213,8 +213,14 @@ pub fn set_bowler(edit innings: Innings, place: Place, bowler: Player) {
 pub fn call_over(edit innings: Innings, place: Place) {
   require innings.has(place)
 
+  if place == innings.end() and edit innings.choice is some(choice) {
+    choice.batters = choice.batters.swapped()
+    choice.in_spite_of.batters = choice.in_spite_of.batters.swapped()
+  }
+
   edit over = innings.overs[place.over]
   rest = over.entries.split_off(place.index)
+  if not rest.is_empty() and over.entries.last() is some(last) { over.bowler = last.bowler }
   over.agreed_balls = over.balls()
   next = Over { bowler: rest.last()?.bowler, entries: rest }
   innings.overs.insert(place.over + 1, next)
