@@ -46,7 +46,14 @@ pub fn Figures.of(entries: [Entry]) -> Figures {
   claim result.extras.wides == entries.sum(item => laws.wides(item.play))
   claim result.extras.no_balls == entries.sum(item => laws.no_balls(item.play))
 
+  // The score shows a wicket for each fall.
+  claim result.falls.size == entries.count(item => laws.is_wicket(item.play))
+
   // Each player gets exactly what the Laws give them.
+  claim every player: Player {
+    faced_by(result.batting, player) == entries.count(item => laws.is_faced_by(player, item))
+  }
+
   claim every player: Player {
     runs_of(result.batting, player) == entries.sum(item => laws.runs_to(player, item))
   }
@@ -71,6 +78,12 @@ pub fn Figures.of(entries: [Entry]) -> Figures {
     invariant figures.extras.leg_byes == entries[..at].sum(item => laws.leg_byes(item.play))
     invariant figures.extras.wides == entries[..at].sum(item => laws.wides(item.play))
     invariant figures.extras.no_balls == entries[..at].sum(item => laws.no_balls(item.play))
+    invariant figures.falls.size == entries[..at].count(item => laws.is_wicket(item.play))
+    invariant every player: Player {
+      faced_by(figures.batting, player)
+        == entries[..at].count(item => laws.is_faced_by(player, item))
+    }
+
     invariant every player: Player {
       runs_of(figures.batting, player) == entries[..at].sum(item => laws.runs_to(player, item))
     }
@@ -94,15 +107,19 @@ pub fn Figures.of(entries: [Entry]) -> Figures {
   figures
 }
 
-spec fn runs_of(batting: Map<Player, Batting>, player: Player) -> Int {
+pub spec fn runs_of(batting: Map<Player, Batting>, player: Player) -> Int {
   batting.get(player)?.runs else 0
 }
 
-spec fn conceded_by(bowling: Map<Player, Bowling>, player: Player) -> Int {
+pub spec fn faced_by(batting: Map<Player, Batting>, player: Player) -> Int {
+  batting.get(player)?.balls else 0
+}
+
+pub spec fn conceded_by(bowling: Map<Player, Bowling>, player: Player) -> Int {
   bowling.get(player)?.runs else 0
 }
 
-spec fn wickets_of(bowling: Map<Player, Bowling>, player: Player) -> Int {
+pub spec fn wickets_of(bowling: Map<Player, Bowling>, player: Player) -> Int {
   bowling.get(player)?.wickets else 0
 }
 
@@ -140,6 +157,11 @@ fn credit_batters(edit batting: Map<Player, Batting>, entry: Entry) {
     runs_of(batting, player) == runs_of(old batting, player) + laws.runs_to(player, entry)
   }
 
+  claim every player: Player {
+    faced_by(batting, player)
+      == faced_by(old batting, player) + if laws.is_faced_by(player, entry) { 1 } else { 0 }
+  }
+
   play = entry.play
   edit striker = batting.get_or_insert(entry.batters.striker, Batting {})
   striker.runs += play.credit().batter
@@ -154,6 +176,7 @@ fn credit_batters(edit batting: Map<Player, Batting>, entry: Entry) {
 fn note_exit(edit batting: Map<Player, Batting>, batter: Player, entry: Entry) {
   claim batters_runs(batting) == batters_runs(old batting)
   claim every player: Player { runs_of(batting, player) == runs_of(old batting, player) }
+  claim every player: Player { faced_by(batting, player) == faced_by(old batting, player) }
 
   edit line = batting.get_or_insert(batter, Batting {})
   if entry.play.wicket is some(wicket) and entry.departed() == batter {

@@ -1,6 +1,7 @@
 // A whole match: the two teams, their innings and the result.
 import ./ball { Player }
-import ./figures { Figures }
+import ./figures { Figures, conceded_by, runs_of, wickets_of }
+import ./laws
 import ./record { Innings, Pair }
 import ./strike
 
@@ -43,7 +44,35 @@ pub fn Game.batting_side(self) -> Side {
   if @endings[0] is none { 0 } else { 1 }
 }
 
-pub fn Game.figures(self, side: Side) -> Figures { Figures.of(@innings[side].entries()) }
+pub fn Game.figures(self, side: Side) -> Figures {
+  // The figures come from every ball in every over of this side's innings.
+  claim result.total == laws.sum_over(@innings[side], entry => laws.runs_scored(entry.play))
+  claim result.falls.size == laws.count_over(@innings[side], entry => laws.is_wicket(entry.play))
+  claim every player: Player {
+    runs_of(result.batting, player)
+      == laws.sum_over(@innings[side], entry => laws.runs_to(player, entry))
+  } by {
+    laws.sums_by_over(@innings[side].overs, entry => laws.runs_to(player, entry))
+  }
+
+  claim every player: Player {
+    conceded_by(result.bowling, player)
+      == laws.sum_over(@innings[side], entry => laws.runs_against(player, entry))
+  } by {
+    laws.sums_by_over(@innings[side].overs, entry => laws.runs_against(player, entry))
+  }
+
+  claim every player: Player {
+    wickets_of(result.bowling, player)
+      == laws.count_over(@innings[side], entry => laws.is_wicket_to(player, entry))
+  } by {
+    laws.counts_by_over(@innings[side].overs, entry => laws.is_wicket_to(player, entry))
+  }
+
+  proof laws.sums_by_over(@innings[side].overs, entry => laws.runs_scored(entry.play))
+  proof laws.counts_by_over(@innings[side].overs, entry => laws.is_wicket(entry.play))
+  Figures.of(@innings[side].entries())
+}
 
 pub fn Game.target(self) -> Int { @figures(0).total + 1 }
 

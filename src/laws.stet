@@ -1,7 +1,7 @@
 // What the Laws of Cricket say about crediting a ball, for the claims. It's written apart from the
 // code that it checks, and must stay so: it uses none of that code's tables or functions.
 import ./ball { Play, Player }
-import ./record { Entry, Over }
+import ./record { Entry, Innings, Over }
 
 pub spec fn counts_in_over(play: Play) -> Bool { play.kind is :hit | :bye | :leg_bye }
 
@@ -44,4 +44,41 @@ pub spec fn is_wicket_to(bowler: Player, entry: Entry) -> Bool {
   entry.bowler == bowler
     and entry.play.wicket is some(wicket)
     and wicket.how is :bowled | :caught | :lbw | :stumped | :hit_wicket
+}
+
+// A batter who retires not out costs the side no wicket.
+pub spec fn is_wicket(play: Play) -> Bool {
+  play.wicket is some(wicket) and wicket.how is not :retired
+}
+
+pub spec fn is_faced_by(batter: Player, entry: Entry) -> Bool {
+  entry.batters.striker == batter and entry.play.kind is not :wide | :penalty | :stoppage
+}
+
+// The number of entries in the overs before this one.
+pub spec fn start_of(overs: [Over], over: Int) -> Int {
+  overs.first_items(over).sum(earlier => earlier.entries.size)
+}
+
+// Adds up an amount for each ball, straight from the overs.
+pub spec fn sum_over(innings: Innings, amount: fn(Entry) -> Int) -> Int {
+  innings.overs.sum(over => over.entries.sum(amount))
+}
+
+pub spec fn count_over(innings: Innings, test: fn(Entry) -> Bool) -> Int {
+  innings.overs.sum(over => over.entries.count(test))
+}
+
+pub proof fn sums_by_over(overs: [Over], amount: fn(Entry) -> Int) {
+  claim overs.flat_map(over => over.entries).sum(amount)
+    == overs.sum(over => over.entries.sum(amount))
+
+  if not overs.is_empty() { sums_by_over(overs[..overs.size - 1], amount) }
+}
+
+pub proof fn counts_by_over(overs: [Over], test: fn(Entry) -> Bool) {
+  claim overs.flat_map(over => over.entries).count(test)
+    == overs.sum(over => over.entries.count(test))
+
+  if not overs.is_empty() { counts_by_over(overs[..overs.size - 1], test) }
 }

@@ -103,7 +103,17 @@ pub fn Innings.entries_before(self, place: Place) -> List<Entry> {
   @overs[..place.over].flat_map(over => over.entries) + @overs[place.over].entries[..place.index]
 }
 
-pub fn Innings.entries(self) -> List<Entry> { @overs.flat_map(over => over.entries) }
+pub fn Innings.entries(self) -> List<Entry> {
+  // It has every ball once, in the order of play, and nothing else.
+  claim result.size == laws.start_of(@overs, @overs.size)
+  claim every number in 0..@overs.size {
+    every index in 0..@overs[number].entries.size {
+      result.get(laws.start_of(@overs, number) + index) == @overs[number].entries[index]
+    }
+  }
+
+  @overs.flat_map(over => over.entries)
+}
 
 // Returns how far the innings has got, as in "12.3".
 pub fn Innings.overs_text(self) -> Text {
