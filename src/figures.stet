@@ -215,12 +215,29 @@ fn credit_bowler(edit bowling: Map<Player, Bowling>, entry: Entry) {
 }
 
 fn is_whole_over_by(over: Over, bowler: Player) -> Bool {
-  deliveries = over.entries.filter(entry => entry.play.kind.is_delivery)
-  over.is_complete() and not deliveries.is_empty() and deliveries.all(it => it.bowler == bowler)
+  claim result == laws.is_whole_over(bowler, over)
+
+  over.is_complete()
+    and over.balls() > 0
+    and over.entries.all(it => it.bowler == bowler or not it.play.kind.is_delivery)
 }
 
 // An over that the umpire miscounted is still one over.
 pub fn balls_bowled(innings: Innings, bowler: Player) -> Int {
+  claim result == innings.overs.sum(over => if laws.is_whole_over(bowler, over) {
+    6
+  } else {
+    over.entries.count(entry => laws.is_ball_by(bowler, entry))
+  })
+
+  // Wides and no-balls stay out of the O column. It's just the bowler's legal balls unless a
+  // miscount was kept, and even then it takes a legal ball to earn an over.
+  claim if innings.overs.all(over => over.agreed_balls is none) {
+    result == laws.count_over(innings, entry => laws.is_ball_by(bowler, entry))
+  }
+
+  claim result <= 6 * laws.count_over(innings, entry => laws.is_ball_by(bowler, entry))
+
   innings.overs.sum(over => if is_whole_over_by(over, bowler) {
     balls_per_over
   } else {
@@ -229,8 +246,35 @@ pub fn balls_bowled(innings: Innings, bowler: Player) -> Int {
 }
 
 pub fn maidens(innings: Innings, bowler: Player) -> Int {
-  innings.overs.count(
-    over => is_whole_over_by(over, bowler)
-      and over.entries.all(entry => entry.play.credit().against_bowler() == 0)
+  claim result == innings.overs.count(
+    over => laws.is_whole_over(bowler, over)
+      and over.entries.all(entry => laws.runs_against(bowler, entry) == 0)
   )
+
+  innings.overs.count(over => is_maiden(over, bowler))
+}
+
+fn is_maiden(over: Over, bowler: Player) -> Bool {
+  claim result
+    == (laws.is_whole_over(bowler, over)
+      and over.entries.all(entry => laws.runs_against(bowler, entry) == 0))
+
+  // Byes and leg byes never spoil a maiden, and a wide or a no-ball always does.
+  claim if over.entries.size == 6
+      and over.entries.all(
+        entry => entry.bowler == bowler
+          and (entry.play.kind is :bye | :leg_bye
+            or (entry.play.kind is :hit and entry.play.runs == 0))
+      ) {
+    result
+  }
+
+  claim if over.entries.any(
+    entry => entry.play.kind is :wide | :no_ball | :no_ball_bye | :no_ball_leg_bye
+  ) {
+    not result
+  }
+
+  is_whole_over_by(over, bowler)
+    and over.entries.all(entry => entry.play.credit().against_bowler() == 0)
 }

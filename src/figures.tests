@@ -62,3 +62,7 @@ test "an over that the umpire miscounted counts as one, once that's agreed" {
   expect balls_bowled(one_over(dots), 9) == balls
   expect balls_bowled(one_over(dots, balls), 9) == 6 and maidens(one_over(dots, balls), 9) == 1
 }
+
+test "a wide doesn't give its bowler an over, even if over was called after it" {
+  expect balls_bowled(one_over([entry(each(Kind.wide, Kind.no_ball))], 0), 9) == 0
+}

@@ -55,6 +55,17 @@ pub spec fn is_faced_by(batter: Player, entry: Entry) -> Bool {
   entry.batters.striker == batter and entry.play.kind is not :wide | :penalty | :stoppage
 }
 
+pub spec fn is_ball_by(bowler: Player, entry: Entry) -> Bool {
+  entry.bowler == bowler and counts_in_over(entry.play)
+}
+
+// It has six legal balls, or the number that was agreed, and nobody else bowled in it.
+pub spec fn is_whole_over(bowler: Player, over: Over) -> Bool {
+  balls = balls_in(over)
+  (balls == 6 or (balls > 0 and over.agreed_balls is some(agreed) and agreed == balls))
+    and over.entries.all(entry => entry.bowler == bowler or entry.play.kind is :penalty | :stoppage)
+}
+
 // The number of entries in the overs before this one.
 pub spec fn start_of(overs: [Over], over: Int) -> Int {
   overs.first_items(over).sum(earlier => earlier.entries.size)
