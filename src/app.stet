@@ -3,6 +3,7 @@ import extra/tui { Key }
 import ./ball { End, Play, Player, Wicket }
 import ./book { Book, Label }
 import ./card { Card }
+import ./continuity { needs_query }
 import ./game { Ending, Game, OverLimit, Side, Terms, other }
 import ./keypad { Keypad }
 import ./queries { Doubt, doubt_at, open_queries }

@@ -1,5 +1,8 @@
 // The places where the record doesn't add up, which only the scorer can settle.
 import ./ball { Player }
+import ./continuity {
+  crease_before, is_ball, comes_back_out, is_in, is_out_before, is_place, needs_query,
+}
 import ./laws
 import ./record { Crease, Innings, Pair, Place }
 import ./strike { crease_at, follows_from, is_out }
@@ -13,17 +16,35 @@ pub data Query { place: Place, doubt: Doubt }
 
 // A batter who carries on after being out is queried once, and not at every ball.
 fn returning_after_dismissal(innings: Innings, place: Place, batters: Pair) -> Player? {
+  proved require is_place(innings, place)
+
+  claim match result {
+    some(batter) => is_in(batter, batters) and comes_back_out(innings, place, batter)
+    none => not comes_back_out(innings, place, batters.striker)
+      and not comes_back_out(innings, place, batters.non_striker)
+  }
+
   crease = crease_at(innings, place)
   for batter in [batters.striker, batters.non_striker] {
     is_new = not crease.batters.has(batter) or crease.departed == batter
-    if is_new and is_out(batter, innings.entries_before(place)) { return batter }
+    if is_new and was_out(innings, place, batter) { return batter }
   }
 
   none
 }
 
+fn was_out(innings: Innings, place: Place, batter: Player) -> Bool {
+  proved require is_place(innings, place)
+
+  claim result == is_out_before(innings, place, batter)
+
+  is_out(batter, innings.entries_before(place))
+}
+
 pub fn doubt_at(innings: Innings, place: Place) -> Doubt? {
   require innings.has(place)
+
+  claim (result is not none) == needs_query(innings, place)
 
   // An over that has ended is queried unless it has six legal balls, or as many as were agreed.
   claim if place.over < innings.overs.size - 1
@@ -47,6 +68,8 @@ pub fn doubt_at(innings: Innings, place: Place) -> Doubt? {
 }
 
 fn doubt_about(innings: Innings, place: Place, batters: Pair, in_spite_of: Crease?) -> Doubt? {
+  proved require is_place(innings, place)
+
   if returning_after_dismissal(innings, place, batters) is some(batter) {
     return :already_out(batter)
   }
@@ -57,6 +80,42 @@ fn doubt_about(innings: Innings, place: Place, batters: Pair, in_spite_of: Creas
 
 // Returns the queries in the order of play.
 pub fn open_queries(innings: Innings) -> List<Query> {
+  // None is left out, and none is made up.
+  claim every place: Place {
+    if needs_query(innings, place) { result.any(query => query.place == place) }
+  }
+
+  claim every query in result { needs_query(innings, query.place) }
+
   innings.places()
     .filter_map(place => doubt_at(innings, place).map(doubt => Query { place, doubt }))
+}
+
+// With no query open, nobody bats after being out, whatever the scorer has kept.
+pub proof fn nobody_bats_when_out(innings: Innings, place: Place, batter: Player) {
+  require is_ball(innings, place),
+    is_in(batter, innings.overs[place.over].entries[place.index].batters)
+
+  claim if open_queries(innings).is_empty() { not is_out_before(innings, place, batter) }
+
+  if every other: Place { not needs_query(innings, other) } { stays_out(innings, place, batter) }
+}
+
+proof fn stays_out(innings: Innings, place: Place, batter: Player) {
+  require is_place(innings, place), every other: Place { not needs_query(innings, other) }
+  decreases (place.over, place.index)
+
+  claim if is_out_before(innings, place, batter) { comes_back_out(innings, place, batter) }
+
+  if place.index > 0 {
+    earlier = Place { ..place, index: place.index - 1 }
+    stays_out(innings, earlier, batter)
+    prove not needs_query(innings, earlier)
+  } else if place.over > 0 {
+    stays_out(
+      innings,
+      Place { over: place.over - 1, index: innings.overs[place.over - 1].entries.size },
+      batter,
+    )
+  }
 }

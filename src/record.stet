@@ -1,6 +1,7 @@
 // The record of an innings. It holds only what the scorer saw, and every figure is worked out from
 // it. Each entry names its own batters and bowler, so correcting one can't silently change another.
 import ./ball { End, Play, Player }
+import ./continuity
 import ./laws
 
 pub const balls_per_over = 6
@@ -91,9 +92,23 @@ pub fn Innings.nearest(self, place: Place) -> Place {
 }
 
 pub fn Innings.places(self) -> List<Place> {
+  claim every place: Place { result.has(place) == continuity.is_place(self, place) }
+
   var places = List<Place>()
   for over in 0..@overs.size {
-    for index in 0..=@overs[over].entries.size { places.push(Place { over, index }) }
+    invariant every place: Place {
+      places.has(place) == (continuity.is_place(self, place) and place.over < over)
+    }
+
+    for index in 0..@overs[over].entries.size + 1 {
+      invariant every place: Place {
+        places.has(place)
+          == (continuity.is_place(self, place)
+            and (place.over < over or (place.over == over and place.index < index)))
+      }
+
+      places.push(Place { over, index })
+    }
   }
 
   places

@@ -5,12 +5,17 @@ pub fn App.doubt(self) -> Doubt? { doubt_at(@innings(), @cursor) }
 
 // Returns the queries of both innings, in the order of play.
 pub fn App.queries(self) -> List<(Side, Place)> {
-  var found = List<(Side, Place)>()
-  for side in 0..=1 {
-    for query in open_queries(@book.game.innings[side]) { found.push((side, query.place)) }
+  claim every side: Side {
+    every place: Place {
+      result.has((side, place)) == needs_query(@book.game.innings[side], place)
+    }
   }
 
-  found
+  @queries_of(0) + @queries_of(1)
+}
+
+fn App.queries_of(self, side: Side) -> List<(Side, Place)> {
+  open_queries(@book.game.innings[side]).map(query => (side, query.place))
 }
 
 fn App.go_to_next_query(edit self) {
@@ -23,6 +28,10 @@ fn App.go_to_next_query(edit self) {
 
 // A correction can only cast doubt on its own ball and those after it.
 fn App.point_at_doubt(edit self) {
+  claim every place: Place {
+    if place >= old @cursor and needs_query(@innings(), place) { needs_query(@innings(), @cursor) }
+  }
+
   all = open_queries(@innings())
   query = all.first_where(open => open.place >= @cursor) else return
   @cursor = query.place

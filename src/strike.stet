@@ -1,5 +1,6 @@
 // Who should be facing and bowling at any point, going by the balls before it.
 import ./ball { Play, Player }
+import ./continuity
 import ./record { Crease, Entry, Innings, Pair, Place }
 
 // A batter who is run out is taken to have crossed on the run that failed.
@@ -18,8 +19,14 @@ fn crease_after(entries: [Entry], start: Crease) -> Crease {
 }
 
 pub fn crease_at(innings: Innings, place: Place) -> Crease {
+  claim if continuity.is_place(innings, place) {
+    result == continuity.crease_before(innings, place)
+  }
+
   var crease = Crease { batters: innings.openers }
-  for over in innings.overs[..place.over] {
+  for number, over in innings.overs[..place.over] {
+    invariant crease == continuity.crease_for_over(innings.openers, innings.overs[..number])
+
     crease = crease_after(over.entries, crease)
     crease.batters = crease.batters.swapped()
   }
