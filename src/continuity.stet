@@ -24,7 +24,7 @@ spec fn changes_ends(play: Play) -> Bool {
   (play.runs % 2 == 1) != is_run_out
 }
 
-spec fn leaver(entry: Entry) -> Player? {
+pub spec fn leaver(entry: Entry) -> Player? {
   wicket = entry.play.wicket else return none
   if wicket.end is :striker { entry.batters.striker } else { entry.batters.non_striker }
 }

@@ -1,18 +1,16 @@
 // The changes that the scorer can make to an innings.
 import ./ball { End, Play, Player, Wicket }
 import ./record { Choice, Crease, Entry, Innings, Over, Pair, Place, balls_per_over }
+import ./continuity { crease_before, follows, is_ball, is_in, is_next_ball, leaver, needs_query }
 import ./laws
+import ./untouched {
+  chosen_batters_are_kept, each_ball, other_overs_are_kept, over_notes_are_kept, scores_alike,
+  scores_are_kept,
+}
 import ./queries { doubt_at }
 import ./strike { batters_at, bowler_at, crease_at, expected_batters, follows_from }
 
 pub type Refusal = no_batter | no_bowler
-
-// Any over that has been added is empty.
-spec fn other_overs_are_kept(was: Innings, now: Innings, changed: Int) -> Bool {
-  now.overs.size >= was.overs.size
-    and (every at in 0..was.overs.size { at == changed or now.overs[at] == was.overs[at] })
-    and (every at in was.overs.size..now.overs.size { now.overs[at].entries.is_empty() })
-}
 
 // Adds a ball before the one at `place`. At the end of the innings, that records the next ball.
 pub fn insert(edit innings: Innings, place: Place, play: Play, side_size: Size) {
@@ -38,8 +36,8 @@ pub fn insert(edit innings: Innings, place: Place, play: Play, side_size: Size) 
       and innings.overs.size == (old innings).overs.size + if balls >= 6 { 1 } else { 0 }
   }
 
-  is_next_ball = place == innings.end()
-  batters = if is_next_ball {
+  is_next = place == innings.end()
+  batters = if is_next {
     batters_at(innings, place, side_size)
   } else {
     expected_batters(innings, place, side_size)
@@ -54,14 +52,14 @@ pub fn insert(edit innings: Innings, place: Place, play: Play, side_size: Size) 
   vouch_for(edit entry, crease_at(innings, place))
 
   // Bowling the ball doesn't settle a query about the batters who were chosen for it.
-  if is_next_ball and entry.in_spite_of is not none and innings.choice is some(choice) {
+  if is_next and entry.in_spite_of is not none and innings.choice is some(choice) {
     entry.in_spite_of = choice.in_spite_of
   }
 
   edit over = innings.overs[place.over]
   over.entries.insert(place.index, entry)
   over.bowler = over.bowler else entry.bowler
-  if is_next_ball { innings.choice = none }
+  if is_next { innings.choice = none }
   close_full_over(edit innings.overs)
 }
 
@@ -105,6 +103,19 @@ pub fn can_remove_over(innings: Innings, over: Size) -> Bool {
 pub fn remove_over(edit innings: Innings, over: Size) {
   require can_remove_over(innings, over)
 
+  // No ball is lost, and every other over keeps its own.
+  claim innings.overs.flat_map(it => it.entries) == (old innings).overs.flat_map(it => it.entries)
+  claim {
+    rest = (old innings).overs.without(over)
+    innings.overs.size == rest.size and every at in 0..rest.size {
+      is_reopened = over == rest.size and at == over - 1
+      innings.overs[at]
+        == if is_reopened { Over { ..rest[at], agreed_balls: none } } else { rest[at] }
+    }
+  }
+
+  claim chosen_batters_are_kept(old innings, innings)
+
   if over == innings.overs.size - 1 { innings.overs[over - 1].agreed_balls = none }
   _ = innings.overs.remove(over)
 }
@@ -112,6 +123,24 @@ pub fn remove_over(edit innings: Innings, over: Size) {
 // Settles a query by saying that the record is right. That can't excuse a batter who is out.
 pub fn keep(edit innings: Innings, place: Place) {
   require innings.has(place)
+
+  // Every ball stays as it was, and so does whoever is to face the next.
+  claim scores_are_kept(old innings, innings)
+  claim each_ball(
+    old innings,
+    innings,
+    (at, was, now) => now
+      == if at == place { Entry { ..was, in_spite_of: now.in_spite_of } } else { was },
+  )
+  claim innings.openers == (old innings).openers
+    and innings.choice?.batters == (old innings).choice?.batters
+  claim is_next_ball(old innings, place) or innings.choice == (old innings).choice
+
+  // It agrees to no miscount but the one at this place.
+  claim other_overs_are_kept(old innings, innings, place.over)
+  claim if is_ball(old innings, place) or is_next_ball(old innings, place) {
+    over_notes_are_kept(old innings, innings)
+  }
 
   crease = crease_at(innings, place)
   if place == innings.end() {
@@ -133,8 +162,25 @@ pub fn keep(edit innings: Innings, place: Place) {
 pub fn follow_on(edit innings: Innings, from: Place, side_size: Size) -> Int {
   require innings.entry_at(from) is not none
 
+  claim scores_are_kept(old innings, innings)
+  claim each_ball(
+    old innings,
+    innings,
+    (at, was, now) => now == was or may_follow_on(from, at, was),
+  )
+  claim over_notes_are_kept(old innings, innings) and chosen_batters_are_kept(old innings, innings)
+
   var changed = 0
   for place in innings.places() {
+    invariant scores_are_kept(old innings, innings)
+    invariant each_ball(
+      old innings,
+      innings,
+      (at, was, now) => now == was or may_follow_on(from, at, was),
+    )
+    invariant over_notes_are_kept(old innings, innings)
+      and chosen_batters_are_kept(old innings, innings)
+
     if place < from { continue }
     entry = innings.entry_at(place) else continue
     was_watched = entry.play.wicket is not none or entry.in_spite_of is not none
@@ -148,9 +194,15 @@ pub fn follow_on(edit innings: Innings, from: Place, side_size: Size) -> Int {
   changed
 }
 
+spec fn may_follow_on(from: Place, place: Place, entry: Entry) -> Bool {
+  place == from or (place > from and entry.play.wicket is none and entry.in_spite_of is none)
+}
+
 // Settles a query about the next ball by putting the batters where the last one left them. One who
 // was sent in still fills a vacancy, if there is one.
 pub fn fix_choice(edit innings: Innings, side_size: Size) {
+  claim innings.overs == (old innings).overs and innings.openers == (old innings).openers
+
   crease = crease_at(innings, innings.end())
   expected = expected_batters(innings, innings.end(), side_size)
   innings.choice = if crease.departed is not none and expected is some(batters) {
@@ -161,6 +213,14 @@ pub fn fix_choice(edit innings: Innings, side_size: Size) {
 }
 
 fn put_batters(edit innings: Innings, place: Place, batters: Pair) {
+  claim each_ball(old innings, innings, (at, was, now) => if at == place {
+    now.batters == batters and scores_alike(was, now)
+  } else {
+    now == was
+  })
+
+  claim over_notes_are_kept(old innings, innings) and chosen_batters_are_kept(old innings, innings)
+
   crease = crease_at(innings, place)
   edit entry = innings.overs[place.over].entries[place.index]
   move_batters(edit entry, batters)
@@ -179,6 +239,21 @@ fn close_full_over(edit overs: List<Over>) {
 pub fn set_batters(edit innings: Innings, place: Place, batters: Pair) {
   require innings.entry_at(place) is not none or place == innings.end()
 
+  claim scores_are_kept(old innings, innings) and over_notes_are_kept(old innings, innings)
+  claim each_ball(old innings, innings, (at, was, now) => if at == place {
+    now.batters == batters
+  } else {
+    now == was
+  })
+
+  claim innings.openers
+    == if place.over == 0 and place.index == 0 { batters } else { (old innings).openers }
+  claim if is_next_ball(old innings, place) {
+    innings.choice?.batters == batters
+  } else {
+    innings.choice == (old innings).choice
+  }
+
   if place == Place { over: 0, index: 0 } { innings.openers = batters }
   if place == innings.end() {
     innings.choice = Choice { batters, in_spite_of: crease_at(innings, place) }
@@ -189,6 +264,12 @@ pub fn set_batters(edit innings: Innings, place: Place, batters: Pair) {
 
 // The scorer saw who was run out or retired, so that stays with the batter and not with the end.
 fn move_batters(edit entry: Entry, batters: Pair) {
+  claim if (old entry).play.wicket?.how is some(:run_out | :retired | :retired_out)
+      and leaver(old entry) is some(gone)
+      and is_in(gone, batters) {
+    leaver(entry) == gone
+  }
+
   if entry.play.wicket is some(wicket) and wicket.how.can_be_either_batter {
     gone = entry.batters.at(wicket.end)
     if batters.has(gone) {
@@ -204,14 +285,58 @@ fn move_batters(edit entry: Entry, batters: Pair) {
 pub fn set_bowler(edit innings: Innings, place: Place, bowler: Player) {
   require innings.has(place)
 
+  claim each_ball(
+    old innings,
+    innings,
+    (at, was, now) => now
+      == if at.over == place.over and at.index >= place.index {
+        Entry { ..was, bowler }
+      } else {
+        was
+      },
+  )
+  claim innings.overs[place.over].agreed_balls == (old innings).overs[place.over].agreed_balls
+  claim other_overs_are_kept(old innings, innings, place.over)
+    and chosen_batters_are_kept(old innings, innings)
+
   edit over = innings.overs[place.over]
   over.bowler = bowler
-  for edit entry in over.entries[place.index..] { entry.bowler = bowler }
+  spec before = over.entries
+  for index in place.index..over.entries.size {
+    invariant over.entries.size == before.size and every at in 0..before.size {
+      over.entries[at]
+        == if place.index <= at < index { Entry { ..before[at], bowler } } else { before[at] }
+    }
+
+    over.entries[index].bowler = bowler
+  }
 }
 
 // Says that the umpire called over just before `place`, however many balls had been bowled.
 pub fn call_over(edit innings: Innings, place: Place) {
   require innings.has(place)
+
+  // One over is cut in two, and no ball is lost or changed.
+  claim innings.overs.flat_map(it => it.entries) == (old innings).overs.flat_map(it => it.entries)
+  claim {
+    was = (old innings).overs
+    now = innings.overs
+    now.size == was.size + 1
+      and now[..place.over] == was[..place.over]
+      and now[place.over].entries == was[place.over].entries[..place.index]
+      and now[place.over + 1].entries == was[place.over].entries[place.index..]
+      and now[place.over + 1].agreed_balls is none
+      and now[place.over + 2..] == was[place.over + 1..]
+  }
+
+  claim innings.openers == (old innings).openers
+  claim if is_next_ball(old innings, place) and (old innings).choice is some(was) {
+    innings.choice is some(now)
+      and now.batters.striker == was.batters.non_striker
+      and now.batters.non_striker == was.batters.striker
+  } else {
+    innings.choice == (old innings).choice
+  }
 
   if place == innings.end() and edit innings.choice is some(choice) {
     choice.batters = choice.batters.swapped()
@@ -224,4 +349,5 @@ pub fn call_over(edit innings: Innings, place: Place) {
   over.agreed_balls = over.balls()
   next = Over { bowler: rest.last()?.bowler, entries: rest }
   innings.overs.insert(place.over + 1, next)
+  proof untouched.splitting_keeps_balls((old innings).overs, innings.overs, place.over)
 }

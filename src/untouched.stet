@@ -1,0 +1,86 @@
+// What a change to an innings has to leave alone, for the claims in scoring.stet.
+import ./ball { Play, Player }
+import ./continuity { is_ball }
+import ./laws
+import ./record { Entry, Innings, Over, Place }
+
+// Any over that has been added is empty.
+pub spec fn other_overs_are_kept(was: Innings, now: Innings, changed: Int) -> Bool {
+  now.overs.size >= was.overs.size
+    and (every at in 0..was.overs.size { at == changed or now.overs[at] == was.overs[at] })
+    and (every at in was.overs.size..now.overs.size { now.overs[at].entries.is_empty() })
+}
+
+// Says whether `is_fair` holds for each ball, as it was and as it is, with none added, lost or
+// moved.
+pub spec fn each_ball(
+  was: Innings,
+  now: Innings,
+  is_fair: fn(Place, Entry, Entry) -> Bool,
+) -> Bool {
+  now.overs.size == was.overs.size and every over in 0..was.overs.size {
+    before = was.overs[over].entries
+    after = now.overs[over].entries
+    after.size == before.size and every index in 0..before.size {
+      is_fair(Place { over, index }, before[index], after[index])
+    }
+  }
+}
+
+// They differ at most in who was batting, and so in the end at which a batter was out.
+pub spec fn scores_alike(was: Entry, now: Entry) -> Bool {
+  now.bowler == was.bowler
+    and now.play.kind == was.play.kind
+    and now.play.runs == was.play.runs
+    and now.play.is_all_run == was.play.is_all_run
+    and now.play.wicket?.how == was.play.wicket?.how
+    and now.play.wicket?.fielder == was.play.wicket?.fielder
+}
+
+pub spec fn scores_are_kept(was: Innings, now: Innings) -> Bool {
+  each_ball(was, now, (_, before, after) => scores_alike(before, after))
+}
+
+// No miscount has been agreed to, and no over's next ball has a new bowler.
+pub spec fn over_notes_are_kept(was: Innings, now: Innings) -> Bool {
+  now.overs.size == was.overs.size and every at in 0..was.overs.size {
+    now.overs[at].bowler == was.overs[at].bowler
+      and now.overs[at].agreed_balls == was.overs[at].agreed_balls
+  }
+}
+
+pub spec fn chosen_batters_are_kept(was: Innings, now: Innings) -> Bool {
+  now.openers == was.openers and now.choice == was.choice
+}
+
+// So such a change can't add, lose or alter a run or a wicket, in the score or any bowler's
+// figures.
+pub proof fn figures_are_kept(was: Innings, now: Innings, bowler: Player) {
+  require scores_are_kept(was, now)
+
+  claim laws.sum_over(now, entry => laws.runs_scored(entry.play))
+    == laws.sum_over(was, entry => laws.runs_scored(entry.play))
+  claim laws.count_over(now, entry => laws.is_wicket(entry.play))
+    == laws.count_over(was, entry => laws.is_wicket(entry.play))
+  claim laws.sum_over(now, entry => laws.runs_against(bowler, entry))
+    == laws.sum_over(was, entry => laws.runs_against(bowler, entry))
+  claim laws.count_over(now, entry => laws.is_wicket_to(bowler, entry))
+    == laws.count_over(was, entry => laws.is_wicket_to(bowler, entry))
+}
+
+pub proof fn splitting_keeps_balls(was: [Over], now: [Over], at: Size) {
+  require at < was.size, now.size == was.size + 1
+  require now[..at] == was[..at], now[at + 2..] == was[at + 1..]
+  require now[at].entries + now[at + 1].entries == was[at].entries
+
+  claim now.flat_map(over => over.entries) == was.flat_map(over => over.entries)
+
+  prove was == was[..at] + [was[at]] + was[at + 1..]
+  prove now == was[..at] + [now[at]] + [now[at + 1]] + was[at + 1..]
+
+  flat_map_join(was[..at] + [was[at]], was[at + 1..], over => over.entries)
+  flat_map_join(was[..at], [was[at]], over => over.entries)
+  flat_map_join(was[..at] + [now[at]] + [now[at + 1]], was[at + 1..], over => over.entries)
+  flat_map_join(was[..at] + [now[at]], [now[at + 1]], over => over.entries)
+  flat_map_join(was[..at], [now[at]], over => over.entries)
+}
