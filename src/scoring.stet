@@ -4,8 +4,8 @@ import ./record { Choice, Crease, Entry, Innings, Over, Pair, Place, balls_per_o
 import ./continuity { crease_before, follows, is_ball, is_in, is_next_ball, leaver, needs_query }
 import ./laws
 import ./untouched {
-  chosen_batters_are_kept, each_ball, other_overs_are_kept, over_notes_are_kept, scores_alike,
-  scores_are_kept,
+  leaves_room, settles_nothing, chosen_batters_are_kept, each_ball, other_overs_are_kept,
+  over_notes_are_kept, scores_alike, scores_are_kept,
 }
 import ./queries { doubt_at }
 import ./strike { batters_at, bowler_at, crease_at, expected_batters, follows_from }
@@ -27,6 +27,15 @@ pub fn insert(edit innings: Innings, place: Place, play: Play, side_size: Size) 
   }
 
   claim other_overs_are_kept(old innings, innings, place.over)
+
+  claim leaves_room(old innings, innings)
+  claim is_next_ball(old innings, place) or settles_nothing(old innings, innings, place.over)
+
+  // The next ball goes to the batters who were chosen for it, and so does any query about them.
+  claim if succeeds and is_next_ball(old innings, place) and (old innings).choice is some(choice) {
+    innings.overs[place.over].entries[place.index].batters == choice.batters
+      and needs_query(innings, place) == needs_query(old innings, place)
+  }
 
   // The over in progress ends at its sixth legal ball, and so never at a wide or a no-ball.
   claim if succeeds and place.over == (old innings).overs.size - 1 {
@@ -76,6 +85,7 @@ pub fn amend(edit innings: Innings, place: Place, play: Play) {
   }
 
   claim other_overs_are_kept(old innings, innings, place.over)
+  claim settles_nothing(old innings, innings, place.over) and leaves_room(old innings, innings)
 
   innings.overs[place.over].entries[place.index].play = play
   close_full_over(edit innings.overs)
@@ -90,6 +100,7 @@ pub fn remove(edit innings: Innings, place: Place) {
   }
 
   claim other_overs_are_kept(old innings, innings, place.over)
+  claim settles_nothing(old innings, innings, place.over) and leaves_room(old innings, innings)
 
   _ = innings.overs[place.over].entries.remove(place.index)
 }
@@ -114,7 +125,7 @@ pub fn remove_over(edit innings: Innings, over: Size) {
     }
   }
 
-  claim chosen_batters_are_kept(old innings, innings)
+  claim chosen_batters_are_kept(old innings, innings) and leaves_room(old innings, innings)
 
   if over == innings.overs.size - 1 { innings.overs[over - 1].agreed_balls = none }
   _ = innings.overs.remove(over)
@@ -135,6 +146,9 @@ pub fn keep(edit innings: Innings, place: Place) {
   claim innings.openers == (old innings).openers
     and innings.choice?.batters == (old innings).choice?.batters
   claim is_next_ball(old innings, place) or innings.choice == (old innings).choice
+
+  // It settles this query, unless that's about a batter who is out.
+  claim doubt_at(innings, place) is none | some(:already_out(_))
 
   // It agrees to no miscount but the one at this place.
   claim other_overs_are_kept(old innings, innings, place.over)
@@ -329,7 +343,7 @@ pub fn call_over(edit innings: Innings, place: Place) {
       and now[place.over + 2..] == was[place.over + 1..]
   }
 
-  claim innings.openers == (old innings).openers
+  claim innings.openers == (old innings).openers and leaves_room(old innings, innings)
   claim if is_next_ball(old innings, place) and (old innings).choice is some(was) {
     innings.choice is some(now)
       and now.batters.striker == was.batters.non_striker

@@ -75,6 +75,16 @@ pub fn expected_batters(innings: Innings, place: Place, side_size: Size) -> Pair
 
 // Returns who is recorded at this place, or who would be if a ball were added there.
 pub fn batters_at(innings: Innings, place: Place, side_size: Size) -> Pair? {
+  // Nobody takes the place of a batter who was chosen for the next ball.
+  claim if continuity.is_next_ball(innings, place) and innings.choice is some(choice) {
+    result
+      == if expected_batters(innings, place, side_size) is none {
+        none
+      } else {
+        some(choice.batters)
+      }
+  }
+
   if innings.entry_at(place) is some(entry) { return entry.batters }
   expected = try expected_batters(innings, place, side_size)
   if place == innings.end() and innings.choice is some(choice) { choice.batters } else { expected }

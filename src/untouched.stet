@@ -84,3 +84,16 @@ pub proof fn splitting_keeps_balls(was: [Over], now: [Over], at: Size) {
   flat_map_join(was[..at] + [now[at]], [now[at + 1]], over => over.entries)
   flat_map_join(was[..at], [now[at]], over => over.entries)
 }
+
+// The over in progress is never queried, so no change may leave it with six balls or more.
+pub spec fn leaves_room(was: Innings, now: Innings) -> Bool {
+  laws.balls_in(was.overs[was.overs.size - 1]) >= 6
+    or laws.balls_in(now.overs[now.overs.size - 1]) < 6
+}
+
+// No miscount is agreed to, and the batters stay as they were chosen.
+pub spec fn settles_nothing(was: Innings, now: Innings, over: Size) -> Bool {
+  require over < was.overs.size, over < now.overs.size
+
+  now.overs[over].agreed_balls == was.overs[over].agreed_balls and chosen_batters_are_kept(was, now)
+}
