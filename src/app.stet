@@ -41,6 +41,10 @@ pub type App {
   // That innings as it stood before the latest correction, so that the screen can show the change.
   pub readonly before: Card? = none,
 }
+  // main saves the book when this says that it has changed.
+  claim every method {
+    @revision > old @revision or (@revision == old @revision and @book == old @book)
+  }
 
 pub fn App.new(book: Book) -> App {
   side = book.game.batting_side()

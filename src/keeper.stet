@@ -41,6 +41,10 @@ pub type Trouble = book(Text) | scorecard(Text)
 
 // Once this has returned, the book survives a power cut, unless the trouble is with the book.
 pub fn save(folder: Path, book: Book) -> Trouble? {
+  claim if result is not some(:book(_)) {
+    any io.save(_, bytes, durable: durable) returned _ { durable and bytes == book.to_json().bytes }
+  }
+
   io.save("{folder}/book.json", book.to_json()) catch e { return :book(e.unquoted()) }
 
   // The scorecard is written again at every start, so it needn't wait for the disk.

@@ -31,6 +31,10 @@ fn State.save(edit self, folder: Path) { @trouble = keeper.save(folder, @app.boo
 // A change is saved before the screen can show it. Play won't wait for a full disk, so scoring goes
 // on after a failure, under a warning.
 fn State.press(edit self, folder: Path, key: tui.Key) {
+  claim if @app.book != old @app.book {
+    any keeper.save(_, book) returned trouble { book == @app.book and trouble == @trouble }
+  }
+
   revision = @app.revision
   @app.press(key)
   if @app.revision != revision { @save(folder) }
