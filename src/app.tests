@@ -249,6 +249,51 @@ test "whatever is typed, anything odd in the record has a query" (seed: u64) {
   })
 }
 
+test "whatever is typed, a change that raises a query leaves the cursor on one" (seed: u64) {
+  _ = random_session(seed, (before, after) => {
+    if after.queries().size > before.queries().size and not is_retracing(after) {
+      expect after.doubt() is not none
+    }
+  })
+}
+
+fn is_retracing(app: App) -> Bool {
+  app.notice.text.starts_with("Undid") or app.notice.text.starts_with("Redid")
+}
+
+// Returns all that's been scored in the match, and off whom, but not by whom.
+fn runs_and_wickets(app: App) -> List<Text> {
+  entries = app.book.game.innings[0].entries() + app.book.game.innings[1].entries()
+  entries.map(entry => "{entry.play.mark()} off {entry.bowler}")
+}
+
+test "whatever is typed, settling a query never adds, loses or alters a run" (seed: u64) {
+  _ = random_session(seed, (_, after) => {
+    if after.mode is :browsing and after.doubt() is not none {
+      for key in ["k", "f", "s", "o"] {
+        var settled = copy after
+        type_keys(edit settled, key)
+        expect runs_and_wickets(settled) == runs_and_wickets(after)
+      }
+    }
+  })
+}
+
+test "whatever is typed, correcting a ball doesn't change who was chosen to face" (seed: u64) {
+  _ = random_session(seed, (before, after) => {
+    is_correction =
+      ["Amended", "Inserted", "Removed"].any(verb => after.notice.text.starts_with(verb))
+    if is_correction
+        and before.innings().choice is some(choice)
+        and before.cursor != before.innings().end() {
+      innings = after.innings()
+      next = strike.batters_at(innings, innings.end(), after.book.game.side_size(after.side))
+      was_bowled = innings.choice is none and innings.entries().last()?.batters == choice.batters
+      expect next == choice.batters or was_bowled or after.book.game.finish(after.side) is not none
+    }
+  })
+}
+
 test "whatever is typed, every query can be settled" (seed: u64) {
   var app = random_session(seed, (_, _) => {})
   type_keys(edit app, "⎋⌫⎋")

@@ -1,7 +1,8 @@
 import ./ball { Play, Wicket }
-import ./record { Innings }
+import ./record { Entry, Innings }
 import ./samples { at, hit, hits, innings_of, out }
 import ./scoring
+import ./typing { random_session }
 
 fn game_of(plays: [Play]) -> Game {
   var played = Game { innings: [innings_of(plays), Innings {}] }
@@ -59,4 +60,107 @@ test "a scorecard with an open query says so" {
   var played = game_of(hits([1, 0]))
   scoring.amend(edit played.innings[0], at(0, 0), hit(2))
   expect scorecard(played).contains("Provisional: 1 query to settle")
+}
+
+// The rest of this file adds up the cards by hand, and shares no rule with the program.
+fn is_legal(entry: Entry) -> Bool { entry.play.kind is :hit | :bye | :leg_bye }
+fn is_bowled(entry: Entry) -> Bool { entry.play.kind is not :penalty | :stoppage }
+
+fn is_no_ball(entry: Entry) -> Bool {
+  entry.play.kind is :no_ball | :no_ball_bye | :no_ball_leg_bye
+}
+
+fn wide_runs(entry: Entry) -> Int {
+  if entry.play.kind is :wide { entry.play.runs + 1 } else { 0 }
+}
+
+fn bat_runs(entry: Entry) -> Int {
+  if entry.play.kind is :hit | :no_ball { entry.play.runs } else { 0 }
+}
+
+fn cost(entry: Entry) -> Int {
+  bat_runs(entry) + wide_runs(entry) + if is_no_ball(entry) { 1 } else { 0 }
+}
+
+fn batting_by_hand(entries: [Entry], batter: Player) -> List<Text> {
+  faced = entries.filter(
+    entry => entry.batters.striker == batter and (is_legal(entry) or is_no_ball(entry))
+  )
+  to_the_rope = faced.filter(entry => not entry.play.is_all_run and entry.play.wicket is none)
+  [
+    "{faced.sum(bat_runs)}",
+    "{faced.size}",
+    "{to_the_rope.count(entry => bat_runs(entry) == 4)}",
+    "{to_the_rope.count(entry => bat_runs(entry) == 6)}",
+  ]
+}
+
+fn bowling_by_hand(innings: Innings, bowler: Player) -> List<Text> {
+  var balls = 0, maiden_overs = 0, all = List<Entry>()
+  for over in innings.overs {
+    own = over.entries.filter(entry => is_bowled(entry) and entry.bowler == bowler)
+    legal = own.count(is_legal)
+    is_whole = own.size == over.entries.count(is_bowled)
+      and (legal == 6 or (legal > 0 and over.agreed_balls == legal))
+    balls += if is_whole { 6 } else { legal }
+    if is_whole and own.sum(cost) == 0 { maiden_overs += 1 }
+    all.extend(own)
+  }
+
+  [
+    "{balls / 6}.{balls % 6}".trim_suffix(".0"),
+    "{maiden_overs}",
+    "{all.sum(cost)}",
+    "{all.count(entry => entry.play.wicket?.how is some(:bowled | :caught | :lbw | :stumped | :hit_wicket))}",
+    "{all.sum(wide_runs)}",
+    "{all.count(is_no_ball)}",
+  ]
+}
+
+fn check_card(played: Game, side: Side) {
+  innings = played.innings[side]
+  card = Card.of(played, side)
+  var entries = List<Entry>(), total = 0, falls = List<Text>()
+  for over in innings.overs { entries.extend(over.entries) }
+  for entry in entries {
+    total += entry.play.runs + if is_no_ball(entry) or entry.play.kind is :wide { 1 } else { 0 }
+    if entry.play.wicket is some(wicket) and wicket.how is not :retired {
+      falls.push("{falls.size + 1}-{total}")
+    }
+
+    expect card.batting.any(row => row.player == entry.batters.striker)
+    expect not is_bowled(entry) or card.bowling.any(row => row.player == entry.bowler)
+  }
+
+  expect card.score.trim_suffix(" dec") == "{total}-{falls.size}" and card.falls == falls.join(" ")
+  expect card.extras.cut(' ').0 == "{total - entries.sum(bat_runs)}"
+  for row in card.batting {
+    expect row.cells[1..] == batting_by_hand(entries, row.player)
+  }
+
+  for row in card.bowling { expect row.cells == bowling_by_hand(innings, row.player) }
+}
+
+test "whatever is typed, the cards have the figures that the balls add up to" (seed: u64) {
+  _ = random_session(seed, (before, after) => {
+    if after.book != before.book {
+      check_card(after.book.game, after.side)
+      expect scorecard(after.book.game).contains("Provisional") == not after.queries().is_empty()
+    }
+  })
+}
+
+test "a card has the figures of any run of balls" (plays: List<Play>) {
+  // A fielder has to be on the team sheet, or the book is refused.
+  fielded = plays.map(play => Play {
+    ..play,
+    wicket: play.wicket.map(fallen => Wicket {
+      ..fallen,
+      fielder: fallen.fielder.map(player => player % 11),
+    }),
+  })
+
+  var played = Game { innings: [innings_of(fielded, plays.size + 2), Innings {}] }
+  played.terms.teams[0].players = List.filled(plays.size + 2, "")
+  check_card(played, 0)
 }

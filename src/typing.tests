@@ -65,7 +65,7 @@ const gestures: List<Text> = [
   "x1rn", "wxsa", "rrs", "rbn", "←", "←←←", "↑", "↑↑", "→", "↓", "\t", "⎋", "\r", "\r1", "\r2",
   "\rw.", "\rxb", "\rxrn", "i1", "I.", "ixl", "d", "dd", "g", "gf", "gk", "f", "k", "s", "Sc", "Nd",
   "ca", "Cb", "o", "ea", "ed", "u", "uu", "U", "a", "b", "i", "n", "x", "S", "t↓↓↓-⎋", "t↓↓↓→+⎋",
-  "t↓ ⎋", "t⌫⌫3⎋",
+  "t↓ ⎋", "t⌫⌫3⎋", "⎋xbSe", "⎋s←\r1", "⎋xbSe←\rxrs", "⎋b2", "a4", "6",
 ]
 
 // Types a random session, and calls `check` with the state before and after each key. The sides are

@@ -97,6 +97,31 @@ test "whatever is typed, the screen can be drawn" (seed: u64) {
   _ = random_session(seed, (_, after) => { expect frame_of(after, size).rows == size.1 })
 }
 
+test "whatever is typed, the screen says so while a query is open, and only then" (seed: u64) {
+  set_time_limit(120s)
+  _ = random_session(seed, (before, after) => {
+    if after.mode is :browsing and (after.book != before.book or after.cursor != before.cursor) {
+      is_shown = frame_of(after)
+        .text()
+        .lines()
+        .any(line => line.starts_with(" ? ") and not line.starts_with(" ? all keys"))
+      expect is_shown == not after.queries().is_empty()
+    }
+  })
+}
+
+test "a query in the other innings is shown, and g goes to it" {
+  keys = "1j4.ed\t←←←\r2⎋"
+  expect screen_after(keys).contains("1 query to settle, from over 1 of Upper Wold's innings.")
+  expect screen_after(keys + "g").contains("Who faced this?")
+}
+
+test "a batter who bats on after being out is named, and can't be kept" {
+  screen = screen_after(".j4←←\rxb")
+  expect screen.contains("Abbot is batting here, but was already out.")
+  expect screen.contains("f fix: Cole faced") and not screen.contains("k keep")
+}
+
 test "after a run out, the scorer is asked to check the ends" {
   expect screen_after(".jxrs").contains("Check who's on strike")
 }
