@@ -101,6 +101,7 @@ pub proof fn nobody_bats_when_out(innings: Innings, place: Place, batter: Player
   if every other: Place { not needs_query(innings, other) } { stays_out(innings, place, batter) }
 }
 
+// A batter who is out can only be named again by coming back in, and that is always queried.
 proof fn stays_out(innings: Innings, place: Place, batter: Player) {
   require is_place(innings, place), every other: Place { not needs_query(innings, other) }
   decreases (place.over, place.index)
@@ -108,9 +109,7 @@ proof fn stays_out(innings: Innings, place: Place, batter: Player) {
   claim if is_out_before(innings, place, batter) { comes_back_out(innings, place, batter) }
 
   if place.index > 0 {
-    earlier = Place { ..place, index: place.index - 1 }
-    stays_out(innings, earlier, batter)
-    prove not needs_query(innings, earlier)
+    stays_out(innings, Place { ..place, index: place.index - 1 }, batter)
   } else if place.over > 0 {
     stays_out(
       innings,

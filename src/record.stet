@@ -96,10 +96,6 @@ pub fn Innings.places(self) -> List<Place> {
 
   var places = List<Place>()
   for over in 0..@overs.size {
-    invariant every place: Place {
-      places.has(place) == (continuity.is_place(self, place) and place.over < over)
-    }
-
     for index in 0..@overs[over].entries.size + 1 {
       invariant every place: Place {
         places.has(place)

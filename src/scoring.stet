@@ -186,15 +186,6 @@ pub fn follow_on(edit innings: Innings, from: Place, side_size: Size) -> Int {
 
   var changed = 0
   for place in innings.places() {
-    invariant scores_are_kept(old innings, innings)
-    invariant each_ball(
-      old innings,
-      innings,
-      (at, was, now) => now == was or may_follow_on(from, at, was),
-    )
-    invariant over_notes_are_kept(old innings, innings)
-      and chosen_batters_are_kept(old innings, innings)
-
     if place < from { continue }
     entry = innings.entry_at(place) else continue
     was_watched = entry.play.wicket is not none or entry.in_spite_of is not none

@@ -25,6 +25,7 @@ pub fn crease_at(innings: Innings, place: Place) -> Crease {
 
   var crease = Crease { batters: innings.openers }
   for number, over in innings.overs[..place.over] {
+    // This goes forward through the overs, where the rule looks back to the last ball.
     invariant crease == continuity.crease_for_over(innings.openers, innings.overs[..number])
 
     crease = crease_after(over.entries, crease)

@@ -75,14 +75,7 @@ pub proof fn splitting_keeps_balls(was: [Over], now: [Over], at: Size) {
 
   claim now.flat_map(over => over.entries) == was.flat_map(over => over.entries)
 
-  prove was == was[..at] + [was[at]] + was[at + 1..]
   prove now == was[..at] + [now[at]] + [now[at + 1]] + was[at + 1..]
-
-  flat_map_join(was[..at] + [was[at]], was[at + 1..], over => over.entries)
-  flat_map_join(was[..at], [was[at]], over => over.entries)
-  flat_map_join(was[..at] + [now[at]] + [now[at + 1]], was[at + 1..], over => over.entries)
-  flat_map_join(was[..at] + [now[at]], [now[at + 1]], over => over.entries)
-  flat_map_join(was[..at], [now[at]], over => over.entries)
 }
 
 // The over in progress is never queried, so no change may leave it with six balls or more.
