@@ -9,7 +9,7 @@
 2. Every run is credited once, to the right batter or kind of extra, and byes and leg byes never count against the bowler.
 3. A run out is never the bowler's wicket.
 4. Wides and no-balls don't advance the over.
-5. Correcting one ball never changes another behind my back. If it casts doubt on who faced a later ball, or leaves an over short or long, I'm shown where, until I settle it. That goes for the batters whom I've chosen for the next ball too, though they haven't faced yet.
+5. Correcting one ball never changes another behind my back. If it casts doubt on who faced a later ball, or leaves an over short or long, I'm shown where, until I settle it. That goes for the batters whom I've chosen for the next ball too, though they haven't faced yet. Settling a query never adds, loses or alters a run.
 6. Any change can be undone, and that puts the book back exactly as it was.
 
 ## Other rules
@@ -22,7 +22,7 @@
 - An over that the umpire miscounted counts as one over once it's kept, and can be a maiden, provided that it has a legal ball. Until then the bowler has just its balls. An over that two bowlers shared is nobody's maiden.
 - Keeping a query holds only for the same facts: five balls agreed doesn't excuse four. A batter who is out can't be kept at the crease.
 - If the next ball is keyed while its chosen batters are in doubt, it goes to them, and the query moves to that ball. A choice can't keep a side from being all out.
-- `f` also stops at a ball whose batters were set by hand. On a wicket it changes who was bowled, caught and so on, but not who was run out or retired.
+- `f` also stops at a ball whose batters were set by hand. On a wicket it changes who was bowled, caught and so on, but not who was run out or retired, so long as that batter is still one of the pair.
 - "Over 6, ball 3" counts everything that's written in the over, including wides.
 - A ball that's keyed while looking back changes nothing until the scorer says where it goes.
 - The next ball is refused once a side is all out, its overs are up or the target is reached. `i` still inserts one if there's anyone to face it.
