@@ -125,3 +125,14 @@ test "a batter who bats on after being out is named, and can't be kept" {
 test "after a run out, the scorer is asked to check the ends" {
   expect screen_after(".jxrs").contains("Check who's on strike")
 }
+
+// Abbot takes a single off the first ball, so Baker faces any that comes straight after it.
+test "a run out that's inserted after a ball offers the batters who would be there" {
+  screen = screen_after("1j.←←Ixr")
+  expect screen.contains("s striker, Baker  n non-striker, Abbot")
+  expect screen.contains("Yates to Baker, with Abbot")
+}
+
+test "a run out that's keyed while looking back names nobody, since it could go anywhere" {
+  expect screen_after("1j←xr").contains("s striker  n non-striker")
+}
