@@ -1,4 +1,5 @@
-import ./typing { random_session, village_app }
+import ./record { Entry }
+import ./typing { random_session, type_keys, village_app }
 
 fn frame_of(app: App, size: (Int, Int) = (80, 24)) -> Frame {
   var frame = Frame.new(size)
@@ -135,4 +136,50 @@ test "a run out that's inserted after a ball offers the batters who would be the
 
 test "a run out that's keyed while looking back names nobody, since it could go anywhere" {
   expect screen_after("1j←xr").contains("s striker  n non-striker")
+}
+
+// No random session keys a seven, so that marks out the ball which a test has just added.
+fn the_seven(app: App) -> Entry? { app.innings().entries().first_where(it => it.play.runs == 7) }
+
+fn check_run_out(start: App, opening: Str, end: Str) {
+  var app = copy start
+  type_keys(edit app, opening + "x7r")
+  :keying(purpose, _) = app.mode else return
+  screen = frame_of(app).text()
+  type_keys(edit app, end)
+
+  placings = if purpose is :undecided { "\rin" } else { " " }
+  for placing in placings.chars {
+    var placed = copy app
+    type_keys(edit placed, "{placing}")
+    was_asked = placed.mode is :picking(_)
+    if was_asked { type_keys(edit placed, "b") }
+    entry = the_seven(placed) else continue
+
+    offer = if end == "s" { " s striker, " } else { " n non-striker, " }
+    is_offered = screen.contains(offer + batter_name(placed, entry.departed()))
+    expect is_offered or (purpose is :undecided and not screen.contains(offer))
+
+    bowler = if was_asked {
+      "?"
+    } else {
+      placed.book.game.player_name(other(placed.side), entry.bowler)
+    }
+
+    expect purpose is :undecided
+      or screen.contains(": {bowler} to {batter_name(placed, entry.batters.striker)}, with")
+  }
+}
+
+test "wherever a ball is keyed, it goes to the players whom the screen named" (seed: u64) {
+  set_time_limit(120s)
+  var app = random_session(seed, (_, _) => {})
+  type_keys(edit app, "⎋⌫⎋")
+  for _ in 0..8 {
+    for opening in ["", "\r", "i", "I"] {
+      for end in ["s", "n"] { check_run_out(app, opening, end) }
+    }
+
+    type_keys(edit app, "←")
+  }
 }
