@@ -24,7 +24,8 @@
 - If the next ball is keyed while its chosen batters are in doubt, it goes to them, and the query moves to that ball. A choice can't keep a side from being all out.
 - `f` also stops at a ball whose batters were set by hand. On a wicket it changes who was bowled, caught and so on, but not who was run out or retired, so long as that batter is still one of the pair.
 - "Over 6, ball 3" counts everything that's written in the over, including wides.
-- A ball that's keyed while looking back changes nothing until the scorer says where it goes.
+- A ball that's keyed while looking back changes nothing until the scorer says where it goes. So its prompt offers "striker" and "non-striker" with no names.
+- An inserted ball goes to the batters whom the ball before left there, and to the bowler of the ball after it in that over. The screen names them while it's being keyed.
 - The next ball is refused once a side is all out, its overs are up or the target is reached. `i` still inserts one if there's anyone to face it.
 - A win by wickets counts those in hand at the winning run. A second innings that's ended early is a draw, unless the scorer says that nobody else can bat.
 - The scorecard says that it's provisional while a query is open.

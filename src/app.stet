@@ -58,9 +58,23 @@ pub fn App.is_at_play(self) -> Bool {
   @side == @book.game.batting_side() and @cursor == @innings().end()
 }
 
-pub fn App.batters(self) -> Pair? {
-  strike.batters_at(@innings(), @cursor, @book.game.side_size(@side))
+// Returns where the ball that's being keyed will go, if it's being inserted.
+pub fn App.insertion(self) -> Place? {
+  match @mode {
+    :keying(:insert(place), _) => place
+    :picking(Picker { pick: :fielder(:insert(place), _), .. }) => place
+    else => none
+  }
 }
+
+// Returns the batters for the ball that's being inserted, or else for the one that's selected.
+pub fn App.batters(self) -> Pair? {
+  side_size = @book.game.side_size(@side)
+  place = @insertion() else return strike.batters_at(@innings(), @cursor, side_size)
+  strike.batters_for_insert(@innings(), place, side_size)
+}
+
+pub fn App.bowler(self) -> Player? { strike.bowler_at(@innings(), @insertion() else @cursor) }
 
 pub fn App.press(edit self, key: Key) {
   @notice = Notice {}

@@ -37,7 +37,7 @@ fn batting_lines(app: App, card: Card, width: Int, height: Int) -> List<Line> {
 }
 
 fn bowling_lines(app: App, card: Card, width: Int, height: Int) -> List<Line> {
-  bowler = strike.bowler_at(app.innings(), app.cursor)
+  bowler = app.bowler()
   name_width = width - 1 - bowling_columns.sum(column => column.width)
   before = app.before else card
   rows = card.bowling.map(row => {

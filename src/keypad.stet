@@ -134,6 +134,6 @@ pub fn Keypad.hints(self, striker: Str, non_striker: Str) -> List<Hint> {
       if kind.is_delivery { ways.push(hint("1-9", "runs completed")) }
       ways
     }
-    :who(_, _, _) => [hint("s", "striker, {striker}"), hint("n", "non-striker, {non_striker}")]
+    :who(_, _, _) => [hint("s", striker), hint("n", non_striker)]
   }
 }

@@ -18,7 +18,8 @@ fn over_line(app: App, over: Size, width: Size) -> Line {
   entries = innings.overs[over].entries
   style = if over == app.cursor.over { strong } else { muted }
   runs = entries.sum(entry => entry.play.credit().total())
-  label = " Over {"{over + 1}".pad_end(3)}{fit(bowler_name(app, Place { over, index: 0 }), bowler_width)}{"{runs}".pad_start(3)} │"
+  bowler = bowler_name(app, strike.bowler_at(innings, Place { over, index: 0 }))
+  label = " Over {"{over + 1}".pad_end(3)}{fit(bowler, bowler_width)}{"{runs}".pad_start(3)} │"
 
   var cells: Line = []
   for index in 0..=entries.size { cells.push(ball_cell(app, Place { over, index })) }
@@ -53,9 +54,8 @@ fn play_style(play: Play) -> Style {
   if play.kind is :hit { plain } else { Style { color: :magenta } }
 }
 
-fn bowler_name(app: App, place: Place) -> Text {
-  bowler = strike.bowler_at(app.innings(), place) else return "?"
-  app.book.game.player_name(other(app.side), bowler)
+fn bowler_name(app: App, player: Player?) -> Text {
+  app.book.game.player_name(other(app.side), player else return "?")
 }
 
 fn batter_name(app: App, player: Player?) -> Text {
@@ -63,19 +63,22 @@ fn batter_name(app: App, player: Player?) -> Text {
 }
 
 fn selection_line(app: App) -> Line {
-  if app.is_at_play() and app.book.game.finish(app.side) is not none { return [] }
+  is_over = app.is_at_play() and app.book.game.finish(app.side) is not none
+  if is_over and app.insertion() is none { return [] }
   pair = app.batters() else return []
   [
-    run(" {place_name(app, app.cursor)}: ", if app.is_at_play() { muted } else { key_style }),
-    run("{bowler_name(app, app.cursor)} to {batter_name(app, pair.striker)}", strong),
+    run(" {selection_name(app)}: ", if app.is_at_play() { muted } else { key_style }),
+    run("{bowler_name(app, app.bowler())} to {batter_name(app, pair.striker)}", strong),
     run(", with {batter_name(app, pair.non_striker)} at the other end", muted),
   ]
 }
 
-fn place_name(app: App, place: Place) -> Text {
+fn selection_name(app: App) -> Text {
+  if app.insertion() is not none { return "To insert" }
+  place = app.cursor
   if app.innings().entry_at(place) is not none {
     return "Over {place.over + 1}, ball {place.index + 1}"
   }
 
-  if place == app.cursor and app.is_at_play() { "Next" } else { "End of over {place.over + 1}" }
+  if app.is_at_play() { "Next" } else { "End of over {place.over + 1}" }
 }

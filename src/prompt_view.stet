@@ -85,9 +85,14 @@ fn paragraph(text: Str, style: Style, width: Size) -> List<Line> {
   tui.wrap([run(text, style)], max(width - 2, 1)).map(line => [run(" ")] + line)
 }
 
+// Until the scorer says where a ball goes, it isn't known who is batting.
 fn keypad_hints(app: App, keypad: Keypad) -> List<Hint> {
+  if app.mode is :keying(:undecided, _) { return keypad.hints("striker", "non-striker") }
   pair = app.batters()
-  keypad.hints(batter_name(app, pair?.striker), batter_name(app, pair?.non_striker))
+  keypad.hints(
+    "striker, {batter_name(app, pair?.striker)}",
+    "non-striker, {batter_name(app, pair?.non_striker)}",
+  )
 }
 
 fn ask(question: Str, hints: [Hint], width: Size, selected: Size? = none) -> List<Line> {

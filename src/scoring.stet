@@ -8,7 +8,7 @@ import ./untouched {
   over_notes_are_kept, scores_alike, scores_are_kept,
 }
 import ./queries { doubt_at }
-import ./strike { batters_at, bowler_at, crease_at, expected_batters, follows_from }
+import ./strike { batters_for_insert, bowler_at, crease_at, expected_batters, follows_from }
 
 pub type Refusal = no_batter | no_bowler
 
@@ -46,14 +46,8 @@ pub fn insert(edit innings: Innings, place: Place, play: Play, side_size: Size) 
   }
 
   is_next = place == innings.end()
-  batters = if is_next {
-    batters_at(innings, place, side_size)
-  } else {
-    expected_batters(innings, place, side_size)
-  }
-
   var entry = Entry {
-    batters: batters else fail Refusal.no_batter,
+    batters: batters_for_insert(innings, place, side_size) else fail Refusal.no_batter,
     bowler: bowler_at(innings, place) else fail Refusal.no_bowler,
     play,
   }

@@ -1,4 +1,5 @@
 import ./samples { at, bowl, hit, hits, innings_of, out, pair, strikers }
+import ./strike { batters_at }
 
 fn next_batters(innings: Innings, side_size: Size = 11) -> Pair? {
   batters_at(innings, innings.end(), side_size)

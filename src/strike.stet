@@ -91,6 +91,16 @@ pub fn batters_at(innings: Innings, place: Place, side_size: Size) -> Pair? {
   if place == innings.end() and innings.choice is some(choice) { choice.batters } else { expected }
 }
 
+// Returns who gets a ball that's added here. That needn't be the pair on the ball that it
+// displaces.
+pub fn batters_for_insert(innings: Innings, place: Place, side_size: Size) -> Pair? {
+  if place == innings.end() {
+    batters_at(innings, place, side_size)
+  } else {
+    expected_batters(innings, place, side_size)
+  }
+}
+
 // Unless the scorer says otherwise, a bowler carries on from the same end.
 pub fn bowler_at(innings: Innings, place: Place) -> Player? {
   if innings.entry_at(place) is some(entry) { return entry.bowler }
