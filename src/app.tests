@@ -129,6 +129,17 @@ test "a choice of batters doesn't keep a side from being all out" {
   expect app_after(start + "f").queries().is_empty()
 }
 
+// Player 7 is sent in and hits two fours. The wicket turns out to have fallen a ball earlier.
+test "f stops at a batter who was sent in, and leaves that batter's runs alone" {
+  var app = app_after(".jxbSg44←←←←\rxb\r.f")
+  expect app.book.game.figures(0).batting.get(6)?.runs == 8
+  expect app.cursor == Place { over: 0, index: 2 } and app.doubt() == :wrong_batters
+
+  // The dot ball before it was Player 7's too.
+  type_keys(edit app, "←Sg")
+  expect app.book.game.figures(0).batting[6].balls == 3 and app.queries().is_empty()
+}
+
 test "calling over changes ends for a batter who was sent in, and settles nothing" {
   app = app_after("1j1xbSgo")
   expect app.batters() == Pair { striker: 1, non_striker: 6 } and app.queries().is_empty()
