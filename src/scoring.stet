@@ -4,8 +4,8 @@ import ./record { Choice, Crease, Entry, Innings, Over, Pair, Place, balls_per_o
 import ./continuity { crease_before, follows, is_ball, is_in, is_next_ball, leaver, needs_query }
 import ./laws
 import ./untouched {
-  leaves_room, settles_nothing, chosen_batters_are_kept, each_ball, other_overs_are_kept,
-  over_notes_are_kept, scores_alike, scores_are_kept,
+  leaves_room, settles_nothing, chosen_batters_are_kept, each_ball, is_vouched_for,
+  other_overs_are_kept, over_notes_are_kept, scores_alike, scores_are_kept,
 }
 import ./queries { doubt_at }
 import ./strike { batters_for_insert, bowler_at, crease_at, expected_batters, follows_from }
@@ -34,6 +34,7 @@ pub fn insert(edit innings: Innings, place: Place, play: Play, side_size: Size) 
   // The next ball goes to the batters who were chosen for it, and so does any query about them.
   claim if succeeds and is_next_ball(old innings, place) and (old innings).choice is some(choice) {
     innings.overs[place.over].entries[place.index].batters == choice.batters
+      and is_vouched_for(innings.overs[place.over].entries[place.index])
       and needs_query(innings, place) == needs_query(old innings, place)
   }
 
@@ -141,6 +142,10 @@ pub fn keep(edit innings: Innings, place: Place) {
     and innings.choice?.batters == (old innings).choice?.batters
   claim is_next_ball(old innings, place) or innings.choice == (old innings).choice
 
+  claim if is_ball(innings, place) {
+    is_vouched_for(innings.overs[place.over].entries[place.index])
+  }
+
   // It settles this query, unless that's about a batter who is out.
   claim doubt_at(innings, place) is none | some(:already_out(_))
 
@@ -176,6 +181,11 @@ pub fn follow_on(edit innings: Innings, from: Place, side_size: Size) -> Int {
     innings,
     (at, was, now) => now == was or may_follow_on(from, at, was),
   )
+  claim each_ball(
+    old innings,
+    innings,
+    (_, was, now) => is_vouched_for(now) or not is_vouched_for(was),
+  )
   claim over_notes_are_kept(old innings, innings) and chosen_batters_are_kept(old innings, innings)
 
   var changed = 0
@@ -194,7 +204,7 @@ pub fn follow_on(edit innings: Innings, from: Place, side_size: Size) -> Int {
 }
 
 spec fn may_follow_on(from: Place, place: Place, entry: Entry) -> Bool {
-  place == from or (place > from and entry.play.wicket is none and entry.in_spite_of is none)
+  place == from or (place > from and entry.play.wicket is none and not is_vouched_for(entry))
 }
 
 // Settles a query about the next ball by putting the batters where the last one left them. One who
@@ -240,7 +250,7 @@ pub fn set_batters(edit innings: Innings, place: Place, batters: Pair) {
 
   claim scores_are_kept(old innings, innings) and over_notes_are_kept(old innings, innings)
   claim each_ball(old innings, innings, (at, was, now) => if at == place {
-    now.batters == batters
+    now.batters == batters and is_vouched_for(now)
   } else {
     now == was
   })

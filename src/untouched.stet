@@ -49,6 +49,9 @@ pub spec fn over_notes_are_kept(was: Innings, now: Innings) -> Bool {
   }
 }
 
+// The book has the scorer's word for this ball's batters, so `f` has to stop and ask.
+pub spec fn is_vouched_for(entry: Entry) -> Bool { entry.in_spite_of is not none }
+
 pub spec fn chosen_batters_are_kept(was: Innings, now: Innings) -> Bool {
   now.openers == was.openers and now.choice == was.choice
 }
