@@ -22,7 +22,7 @@
 - An over that the umpire miscounted counts as one over once it's kept, and can be a maiden, provided that it has a legal ball. Until then the bowler has just its balls. An over that two bowlers shared is nobody's maiden.
 - Keeping a query holds only for the same facts: five balls agreed doesn't excuse four. A batter who is out can't be kept at the crease.
 - If the next ball is keyed while its chosen batters are in doubt, it goes to them, and the query moves to that ball. A choice can't keep a side from being all out.
-- `f` also stops at a ball whose batters were set by hand. On a wicket it changes who was bowled, caught and so on, but not who was run out or retired, so long as that batter is still one of the pair.
+- On a wicket, `f` changes who was bowled, caught and so on, but not who was run out or retired, so long as that batter is still one of the pair.
 - "Over 6, ball 3" counts everything that's written in the over, including wides.
 - A ball that's keyed while looking back changes nothing until the scorer says where it goes. So its prompt offers "striker" and "non-striker" with no names.
 - An inserted ball goes to the batters whom the ball before left there, and to the bowler of the ball after it in that over. The screen names them while it's being keyed.

@@ -1,3 +1,4 @@
+import ./record { Crease }
 import ./typing { app_after, marks, random_session, type_keys }
 
 test "the first ball of each opening over asks for its bowler" {
@@ -227,7 +228,8 @@ fn first_oddity(innings: Innings) -> Place? {
     for index, entry in over.entries {
       now = [entry.batters.striker, entry.batters.non_striker]
       fits = [0, 1].all(end => (now[end] == ends[end]) != (ends[end] == gone))
-      if now.any(batter => out.has(batter)) or (not fits and entry.in_spite_of is none) {
+      crease = Crease { batters: Pair { striker: ends[0], non_striker: ends[1] }, departed: gone }
+      if now.any(batter => out.has(batter)) or (not fits and entry.in_spite_of != crease) {
         return Place { over: number, index }
       }
 

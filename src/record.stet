@@ -33,7 +33,8 @@ pub data Entry {
   batters: Pair,
   bowler: Player,
   play: Play,
-  // Set if the scorer said that `batters` is right, although the ball before left them like this.
+  // Set if the scorer said that `batters` is right, when the ball before had left them like this.
+  // That holds even if they followed from it, as a batter who is sent in for a wicket does.
   in_spite_of: Crease? = none,
 }
 

@@ -53,11 +53,12 @@ pub fn insert(edit innings: Innings, place: Place, play: Play, side_size: Size) 
     play,
   }
 
-  vouch_for(edit entry, crease_at(innings, place))
-
   // Bowling the ball doesn't settle a query about the batters who were chosen for it.
-  if is_next and entry.in_spite_of is not none and innings.choice is some(choice) {
+  if is_next and innings.choice is some(choice) {
     entry.in_spite_of = choice.in_spite_of
+  } else {
+    crease = crease_at(innings, place)
+    if not follows_from(entry.batters, crease) { entry.in_spite_of = crease }
   }
 
   edit over = innings.overs[place.over]
@@ -163,7 +164,7 @@ pub fn keep(edit innings: Innings, place: Place) {
 
   edit over = innings.overs[place.over]
   if place.index < over.entries.size {
-    vouch_for(edit over.entries[place.index], crease)
+    over.entries[place.index].in_spite_of = crease
   } else {
     over.agreed_balls = over.balls()
   }
@@ -192,11 +193,12 @@ pub fn follow_on(edit innings: Innings, from: Place, side_size: Size) -> Int {
   for place in innings.places() {
     if place < from { continue }
     entry = innings.entry_at(place) else continue
-    was_watched = entry.play.wicket is not none or entry.in_spite_of is not none
+    is_by_hand = entry.in_spite_of is not none
+    was_watched = entry.play.wicket is not none or is_by_hand
     if doubt_at(innings, place) is none or (was_watched and place != from) { break }
 
     batters = expected_batters(innings, place, side_size) else break
-    put_batters(edit innings, place, batters)
+    put_batters(edit innings, place, batters, is_by_hand)
     changed += 1
   }
 
@@ -221,9 +223,9 @@ pub fn fix_choice(edit innings: Innings, side_size: Size) {
   }
 }
 
-fn put_batters(edit innings: Innings, place: Place, batters: Pair) {
+fn put_batters(edit innings: Innings, place: Place, batters: Pair, is_by_hand: Bool) {
   claim each_ball(old innings, innings, (at, was, now) => if at == place {
-    now.batters == batters and scores_alike(was, now)
+    now.batters == batters and scores_alike(was, now) and (is_vouched_for(now) or not is_by_hand)
   } else {
     now == was
   })
@@ -233,11 +235,7 @@ fn put_batters(edit innings: Innings, place: Place, batters: Pair) {
   crease = crease_at(innings, place)
   edit entry = innings.overs[place.over].entries[place.index]
   move_batters(edit entry, batters)
-  vouch_for(edit entry, crease)
-}
-
-fn vouch_for(edit entry: Entry, crease: Crease) {
-  entry.in_spite_of = if follows_from(entry.batters, crease) { none } else { crease }
+  if is_by_hand or not follows_from(batters, crease) { entry.in_spite_of = crease }
 }
 
 fn close_full_over(edit overs: List<Over>) {
@@ -267,7 +265,7 @@ pub fn set_batters(edit innings: Innings, place: Place, batters: Pair) {
   if place == innings.end() {
     innings.choice = Choice { batters, in_spite_of: crease_at(innings, place) }
   } else {
-    put_batters(edit innings, place, batters)
+    put_batters(edit innings, place, batters, is_by_hand: true)
   }
 }
 
