@@ -73,6 +73,16 @@ test "a query can wait while play goes on" {
   expect marks(app) == "• wd • • • • 2 | • 4" and app.queries().is_empty()
 }
 
+test "an over that was put right is queried again when a correction leaves it short or long" {
+  // It's called after five balls, the missing one turns up, and then one proves to be a wide.
+  short = app_after(".j....o.k↑i.\rw.")
+  expect marks(short) == "• wd • • • • | •" and short.doubt() == :miscounted(5)
+
+  // It's kept at seven, one of which is then removed, and later another is inserted.
+  long = app_after(".j......k↑i.k←d⎋↑i.")
+  expect marks(long) == "• • • • • • • | •" and long.doubt() == :miscounted(7)
+}
+
 test "an over that hadn't really ended carries on" {
   app = app_after(".j.....←\rw.f4")
   expect marks(app) == "• • • • • wd 4 |" and app.queries().is_empty()
