@@ -5,7 +5,7 @@ import ./continuity { crease_before, follows, is_ball, is_in, is_next_ball, leav
 import ./laws
 import ./untouched {
   leaves_room, settles_nothing, chosen_batters_are_kept, each_ball, is_vouched_for,
-  other_overs_are_kept, over_notes_are_kept, scores_alike, scores_are_kept,
+  miscount_is_queried, other_overs_are_kept, over_notes_are_kept, scores_alike, scores_are_kept,
 }
 import ./queries { doubt_at }
 import ./strike { batters_for_insert, bowler_at, crease_at, expected_batters, follows_from }
@@ -30,6 +30,7 @@ pub fn insert(edit innings: Innings, place: Place, play: Play, side_size: Size) 
 
   claim leaves_room(old innings, innings)
   claim is_next_ball(old innings, place) or settles_nothing(old innings, innings, place.over)
+  claim miscount_is_queried(old innings, innings, place.over)
 
   // The next ball goes to the batters who were chosen for it, and so does any query about them.
   claim if succeeds and is_next_ball(old innings, place) and (old innings).choice is some(choice) {
@@ -82,6 +83,7 @@ pub fn amend(edit innings: Innings, place: Place, play: Play) {
 
   claim other_overs_are_kept(old innings, innings, place.over)
   claim settles_nothing(old innings, innings, place.over) and leaves_room(old innings, innings)
+  claim miscount_is_queried(old innings, innings, place.over)
 
   innings.overs[place.over].entries[place.index].play = play
   close_full_over(edit innings.overs)
@@ -97,6 +99,7 @@ pub fn remove(edit innings: Innings, place: Place) {
 
   claim other_overs_are_kept(old innings, innings, place.over)
   claim settles_nothing(old innings, innings, place.over) and leaves_room(old innings, innings)
+  claim miscount_is_queried(old innings, innings, place.over)
 
   _ = innings.overs[place.over].entries.remove(place.index)
 }

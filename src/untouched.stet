@@ -1,6 +1,6 @@
 // What a change to an innings has to leave alone, for the claims in scoring.stet.
 import ./ball { Play, Player }
-import ./continuity { is_ball }
+import ./continuity { is_ball, needs_query }
 import ./laws
 import ./record { Entry, Innings, Over, Place }
 
@@ -92,4 +92,15 @@ pub spec fn settles_nothing(was: Innings, now: Innings, over: Size) -> Bool {
   require over < was.overs.size, over < now.overs.size
 
   now.overs[over].agreed_balls == was.overs[over].agreed_balls and chosen_batters_are_kept(was, now)
+}
+
+// A change that leaves a finished over short or long is queried, whatever was agreed before it.
+pub spec fn miscount_is_queried(was: Innings, now: Innings, over: Size) -> Bool {
+  require over < was.overs.size, over < now.overs.size
+
+  balls = laws.balls_in(now.overs[over])
+  over == now.overs.size - 1
+    or balls == 6
+    or balls == laws.balls_in(was.overs[over])
+    or needs_query(now, Place { over, index: now.overs[over].entries.size })
 }
