@@ -20,7 +20,7 @@
 - A batter who is run out is taken to have crossed on the run that failed. The fielder isn't recorded.
 - The bowler of two overs ago carries on unless another is chosen. The program asks if there's none, or if that would be two overs running, but it allows any choice.
 - An over that the umpire miscounted counts as one over once it's kept, and can be a maiden, provided that it has a legal ball. Until then the bowler has just its balls. An over that two bowlers shared is nobody's maiden.
-- Keeping a query holds only for the same facts: five balls agreed doesn't excuse four. A batter who is out can't be kept at the crease.
+- Keeping a query holds only for the same facts: an agreed miscount lapses as soon as a correction changes that over's number of legal balls. A batter who is out can't be kept at the crease.
 - If the next ball is keyed while its chosen batters are in doubt, it goes to them, and the query moves to that ball. A choice can't keep a side from being all out.
 - On a wicket, `f` changes who was bowled, caught and so on, but not who was run out or retired, so long as that batter is still one of the pair.
 - "Over 6, ball 3" counts everything that's written in the over, including wides.

@@ -46,6 +46,7 @@ pub data Over {
   // Who bowls any ball that's added to the end.
   bowler: Player? = none,
   // The number of balls after which the umpire called over, if the scorer has agreed to a miscount.
+  // It lapses when a correction changes the number.
   agreed_balls: Size? = none,
 }
 

@@ -64,6 +64,7 @@ pub fn insert(edit innings: Innings, place: Place, play: Play, side_size: Size) 
 
   edit over = innings.overs[place.over]
   over.entries.insert(place.index, entry)
+  if play.kind.is_legal { over.agreed_balls = none }
   over.bowler = over.bowler else entry.bowler
   if is_next { innings.choice = none }
   close_full_over(edit innings.overs)
@@ -85,7 +86,9 @@ pub fn amend(edit innings: Innings, place: Place, play: Play) {
   claim settles_nothing(old innings, innings, place.over) and leaves_room(old innings, innings)
   claim miscount_is_queried(old innings, innings, place.over)
 
-  innings.overs[place.over].entries[place.index].play = play
+  edit over = innings.overs[place.over]
+  earlier = replace(edit over.entries[place.index].play, play)
+  if earlier.kind.is_legal != play.kind.is_legal { over.agreed_balls = none }
   close_full_over(edit innings.overs)
 }
 
@@ -101,7 +104,9 @@ pub fn remove(edit innings: Innings, place: Place) {
   claim settles_nothing(old innings, innings, place.over) and leaves_room(old innings, innings)
   claim miscount_is_queried(old innings, innings, place.over)
 
-  _ = innings.overs[place.over].entries.remove(place.index)
+  edit over = innings.overs[place.over]
+  removed = over.entries.remove(place.index)
+  if removed.play.kind.is_legal { over.agreed_balls = none }
 }
 
 // Removing the last over reopens the one before it, so that one mustn't be full.

@@ -87,11 +87,14 @@ pub spec fn leaves_room(was: Innings, now: Innings) -> Bool {
     or laws.balls_in(now.overs[now.overs.size - 1]) < 6
 }
 
-// No miscount is agreed to, and the batters stay as they were chosen.
+// No miscount is agreed to, and one that was lasts just as long as the count does. The batters stay
+// as they were chosen.
 pub spec fn settles_nothing(was: Innings, now: Innings, over: Size) -> Bool {
   require over < was.overs.size, over < now.overs.size
 
-  now.overs[over].agreed_balls == was.overs[over].agreed_balls and chosen_batters_are_kept(was, now)
+  is_same_count = laws.balls_in(now.overs[over]) == laws.balls_in(was.overs[over])
+  agreed = if is_same_count { was.overs[over].agreed_balls } else { none }
+  now.overs[over].agreed_balls == agreed and chosen_batters_are_kept(was, now)
 }
 
 // A change that leaves a finished over short or long is queried, whatever was agreed before it.
