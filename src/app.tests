@@ -179,6 +179,12 @@ test "a ball that's added to the first part of a split over goes to that part's 
   expect app.innings().entries().map(entry => entry.bowler) == [9, 9, 9, 1, 1]
 }
 
+test "a bowler who was chosen for the next ball still bowls it after the over is split" {
+  app = app_after(".j..Cb←o⎋4")
+  expect marks(app) == "• • | • 4"
+  expect app.innings().entries().map(entry => entry.bowler) == [9, 9, 9, 1]
+}
+
 test "a whole match, with a correction to the first innings at tea" {
   var app = app_after("4j4ed")
   expect app.side == 1 and app.book.game.target() == 9
