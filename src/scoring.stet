@@ -4,7 +4,7 @@ import ./record { Choice, Crease, Entry, Innings, Over, Pair, Place, balls_per_o
 import ./continuity { crease_before, follows, is_ball, is_in, is_next_ball, leaver, needs_query }
 import ./laws
 import ./untouched {
-  leaves_room, settles_nothing, chosen_batters_are_kept, each_ball, is_vouched_for,
+  leaves_room, settles_nothing, chosen_batters_are_kept, each_ball, is_vouched_for, keeps_bowler,
   miscount_is_queried, other_overs_are_kept, over_notes_are_kept, scores_alike, scores_are_kept,
 }
 import ./queries { doubt_at }
@@ -342,6 +342,12 @@ pub fn call_over(edit innings: Innings, place: Place) {
       and now[place.over + 1].entries == was[place.over].entries[place.index..]
       and now[place.over + 1].agreed_balls is none
       and now[place.over + 2..] == was[place.over + 1..]
+  }
+
+  // The bowler who was down to finish the over finishes the part that has its last ball.
+  claim {
+    last_part = if is_ball(old innings, place) { place.over + 1 } else { place.over }
+    keeps_bowler((old innings).overs[place.over], innings.overs[last_part])
   }
 
   claim innings.openers == (old innings).openers and leaves_room(old innings, innings)

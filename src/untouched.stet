@@ -56,6 +56,11 @@ pub spec fn chosen_batters_are_kept(was: Innings, now: Innings) -> Bool {
   now.openers == was.openers and now.choice == was.choice
 }
 
+// Whoever was down to finish an over still is.
+pub spec fn keeps_bowler(was: Over, now: Over) -> Bool {
+  was.bowler is none or now.bowler == was.bowler
+}
+
 // So such a change can't add, lose or alter a run or a wicket, in the score or any bowler's
 // figures.
 pub proof fn figures_are_kept(was: Innings, now: Innings, bowler: Player) {
@@ -87,14 +92,16 @@ pub spec fn leaves_room(was: Innings, now: Innings) -> Bool {
     or laws.balls_in(now.overs[now.overs.size - 1]) < 6
 }
 
-// No miscount is agreed to, and one that was lasts just as long as the count does. The batters stay
-// as they were chosen.
+// No miscount is agreed to, and one that was lasts just as long as the count does. The batters and
+// the bowler stay as they were chosen.
 pub spec fn settles_nothing(was: Innings, now: Innings, over: Size) -> Bool {
   require over < was.overs.size, over < now.overs.size
 
   is_same_count = laws.balls_in(now.overs[over]) == laws.balls_in(was.overs[over])
   agreed = if is_same_count { was.overs[over].agreed_balls } else { none }
-  now.overs[over].agreed_balls == agreed and chosen_batters_are_kept(was, now)
+  now.overs[over].agreed_balls == agreed
+    and chosen_batters_are_kept(was, now)
+    and keeps_bowler(was.overs[over], now.overs[over])
 }
 
 // A change that leaves a finished over short or long is queried, whatever was agreed before it.
