@@ -365,10 +365,13 @@ pub fn call_over(edit innings: Innings, place: Place) {
   }
 
   edit over = innings.overs[place.over]
-  rest = over.entries.split_off(place.index)
-  if not rest.is_empty() and over.entries.last() is some(last) { over.bowler = last.bowler }
+  var next = Over { entries: over.entries.split_off(place.index) }
+  if not next.entries.is_empty() {
+    next.bowler = over.bowler
+    if over.entries.last() is some(last) { over.bowler = last.bowler }
+  }
+
   over.agreed_balls = over.balls()
-  next = Over { bowler: rest.last()?.bowler, entries: rest }
   innings.overs.insert(place.over + 1, next)
   proof untouched.splitting_keeps_balls((old innings).overs, innings.overs, place.over)
 }
