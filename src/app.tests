@@ -323,6 +323,23 @@ test "whatever is typed, correcting a ball doesn't change who was chosen to face
   })
 }
 
+test "whatever is typed, f settles the query that it's pressed on, or says why not" (seed: u64) {
+  _ = random_session(seed, (_, after) => {
+    if after.mode is :browsing and after.doubt() is not none {
+      var fixed = copy after
+      type_keys(edit fixed, "f")
+      if fixed.notice.is_warning {
+        expect fixed.book == after.book
+      } else if after.doubt() is some(:miscounted(_)) {
+        // The over is in progress again, and its next ball may have a query of its own.
+        expect fixed.innings().end() == after.cursor
+      } else {
+        expect not fixed.queries().has((after.side, after.cursor))
+      }
+    }
+  })
+}
+
 test "whatever is typed, every query can be settled" (seed: u64) {
   var app = random_session(seed, (_, _) => {})
   type_keys(edit app, "⎋⌫⎋")

@@ -1,5 +1,6 @@
 import ./ball { Play }
 import ./samples { hit, hits, innings_of, out }
+import ./typing { random_session, type_keys }
 
 // The first side has made 10.
 fn chase(plays: [Play]) -> Game {
@@ -43,4 +44,58 @@ test "a bowler has to be on the fielding side's sheet" {
   expect game.knows_every_player()
   game.terms.teams[1].players = ["Cat", "Dev"]
   expect not game.knows_every_player()
+}
+
+// The rest of this file goes by the runs and wickets alone, as the scoreboard does.
+fn runs_and_wickets(innings: Innings) -> List<(Int, Int)> {
+  var scores: List<(Int, Int)> = [(0, 0)]
+  for entry in innings.entries() {
+    (runs, wickets) = scores[scores.size - 1]
+    play = entry.play
+    extra = if play.kind is :wide | :no_ball | :no_ball_bye | :no_ball_leg_bye { 1 } else { 0 }
+    fell = if play.wicket is some(wicket) and wicket.how is not :retired { 1 } else { 0 }
+    scores.push((runs + play.runs + extra, wickets + fell))
+  }
+
+  scores
+}
+
+fn result_by_hand(game: Game) -> Text? {
+  if game.endings[0] is none { return none }
+  (to_beat, _) = runs_and_wickets(game.innings[0]).last() else panic("there's always a score")
+  scores = runs_and_wickets(game.innings[1])
+  all_wickets = game.side_size(1) - 1
+  if scores.find_where(score => score.0 > to_beat) is some(winning) {
+    in_hand = all_wickets - scores[winning - 1].1
+    return "{game.team_name(1)} won by {in_hand.with_noun("wicket", "wickets")}"
+  }
+
+  (runs, wickets) = scores[scores.size - 1]
+  overs_bowled = game.innings[1].overs.size - 1
+  is_played_out =
+    wickets == all_wickets or (game.terms.over_limit is some(limit) and overs_bowled >= limit)
+  if not is_played_out {
+    if game.endings[1] is none { return none }
+    if game.endings[1] == :called_off { return "Match drawn" }
+  }
+
+  if runs == to_beat { return "Match tied" }
+  "{game.team_name(0)} won by {(to_beat - runs).with_noun("run", "runs")}"
+}
+
+test "whatever is typed, a book with no query has the result that its scores give" (seed: u64) {
+  var app = random_session(seed, (_, after) => {
+    if after.queries().is_empty() {
+      expect after.book.game.result() == result_by_hand(after.book.game)
+    }
+  })
+
+  // Few sessions get as far as a collapse, so this plays one out.
+  type_keys(edit app, "⎋⌫⎋")
+  for _ in 0..12 {
+    type_keys(edit app, if app.book.game.finish(app.side) is none { "xbb⎋" } else { "e" })
+    if app.queries().is_empty() {
+      expect app.book.game.result() == result_by_hand(app.book.game)
+    }
+  }
 }
