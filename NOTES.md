@@ -3,6 +3,11 @@
 ## Open questions
 - SPEC.md doesn't say what form the match takes. This assumes one innings a side and six-ball overs, with or without a limit on the overs.
 - SPEC.md doesn't say which Laws apply. This follows the 2017 Code as revised in 2022. So byes off a no-ball are byes, and after a catch the new batter takes the striker's end.
+- Should reopening an over keep the bowler who was chosen for the next? Today that choice goes with the over that's removed, so the usual bowler carries on unless the scorer chooses again.
+- If a ball is inserted just before one where the scorer swapped the ends, did the swap come before it or after? This assumes after, which is right for a missed single. If the inserted ball doesn't change the ends, nothing is queried. The alternative is to ask every time.
+- Should penalty runs stand apart from the batters? Today they're an entry with a pair and a bowler. So a side that's all out can only be given them before its last ball, which raises the last fall of wicket. And if they're keyed before the openers are chosen, the first two on the sheet go on the card as not out.
+- When the one run for a no-ball or a wide wins the match, should the rest of that ball count? The Laws say not, but whatever is keyed is counted.
+- Should closing an innings drop a batter who was sent in but never took part in a ball? Today that batter leaves the card but stays chosen, so a later correction can ask who faces next, and the scorecard is provisional until `k` or `f`.
 
 ## Rules that must always hold
 1. A ball that I've seen recorded is never lost, even if the battery dies.
@@ -28,5 +33,6 @@
 - An inserted ball goes to the batters whom the ball before left there, and to the bowler of the ball after it in that over. The screen names them while it's being keyed.
 - The next ball is refused once a side is all out, its overs are up or the target is reached. `i` still inserts one if there's anyone to face it.
 - A win by wickets counts those in hand at the winning run. A second innings that's ended early is a draw, unless the scorer says that nobody else can bat.
+- Names have to be typed. Pasted text is ignored.
 - The scorecard says that it's provisional while a query is open.
 - If the book can't be saved, scoring goes on under a warning, and saving is tried every second. `q` is refused meanwhile, and Ctrl-C prints the book and exits with 1.
