@@ -3,7 +3,8 @@ import random
 import extra/tui { Key }
 import ./app { App }
 import ./book { Book }
-import ./game { Game, Team }
+import ./card { Card, Row }
+import ./game { Game, Side, Team }
 
 pub table key_for(char: Char) -> Key {
   '\r' => :enter
@@ -34,6 +35,14 @@ pub fn marks(app: App) -> Text {
     .join(" | ")
     .trim()
 }
+
+pub fn card_of(app: App, side: Side) -> Card { Card.of(app.book.game, side) }
+
+// Returns the lines of a card, such as "Player 1: not out 4 2 1 0".
+pub fn lines_of(rows: [Row]) -> List<Text> { rows.map(row => "{row.name}: {row.cells.join(" ")}") }
+
+// Returns the app as it would be after quitting and starting again.
+pub fn restarted(app: App) -> App { App.new(Book.from_json(app.book.to_json())) }
 
 // Starts a match between two villages, in which j is Yates and k is Zeal.
 pub fn village_app(keys: Str) -> App {
