@@ -4,8 +4,9 @@ import ./record { Choice, Crease, Entry, Innings, Over, Pair, Place, balls_per_o
 import ./continuity { crease_before, follows, is_ball, is_in, is_next_ball, leaver, needs_query }
 import ./laws
 import ./untouched {
-  leaves_room, settles_nothing, chosen_batters_are_kept, each_ball, is_vouched_for, keeps_bowler,
-  miscount_is_queried, other_overs_are_kept, over_notes_are_kept, scores_alike, scores_are_kept,
+  bowlers_are_kept, leaves_room, settles_nothing, chosen_batters_are_kept, each_ball,
+  is_vouched_for, keeps_bowler, miscount_is_queried, other_overs_are_kept, over_notes_are_kept,
+  scores_alike, scores_are_kept,
 }
 import ./queries { doubt_at }
 import ./strike { batters_for_insert, bowler_at, crease_at, expected_batters, follows_from }
@@ -31,6 +32,7 @@ pub fn insert(edit innings: Innings, place: Place, play: Play, side_size: Size) 
   claim leaves_room(old innings, innings)
   claim is_next_ball(old innings, place) or settles_nothing(old innings, innings, place.over)
   claim miscount_is_queried(old innings, innings, place.over)
+  claim bowlers_are_kept(old innings, innings)
 
   // The next ball goes to the batters who were chosen for it, and so does any query about them.
   claim if succeeds and is_next_ball(old innings, place) and (old innings).choice is some(choice) {
@@ -85,6 +87,7 @@ pub fn amend(edit innings: Innings, place: Place, play: Play) {
   claim other_overs_are_kept(old innings, innings, place.over)
   claim settles_nothing(old innings, innings, place.over) and leaves_room(old innings, innings)
   claim miscount_is_queried(old innings, innings, place.over)
+  claim bowlers_are_kept(old innings, innings)
 
   edit over = innings.overs[place.over]
   earlier = replace(edit over.entries[place.index].play, play)
@@ -103,6 +106,7 @@ pub fn remove(edit innings: Innings, place: Place) {
   claim other_overs_are_kept(old innings, innings, place.over)
   claim settles_nothing(old innings, innings, place.over) and leaves_room(old innings, innings)
   claim miscount_is_queried(old innings, innings, place.over)
+  claim bowlers_are_kept(old innings, innings)
 
   edit over = innings.overs[place.over]
   removed = over.entries.remove(place.index)
@@ -130,6 +134,9 @@ pub fn remove_over(edit innings: Innings, over: Size) {
   }
 
   claim chosen_batters_are_kept(old innings, innings) and leaves_room(old innings, innings)
+
+  // Reopening an over takes no over from its bowler.
+  claim if over == (old innings).overs.size - 1 { bowlers_are_kept(old innings, innings) }
 
   if over == innings.overs.size - 1 { innings.overs[over - 1].agreed_balls = none }
   _ = innings.overs.remove(over)
@@ -350,6 +357,7 @@ pub fn call_over(edit innings: Innings, place: Place) {
     keeps_bowler((old innings).overs[place.over], innings.overs[last_part])
   }
 
+  claim if is_next_ball(old innings, place) { bowlers_are_kept(old innings, innings) }
   claim innings.openers == (old innings).openers and leaves_room(old innings, innings)
   claim if is_next_ball(old innings, place) and (old innings).choice is some(was) {
     innings.choice is some(now)

@@ -61,6 +61,16 @@ pub spec fn keeps_bowler(was: Over, now: Over) -> Bool {
   was.bowler is none or now.bowler == was.bowler
 }
 
+// Returns who is down to bowl the rest of an over, if anyone is.
+pub spec fn down_for(innings: Innings, number: Int) -> Player? { innings.overs.get(number)?.bowler }
+
+// Whoever was down for any over still is.
+pub spec fn bowlers_are_kept(was: Innings, now: Innings) -> Bool {
+  every number: Size {
+    down_for(was, number) is none or down_for(now, number) == down_for(was, number)
+  }
+}
+
 // So such a change can't add, lose or alter a run or a wicket, in the score or any bowler's
 // figures.
 pub proof fn figures_are_kept(was: Innings, now: Innings, bowler: Player) {
