@@ -3,7 +3,6 @@
 ## Open questions
 - SPEC.md doesn't say what form the match takes. This assumes one innings a side and six-ball overs, with or without a limit on the overs.
 - SPEC.md doesn't say which Laws apply. This follows the 2017 Code as revised in 2022. So byes off a no-ball are byes, and after a catch the new batter takes the striker's end.
-- Should reopening an over keep the bowler who was chosen for the next? Today that choice goes with the over that's removed, so the usual bowler carries on unless the scorer chooses again.
 - If a ball is inserted just before one where the scorer swapped the ends, did the swap come before it or after? This assumes after, which is right for a missed single. If the inserted ball doesn't change the ends, nothing is queried. The alternative is to ask every time.
 - Should penalty runs stand apart from the batters? Today they're an entry with a pair and a bowler. So a side that's all out can only be given them before its last ball, which raises the last fall of wicket. And if they're keyed before the openers are chosen, the first two on the sheet go on the card as not out.
 - When the one run for a no-ball or a wide wins the match, should the rest of that ball count? The Laws say not, but whatever is keyed is counted.
@@ -16,6 +15,7 @@
 4. Wides and no-balls don't advance the over.
 5. Correcting one ball never changes another behind my back. If it casts doubt on who faced a later ball, or leaves an over short or long, I'm shown where, until I settle it. That goes for the batters whom I've chosen for the next ball too, though they haven't faced yet. Settling a query never adds, loses or alters a run.
 6. Any change can be undone, and that puts the book back exactly as it was.
+7. An over goes to the bowler whom I chose for it, unless I choose again or am asked.
 
 ## Other rules
 - One ball can have up to nine runs hit or run, since that's one key. A 4 or a 6 off the bat is a boundary unless it's keyed as all run, or has a wicket.
@@ -24,6 +24,7 @@
 - The next batter on the team sheet comes in unless another is chosen. One who retired not out comes back after all the rest.
 - A batter who is run out is taken to have crossed on the run that failed. The fielder isn't recorded.
 - The bowler of two overs ago carries on unless another is chosen. The program asks if there's none, or if that would be two overs running, but it allows any choice.
+- Reopening an over keeps the bowler of the next, however many overs back it goes. The program asks again only if that bowler then bowls the reopened over's last ball.
 - An over that the umpire miscounted counts as one over once it's kept, and can be a maiden, provided that it has a legal ball. Until then the bowler has just its balls. An over that two bowlers shared is nobody's maiden.
 - Keeping a query holds only for the same facts: an agreed miscount lapses as soon as a correction changes that over's number of legal balls. A batter who is out can't be kept at the crease.
 - If the next ball is keyed while its chosen batters are in doubt, it goes to them, and the query moves to that ball. A choice can't keep a side from being all out.

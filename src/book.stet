@@ -1,16 +1,25 @@
 // A match, with the history that lets any change be undone. A step in the history holds just the
 // overs that changed, so that all of it can be saved after every ball.
 import json { Json }
+import ./ball { Player }
 import ./game { Ending, Game, Side, Terms }
 import ./record { Choice, Innings, Over, Pair, Place }
 
 // Puts `overs` in place of those from `start` up to `end`.
-data InningsPatch { openers: Pair, choice: Choice?, start: Size, end: Size, overs: List<Over> }
+data InningsPatch {
+  openers: Pair,
+  choice: Choice?,
+  later_bowlers: List<Player?> = [],
+  start: Size,
+  end: Size,
+  overs: List<Over>,
+}
 
 fn InningsPatch.between(from: Innings, to: Innings) -> InningsPatch {
   claim result.start <= result.end <= from.overs.size
   claim from.overs[..result.start] + result.overs + from.overs[result.end..] == to.overs
   claim result.openers == to.openers and result.choice == to.choice
+  claim result.later_bowlers == to.later_bowlers
 
   shorter = min(from.overs.size, to.overs.size)
   var start = 0
@@ -25,6 +34,7 @@ fn InningsPatch.between(from: Innings, to: Innings) -> InningsPatch {
   InningsPatch {
     openers: to.openers,
     choice: to.choice,
+    later_bowlers: to.later_bowlers,
     start,
     end,
     overs: to.overs[start..to_end],
@@ -37,7 +47,12 @@ fn patched_innings(innings: Innings, changes: InningsPatch?) -> Innings? {
   if not patch.start <= patch.end <= innings.overs.size { return none }
   overs = innings.overs[..patch.start] + patch.overs + innings.overs[patch.end..]
   if overs.is_empty() { return none }
-  Innings { openers: patch.openers, overs, choice: patch.choice }
+  Innings {
+    openers: patch.openers,
+    overs,
+    choice: patch.choice,
+    later_bowlers: patch.later_bowlers,
+  }
 }
 
 // A part that's none stays as it is.

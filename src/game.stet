@@ -121,6 +121,8 @@ fn names_only(innings: Innings, batters: Size, fielders: Size) -> Bool {
   in_field = entries.map(entry => entry.bowler)
     + entries.filter_map(entry => entry.play.wicket?.fielder)
     + innings.overs.filter_map(over => over.bowler)
+    + innings.overs.filter_map(over => over.pencilled_in)
+    + innings.later_bowlers.filter_map(bowler => bowler)
   pairs.all(pair => pair.striker < batters and pair.non_striker < batters)
     and in_field.all(player => player < fielders)
 }

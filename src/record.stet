@@ -48,6 +48,8 @@ pub data Over {
   // The number of balls after which the umpire called over, if the scorer has agreed to a miscount.
   // It lapses when a correction changes the number.
   agreed_balls: Size? = none,
+  // Who had this over when the one before it was reopened. `bowler` overrides it.
+  pencilled_in: Player? = none,
 }
 
 pub fn Over.balls(self) -> Size {
@@ -67,6 +69,8 @@ pub data Innings {
   openers: Pair = Pair { striker: 0, non_striker: 1 },
   overs: List<Over> = [Over {}],
   choice: Choice? = none,
+  // Who had each of the overs after the one in progress, until an earlier over was reopened.
+  later_bowlers: List<Player?> = [],
 } where not overs.is_empty(), "needs an over in progress"
 
 // An entry, or the gap after an over's last one.

@@ -26,6 +26,16 @@ test "if that bowler finished the reopened over, the scorer is asked who is bowl
   expect lines_of(card_of(app, 0).bowling).last() == "Player 3: 0.1 0 4 0 0 0"
 }
 
+test "a bowler who bowled only part of the reopened over, or none of it, still gets the next" {
+  app = app_after(reopened + each("←d⎋Cb.Ck.", "Cbo", "Cb←i.⎋") + "4")
+  expect app.innings().overs[2].entries.map(entry => entry.bowler) == [1]
+}
+
+test "a bowler who is waiting for an over can't be dropped from the side" {
+  app = app_after(".j......a.....ck←df⎋" + each("", ".") + "t↓↓↓→-")
+  expect app.book.game.side_size(1) == 11 and app.notice.is_warning
+}
+
 // These end and reopen overs in every way.
 const gestures: List<Text> = ["o", "o", "d", "←d", "←df", "←\rw.f", "←i.", "←i.i.i.i.", "←\r1"]
 

@@ -69,7 +69,7 @@ pub fn insert(edit innings: Innings, place: Place, play: Play, side_size: Size) 
   if play.kind.is_legal { over.agreed_balls = none }
   over.bowler = over.bowler else entry.bowler
   if is_next { innings.choice = none }
-  close_full_over(edit innings.overs)
+  close_full_over(edit innings)
 }
 
 // Changes what happened on one ball, but not who faced or bowled it.
@@ -92,7 +92,7 @@ pub fn amend(edit innings: Innings, place: Place, play: Play) {
   edit over = innings.overs[place.over]
   earlier = replace(edit over.entries[place.index].play, play)
   if earlier.kind.is_legal != play.kind.is_legal { over.agreed_balls = none }
-  close_full_over(edit innings.overs)
+  close_full_over(edit innings)
 }
 
 pub fn remove(edit innings: Innings, place: Place) {
@@ -138,8 +138,11 @@ pub fn remove_over(edit innings: Innings, over: Size) {
   // Reopening an over takes no over from its bowler.
   claim if over == (old innings).overs.size - 1 { bowlers_are_kept(old innings, innings) }
 
-  if over == innings.overs.size - 1 { innings.overs[over - 1].agreed_balls = none }
-  _ = innings.overs.remove(over)
+  removed = innings.overs.remove(over)
+  if over == innings.overs.size {
+    innings.overs[over - 1].agreed_balls = none
+    innings.later_bowlers.insert(0, removed.bowler else removed.pencilled_in)
+  }
 }
 
 // Settles a query by saying that the record is right. That can't excuse a batter who is out.
@@ -253,8 +256,14 @@ fn put_batters(edit innings: Innings, place: Place, batters: Pair, is_by_hand: B
   if is_by_hand or not follows_from(batters, crease) { entry.in_spite_of = crease }
 }
 
-fn close_full_over(edit overs: List<Over>) {
-  if overs.last() is some(over) and over.balls() >= balls_per_over { overs.push(Over {}) }
+fn close_full_over(edit innings: Innings) {
+  if innings.overs[innings.overs.size - 1].balls() >= balls_per_over { start_over(edit innings) }
+}
+
+fn start_over(edit innings: Innings) {
+  var over = Over {}
+  if not innings.later_bowlers.is_empty() { over.pencilled_in = innings.later_bowlers.remove(0) }
+  innings.overs.push(over)
 }
 
 // Says who is batting at one place. No other ball changes.
@@ -367,7 +376,8 @@ pub fn call_over(edit innings: Innings, place: Place) {
     innings.choice == (old innings).choice
   }
 
-  if place == innings.end() and edit innings.choice is some(choice) {
+  is_next = place == innings.end()
+  if is_next and edit innings.choice is some(choice) {
     choice.batters = choice.batters.swapped()
     choice.in_spite_of.batters = choice.in_spite_of.batters.swapped()
   }
@@ -380,6 +390,6 @@ pub fn call_over(edit innings: Innings, place: Place) {
   }
 
   over.agreed_balls = over.balls()
-  innings.overs.insert(place.over + 1, next)
+  if is_next { start_over(edit innings) } else { innings.overs.insert(place.over + 1, next) }
   proof untouched.splitting_keeps_balls((old innings).overs, innings.overs, place.over)
 }

@@ -2,6 +2,7 @@
 import ./ball { Play, Player }
 import ./continuity
 import ./record { Crease, Entry, Innings, Pair, Place }
+import ./untouched { down_for, has_finished }
 
 // A batter who is run out is taken to have crossed on the run that failed.
 fn have_crossed(play: Play) -> Bool {
@@ -103,8 +104,22 @@ pub fn batters_for_insert(innings: Innings, place: Place, side_size: Size) -> Pa
 
 // Unless the scorer says otherwise, a bowler carries on from the same end.
 pub fn bowler_at(innings: Innings, place: Place) -> Player? {
+  // The next ball goes to whoever is down for its over. The scorer is asked only if that bowler was
+  // pencilled in, and has since finished the over before.
+  claim if continuity.is_next_ball(innings, place) and down_for(innings, place.over) is some(due) {
+    is_two_running = innings.overs[place.over].bowler is none
+      and place.over > 0
+      and has_finished(due, innings.overs[place.over - 1])
+    result == if is_two_running { none } else { some(due) }
+  }
+
   if innings.entry_at(place) is some(entry) { return entry.bowler }
   if innings.overs[place.over].bowler is some(chosen) { return chosen }
+  if innings.overs[place.over].pencilled_in is some(due) {
+    last = innings.overs.get(place.over - 1)?.entries.last_where(it => it.play.kind.is_delivery)
+    return if last?.bowler == due { none } else { due }
+  }
+
   if place.over < 2 { return none }
   same_end = innings.overs[place.over - 2].bowler
   if same_end == innings.overs[place.over - 1].bowler { none } else { same_end }

@@ -43,10 +43,13 @@ pub spec fn scores_are_kept(was: Innings, now: Innings) -> Bool {
 
 // No miscount has been agreed to, and no over's next ball has a new bowler.
 pub spec fn over_notes_are_kept(was: Innings, now: Innings) -> Bool {
-  now.overs.size == was.overs.size and every at in 0..was.overs.size {
-    now.overs[at].bowler == was.overs[at].bowler
-      and now.overs[at].agreed_balls == was.overs[at].agreed_balls
-  }
+  now.later_bowlers == was.later_bowlers
+    and now.overs.size == was.overs.size
+    and every at in 0..was.overs.size {
+      now.overs[at].bowler == was.overs[at].bowler
+        and now.overs[at].pencilled_in == was.overs[at].pencilled_in
+        and now.overs[at].agreed_balls == was.overs[at].agreed_balls
+    }
 }
 
 // The book has the scorer's word for this ball's batters, so `f` has to stop and ask.
@@ -62,7 +65,18 @@ pub spec fn keeps_bowler(was: Over, now: Over) -> Bool {
 }
 
 // Returns who is down to bowl the rest of an over, if anyone is.
-pub spec fn down_for(innings: Innings, number: Int) -> Player? { innings.overs.get(number)?.bowler }
+pub spec fn down_for(innings: Innings, number: Int) -> Player? {
+  over = innings.overs.get(number) else {
+    return innings.later_bowlers.get(number - innings.overs.size) else none
+  }
+
+  if over.bowler is none and over.entries.is_empty() { over.pencilled_in } else { over.bowler }
+}
+
+// The bowler bowled the over's last delivery.
+pub spec fn has_finished(bowler: Player, over: Over) -> Bool {
+  over.entries.last_where(entry => entry.play.kind is not :penalty | :stoppage)?.bowler == bowler
+}
 
 // Whoever was down for any over still is.
 pub spec fn bowlers_are_kept(was: Innings, now: Innings) -> Bool {
