@@ -5,7 +5,6 @@
 - SPEC.md doesn't say which Laws apply. This follows the 2017 Code as revised in 2022. So byes off a no-ball are byes, and after a catch the new batter takes the striker's end.
 - If a ball is inserted just before one where the scorer swapped the ends, did the swap come before it or after? This assumes after, which is right for a missed single. If the inserted ball doesn't change the ends, nothing is queried. The alternative is to ask every time.
 - Should penalty runs stand apart from the batters? Today they're an entry with a pair and a bowler. So a side that's all out can only be given them before its last ball, which raises the last fall of wicket. And if they're keyed before the openers are chosen, the first two on the sheet go on the card as not out.
-- When the one run for a no-ball or a wide wins the match, should the rest of that ball count? The Laws say not, but whatever is keyed is counted.
 - Should closing an innings drop a batter who was sent in but never took part in a ball? Today that batter leaves the card but stays chosen, so a later correction can ask who faces next, and the scorecard is provisional until `k` or `f`.
 
 ## Rules that must always hold

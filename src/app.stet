@@ -169,26 +169,41 @@ fn App.ask_for_fielder(edit self, purpose: Purpose, play: Play) {
   }
 }
 
-fn App.enter_ball(edit self, purpose: Purpose, play: Play) {
-  match purpose {
-    :next_ball => {
-      if @book.game.finish(@side) is not none { return @warn("Not recorded: the innings is over.") }
-      @insert(@book.game, @cursor, play)
-    }
-    :insert(place) => @insert(@book.game, place, play)
-    :amend => @amend(play)
-    :undecided => @mode = :placing(play)
+// `bowler` is the scorer's answer, if the ball has had to wait for one.
+fn App.enter_ball(edit self, purpose: Purpose, play: Play, bowler: Player? = none) {
+  if purpose is :insert(place) { @cursor = place }
+  var game = copy @book.game
+  if bowler is some(chosen) {
+    scoring.set_bowler(edit game.innings[@side], @cursor, chosen)
   }
-}
 
-fn App.insert(edit self, take game: Game, place: Place, play: Play) {
-  @cursor = place
-  scoring.insert(edit game.innings[@side], place, play, game.side_size(@side)) catch refusal {
-    return match refusal {
-      :no_bowler => @ask(:bowler_for(play))
+  {
+    match purpose {
+      :next_ball => @record(game, play)
+      :insert(_) => @insert(game, play)
+      :amend => @amend(play)
+      :undecided => @mode = :placing(play)
+    }
+  } catch refusal {
+    match refusal {
+      :no_bowler => @ask(:bowler_for(purpose, play))
       :no_batter => @warn("Not recorded: there's nobody left to bat.")
     }
   }
+}
+
+fn App.record(edit self, take game: Game, keyed: Play) {
+  if game.finish(@side) is not none { return @warn("Not recorded: the innings is over.") }
+  play = game.what_counts(keyed)
+  @insert(game, play)
+  if play.runs != keyed.runs or play.wicket != keyed.wicket {
+    @notice.text.add(" The rest of the ball didn't count: the call won the match.")
+  }
+}
+
+fn App.insert(edit self, take game: Game, play: Play) {
+  place = @cursor
+  scoring.insert(edit game.innings[@side], place, play, game.side_size(@side))
 
   verb = if @is_at_play() { "Recorded" } else { "Inserted" }
   @commit(game, "{verb} {play.mark()} in over {place.over + 1}")

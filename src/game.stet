@@ -1,5 +1,5 @@
 // A whole match: the two teams, their innings and the result.
-import ./ball { Player }
+import ./ball { Play, Player }
 import ./figures { Figures, conceded_by, runs_of, wickets_of }
 import ./laws
 import ./record { Innings, Pair }
@@ -75,6 +75,28 @@ pub fn Game.figures(self, side: Side) -> Figures {
 }
 
 pub fn Game.target(self) -> Int { @figures(0).total + 1 }
+
+// Returns what counts of the next ball. A wide or a no-ball scores its run as it's called, so if
+// that wins the match, nothing else happens.
+pub fn Game.what_counts(self, play: Play) -> Play {
+  claim {
+    is_level = @endings[0] is not none
+      and laws.sum_over(@innings[1], entry => laws.runs_scored(entry.play))
+        == laws.sum_over(@innings[0], entry => laws.runs_scored(entry.play))
+    if is_level and laws.wides(play) + laws.no_balls(play) > 0 {
+      laws.runs_scored(result) == 1
+        and result.wicket is none
+        and laws.no_balls(result) == laws.no_balls(play)
+        and laws.wides(result) + laws.no_balls(result) == 1
+    } else {
+      result == play
+    }
+  }
+
+  if not play.kind.is_delivery or play.kind.is_legal { return play }
+  if @batting_side() == 0 or @figures(1).total + 1 != @target() { return play }
+  Play { kind: if play.kind is :wide { :wide } else { :no_ball } }
+}
 
 pub type Finish = target_reached | all_out | overs_bowled | closed
 

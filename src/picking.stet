@@ -2,7 +2,11 @@
 part of app
 
 // Some of these hold a ball that's waiting for the answer.
-pub type Pick = fielder(Purpose, Play) | bowler_for(Play) | bowler(from: Place) | batter(Pair, End)
+pub type Pick =
+  | fielder(Purpose, Play)
+  | bowler_for(Purpose, Play)
+  | bowler(from: Place)
+  | batter(Pair, End)
 
 pub data Picker { pick: Pick, selected: Size? = none }
 
@@ -14,7 +18,7 @@ pub fn letter(player: Player) -> Char? {
 pub fn Pick.question(self) -> Text {
   match self {
     :fielder(_, _) => "Which fielder?"
-    :bowler_for(_) => "Who is bowling?"
+    :bowler_for(_, _) => "Who is bowling?"
     :bowler(from) if from.index == 0 => "Who bowls the whole of over {from.over + 1}?"
     :bowler(from) => "Who bowls the rest of over {from.over + 1}?"
     :batter(_, :striker) => "Who is on strike?"
@@ -63,10 +67,6 @@ fn App.choose(edit self, pick: Pick, player: Player) {
     }
     :bowler(from) => @put_bowler(from, player)
     :batter(pair, end) => @put_batter(pair, end, player)
-    :bowler_for(play) => {
-      var game = copy @book.game
-      scoring.set_bowler(edit game.innings[@side], @cursor, player)
-      @insert(game, @cursor, play)
-    }
+    :bowler_for(purpose, play) => @enter_ball(purpose, play, bowler: player)
   }
 }

@@ -81,6 +81,10 @@ test "the chase shows what's needed, and then the result" {
   expect screen_after("4jed6j").contains("Nether End won by 10 wickets")
 }
 
+test "the screen says that the rest of a winning no-ball didn't count" {
+  expect screen_after("4jed4jn4").contains("The rest of the ball didn't count")
+}
+
 test "the team sheets show each player's letter" {
   screen = screen_after("t↓↓→s")
   expect screen.contains("Overs 20") and screen.contains("Team Nether Ends_")
