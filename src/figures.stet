@@ -136,6 +136,11 @@ spec fn extras_runs(extras: Extras) -> Int {
 }
 
 fn Figures.add(edit self, entry: Entry) {
+  // Penalty runs change no player's line and no fall of a wicket, and add none.
+  claim if entry.play.kind is :penalty {
+    identical(@batting, old @batting) and identical(@bowling, old @bowling) and @falls == old @falls
+  }
+
   credit = entry.play.credit()
   @total += credit.total()
   @extras.byes += credit.byes
