@@ -4,7 +4,6 @@
 - SPEC.md doesn't say what form the match takes. This assumes one innings a side and six-ball overs, with or without a limit on the overs.
 - SPEC.md doesn't say which Laws apply. This follows the 2017 Code as revised in 2022. So byes off a no-ball are byes, and after a catch the new batter takes the striker's end.
 - If a ball is inserted just before one where the scorer swapped the ends, did the swap come before it or after? This assumes after, which is right for a missed single. If the inserted ball doesn't change the ends, nothing is queried. The alternative is to ask every time.
-- Should penalty runs stand apart from the batters? Today they're an entry with a pair and a bowler. So a side that's all out can only be given them before its last ball, which raises the last fall of wicket. And if they're keyed before the openers are chosen, the first two on the sheet go on the card as not out.
 - Should closing an innings drop a batter who was sent in but never took part in a ball? Today that batter leaves the card but stays chosen, so a later correction can ask who faces next, and the scorecard is provisional until `k` or `f`.
 
 ## Rules that must always hold
@@ -15,11 +14,12 @@
 5. Correcting one ball never changes another behind my back. If it casts doubt on who faced a later ball, or leaves an over short or long, I'm shown where, until I settle it. That goes for the batters whom I've chosen for the next ball too, though they haven't faced yet. Settling a query never adds, loses or alters a run.
 6. Any change can be undone, and that puts the book back exactly as it was.
 7. An over goes to the bowler whom I chose for it, unless I choose again or am asked.
+8. Penalty runs change no batter's or bowler's line on the card, and add none.
 
 ## Other rules
 - One ball can have up to nine runs hit or run, since that's one key. A 4 or a 6 off the bat is a boundary unless it's keyed as all run, or has a wicket.
 - A no-ball is a ball faced, and a wide isn't. The columns wd and nb count runs.
-- Penalty runs go to the batting side. To award them to the fielding side, insert them in its innings once that has begun.
+- Penalty runs that are amended to a ball get the players that an inserted ball would. If the last ball is amended to penalty runs, batters who were chosen for it face the next.
 - The next batter on the team sheet comes in unless another is chosen. One who retired not out comes back after all the rest.
 - A batter who is run out is taken to have crossed on the run that failed. The fielder isn't recorded.
 - The bowler of two overs ago carries on unless another is chosen. The program asks if there's none, or if that would be two overs running, but it allows any choice.
@@ -31,7 +31,7 @@
 - "Over 6, ball 3" counts everything that's written in the over, including wides.
 - A ball that's keyed while looking back changes nothing until the scorer says where it goes. So its prompt offers "striker" and "non-striker" with no names.
 - An inserted ball goes to the batters whom the ball before left there, and to the bowler of the ball after it in that over. The screen names them while it's being keyed.
-- The next ball is refused once a side is all out, its overs are up or the target is reached. `i` still inserts one if there's anyone to face it.
+- The next ball is refused once a side is all out, its overs are up or the target is reached. `i` still inserts one if there's anyone to face it. Penalty runs are never refused.
 - A win by wickets counts those in hand at the winning run. A second innings that's ended early is a draw, unless the scorer says that nobody else can bat.
 - Names have to be typed. Pasted text is ignored.
 - The scorecard says that it's provisional while a query is open.

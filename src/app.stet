@@ -181,7 +181,7 @@ fn App.enter_ball(edit self, purpose: Purpose, play: Play, bowler: Player? = non
     match purpose {
       :next_ball => @record(game, play)
       :insert(_) => @insert(game, play)
-      :amend => @amend(play)
+      :amend => @amend(game, play)
       :undecided => @mode = :placing(play)
     }
   } catch refusal {
@@ -193,7 +193,10 @@ fn App.enter_ball(edit self, purpose: Purpose, play: Play, bowler: Player? = non
 }
 
 fn App.record(edit self, take game: Game, keyed: Play) {
-  if game.finish(@side) is not none { return @warn("Not recorded: the innings is over.") }
+  if game.finish(@side) is not none and keyed.kind is not :penalty {
+    return @warn("Not recorded: the innings is over.")
+  }
+
   play = game.what_counts(keyed)
   @insert(game, play)
   if play.runs != keyed.runs or play.wicket != keyed.wicket {
@@ -212,11 +215,12 @@ fn App.insert(edit self, take game: Game, play: Play) {
   }
 }
 
-fn App.amend(edit self, play: Play) {
+fn App.amend(edit self, take game: Game, play: Play) {
   place = @cursor
   was = @innings().entry_at(place) else panic("no ball is selected to amend")
   what = "Amended {was.play.mark()} to {play.mark()} in over {place.over + 1}"
-  @edit_innings(what, innings => scoring.amend(edit innings, place, play))
+  scoring.amend(edit game.innings[@side], place, play, game.side_size(@side))
+  @commit(game, what)
 }
 
 fn App.remove(edit self) {

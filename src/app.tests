@@ -242,7 +242,9 @@ fn first_oddity(innings: Innings) -> Place? {
   for number, over in innings.overs {
     var legal = 0
     for index, entry in over.entries {
-      now = [entry.batters.striker, entry.batters.non_striker]
+      if entry.play.kind is :penalty { continue }
+      pair = entry.batters else panic("a ball has batters")
+      now = [pair.striker, pair.non_striker]
       fits = [0, 1].all(end => (now[end] == ends[end]) != (ends[end] == gone))
       crease = Crease { batters: Pair { striker: ends[0], non_striker: ends[1] }, departed: gone }
       if now.any(batter => out.has(batter)) or (not fits and entry.in_spite_of != crease) {
@@ -256,7 +258,7 @@ fn first_oddity(innings: Innings) -> Place? {
 
       ends = copy now
       lengths = play.runs + if play.wicket?.how == :run_out { 1 } else { 0 }
-      if play.kind is not :penalty | :stoppage and lengths % 2 == 1 { ends.swap(0, 1) }
+      if play.kind is not :stoppage and lengths % 2 == 1 { ends.swap(0, 1) }
     }
 
     is_last = number == innings.overs.size - 1
@@ -293,7 +295,7 @@ fn is_retracing(app: App) -> Bool {
 // Returns all that's been scored in the match, and off whom, but not by whom.
 fn runs_and_wickets(app: App) -> List<Text> {
   entries = app.book.game.innings[0].entries() + app.book.game.innings[1].entries()
-  entries.map(entry => "{entry.play.mark()} off {entry.bowler}")
+  entries.map(entry => "{entry.play.mark()} off {entry.bowler else -1}")
 }
 
 test "whatever is typed, settling a query never adds, loses or alters a run" (seed: u64) {

@@ -41,7 +41,7 @@ test "the scorecard" {
 test "a four that was really leg byes changes the batter, the bowler and the extras" {
   before = game_of(hits([4, 0, 0, 0, 0, 0]))
   var after = copy before
-  scoring.amend(edit after.innings[0], at(0, 0), Play { kind: :leg_bye, runs: 4 })
+  scoring.amend(edit after.innings[0], at(0, 0), Play { kind: :leg_bye, runs: 4 }, 11)
   expect changes(Card.of(before, 0), Card.of(after, 0))
     == ["Ann runs 4→0, fours 1→0", "Yates maidens 0→1, conceded 4→0", "Extras 0→4 (lb 4)"]
 }
@@ -58,7 +58,7 @@ test "a wicket that's taken away" {
 
 test "a scorecard with an open query says so" {
   var played = game_of(hits([1, 0]))
-  scoring.amend(edit played.innings[0], at(0, 0), hit(2))
+  scoring.amend(edit played.innings[0], at(0, 0), hit(2), 11)
   expect scorecard(played).contains("Provisional: 1 query to settle")
 }
 
@@ -84,7 +84,7 @@ fn cost(entry: Entry) -> Int {
 
 fn batting_by_hand(entries: [Entry], batter: Player) -> List<Text> {
   faced = entries.filter(
-    entry => entry.batters.striker == batter and (is_legal(entry) or is_no_ball(entry))
+    entry => entry.batters?.striker == batter and (is_legal(entry) or is_no_ball(entry))
   )
   to_the_rope = faced.filter(entry => not entry.play.is_all_run and entry.play.wicket is none)
   [
@@ -128,7 +128,8 @@ fn check_card(played: Game, side: Side) {
       falls.push("{falls.size + 1}-{total}")
     }
 
-    expect card.batting.any(row => row.player == entry.batters.striker)
+    expect entry.play.kind is :penalty
+      or card.batting.any(row => row.player == entry.batters?.striker)
     expect not is_bowled(entry) or card.bowling.any(row => row.player == entry.bowler)
   }
 

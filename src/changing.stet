@@ -3,7 +3,7 @@ part of app
 
 // Returns the batters, if the cursor is on a ball or at the next one.
 fn App.selected_batters(edit self) -> Pair? {
-  if @innings().entry_at(@cursor) is not none or @is_at_play() {
+  if @innings().entry_at(@cursor)?.batters is not none or @is_at_play() {
     if @batters() is some(pair) { return pair }
   }
 

@@ -26,7 +26,7 @@ spec fn changes_ends(play: Play) -> Bool {
 
 pub spec fn leaver(entry: Entry) -> Player? {
   wicket = entry.play.wicket else return none
-  if wicket.end is :striker { entry.batters.striker } else { entry.batters.non_striker }
+  if wicket.end is :striker { entry.batters?.striker } else { entry.batters?.non_striker }
 }
 
 spec fn turned(crease: Crease) -> Crease {
@@ -34,8 +34,13 @@ spec fn turned(crease: Crease) -> Crease {
   Crease { batters, departed: crease.departed }
 }
 
-pub spec fn left_by(entry: Entry) -> Crease {
-  crease = Crease { batters: entry.batters, departed: leaver(entry) }
+// Where the last of these leaves the batters. Penalty runs name none, and leave them as they were.
+pub spec fn left_after(entries: [Entry], start: Crease) -> Crease {
+  claim result == start or result.departed is not some(gone) or is_in(gone, result.batters)
+
+  entry = entries.last() else return start
+  batters = entry.batters else return left_after(entries[..entries.size - 1], start)
+  crease = Crease { batters, departed: leaver(entry) }
   if changes_ends(entry.play) { turned(crease) } else { crease }
 }
 
@@ -44,19 +49,15 @@ pub spec fn crease_for_over(openers: Pair, earlier: [Over]) -> Crease {
   claim result.departed is not some(gone) or is_in(gone, result.batters)
 
   over = earlier.last() else return Crease { batters: openers }
-  if over.entries.last() is some(entry) { return turned(left_by(entry)) }
-  turned(crease_for_over(openers, earlier[..earlier.size - 1]))
+  turned(left_after(over.entries, crease_for_over(openers, earlier[..earlier.size - 1])))
 }
 
 // Where the ball before this place left the batters.
 pub spec fn crease_before(innings: Innings, place: Place) -> Crease {
   require is_place(innings, place)
 
-  if place.index > 0 {
-    return left_by(innings.overs[place.over].entries[place.index - 1])
-  }
-
-  crease_for_over(innings.openers, innings.overs[..place.over])
+  start = crease_for_over(innings.openers, innings.overs[..place.over])
+  left_after(innings.overs[place.over].entries[..place.index], start)
 }
 
 pub spec fn is_in(batter: Player, pair: Pair) -> Bool {
@@ -106,7 +107,7 @@ pub spec fn needs_query(innings: Innings, place: Place) -> Bool {
   over = innings.overs[place.over]
   if is_ball(innings, place) {
     entry = over.entries[place.index]
-    return are_doubtful(innings, place, entry.batters, entry.in_spite_of)
+    return entry.batters is some(pair) and are_doubtful(innings, place, pair, entry.in_spite_of)
   }
 
   if is_next_ball(innings, place) {

@@ -149,6 +149,7 @@ fn Figures.add(edit self, entry: Entry) {
   @extras.no_balls += credit.no_balls
   @extras.penalties += credit.penalties
 
+  if entry.play.kind is :penalty { return }
   credit_batters(edit @batting, entry)
   credit_bowler(edit @bowling, entry)
   if entry.play.is_dismissal() and entry.departed() is some(batter) {
@@ -167,15 +168,15 @@ fn credit_batters(edit batting: Map<Player, Batting>, entry: Entry) {
       == faced_by(old batting, player) + if laws.is_faced_by(player, entry) { 1 } else { 0 }
   }
 
-  play = entry.play
-  edit striker = batting.get_or_insert(entry.batters.striker, Batting {})
+  (play, pair) = (entry.play, entry.batters else panic("only penalty runs have no batters"))
+  edit striker = batting.get_or_insert(pair.striker, Batting {})
   striker.runs += play.credit().batter
   if play.kind.is_faced { striker.balls += 1 }
   if play.is_boundary(4) { striker.fours += 1 }
   if play.is_boundary(6) { striker.sixes += 1 }
 
-  note_exit(edit batting, entry.batters.striker, entry)
-  note_exit(edit batting, entry.batters.non_striker, entry)
+  note_exit(edit batting, pair.striker, entry)
+  note_exit(edit batting, pair.non_striker, entry)
 }
 
 fn note_exit(edit batting: Map<Player, Batting>, batter: Player, entry: Entry) {
@@ -184,15 +185,17 @@ fn note_exit(edit batting: Map<Player, Batting>, batter: Player, entry: Entry) {
   claim every player: Player { faced_by(batting, player) == faced_by(old batting, player) }
 
   edit line = batting.get_or_insert(batter, Batting {})
-  if entry.play.wicket is some(wicket) and entry.departed() == batter {
-    line.exit = Exit { wicket, bowler: entry.bowler }
+  if entry.play.wicket is some(wicket)
+      and entry.departed() == batter
+      and entry.bowler is some(bowler) {
+    line.exit = Exit { wicket, bowler }
   } else if line.exit?.wicket.how == :retired {
     line.exit = none  // The batter has come back.
   }
 }
 
 fn credit_bowler(edit bowling: Map<Player, Bowling>, entry: Entry) {
-  claim bowlers_runs(bowling) == bowlers_runs(old bowling) + laws.runs_against(entry.bowler, entry)
+  claim bowlers_runs(bowling) == bowlers_runs(old bowling) + laws.conceded(entry.play)
   claim every player: Player {
     conceded_by(bowling, player)
       == conceded_by(old bowling, player) + laws.runs_against(player, entry)
@@ -211,8 +214,9 @@ fn credit_bowler(edit bowling: Map<Player, Bowling>, entry: Entry) {
   }
 
   if not entry.play.kind.is_delivery { return }
+  bowler = entry.bowler else panic("a delivery has a bowler")
   credit = entry.play.credit()
-  edit line = bowling.get_or_insert(entry.bowler, Bowling {})
+  edit line = bowling.get_or_insert(bowler, Bowling {})
   line.runs += credit.against_bowler()
   line.wides += credit.wides
   line.no_balls += credit.no_balls

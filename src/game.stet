@@ -137,10 +137,10 @@ pub fn Game.knows_every_player(self) -> Bool {
 
 fn names_only(innings: Innings, batters: Size, fielders: Size) -> Bool {
   entries = innings.entries()
-  var pairs: List<Pair> = [innings.openers] + entries.map(entry => entry.batters)
+  var pairs: List<Pair> = [innings.openers] + entries.filter_map(entry => entry.batters)
   if innings.choice is some(choice) { pairs.push(choice.batters) }
 
-  in_field = entries.map(entry => entry.bowler)
+  in_field = entries.filter_map(entry => entry.bowler)
     + entries.filter_map(entry => entry.play.wicket?.fielder)
     + innings.overs.filter_map(over => over.bowler)
     + innings.overs.filter_map(over => over.pencilled_in)

@@ -32,12 +32,13 @@ pub spec fn runs_scored(play: Play) -> Int {
 }
 
 pub spec fn runs_to(batter: Player, entry: Entry) -> Int {
-  if entry.batters.striker == batter { off_the_bat(entry.play) } else { 0 }
+  if entry.batters?.striker == batter { off_the_bat(entry.play) } else { 0 }
 }
 
+pub spec fn conceded(play: Play) -> Int { off_the_bat(play) + wides(play) + no_balls(play) }
+
 pub spec fn runs_against(bowler: Player, entry: Entry) -> Int {
-  play = entry.play
-  if entry.bowler == bowler { off_the_bat(play) + wides(play) + no_balls(play) } else { 0 }
+  if entry.bowler == bowler { conceded(entry.play) } else { 0 }
 }
 
 pub spec fn is_wicket_to(bowler: Player, entry: Entry) -> Bool {
@@ -52,7 +53,7 @@ pub spec fn is_wicket(play: Play) -> Bool {
 }
 
 pub spec fn is_faced_by(batter: Player, entry: Entry) -> Bool {
-  entry.batters.striker == batter and entry.play.kind is not :wide | :penalty | :stoppage
+  entry.batters?.striker == batter and entry.play.kind is not :wide | :penalty | :stoppage
 }
 
 pub spec fn is_ball_by(bowler: Player, entry: Entry) -> Bool {

@@ -65,6 +65,10 @@ fn batter_name(app: App, player: Player?) -> Text {
 fn selection_line(app: App) -> Line {
   is_over = app.is_at_play() and app.book.game.finish(app.side) is not none
   if is_over and app.insertion() is none { return [] }
+  if app.mode is :browsing and app.innings().entry_at(app.cursor)?.play.kind == :penalty {
+    return [run(" {selection_name(app)}: ", key_style), run("penalty runs", strong)]
+  }
+
   pair = app.batters() else return []
   [
     run(" {selection_name(app)}: ", if app.is_at_play() { muted } else { key_style }),

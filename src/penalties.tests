@@ -1,6 +1,7 @@
 // Penalty runs, which belong to the side and to no player.
 import random
 import ./app { App }
+import ./samples { at }
 import ./typing { app_after, card_of, lines_of, marks, random_session, type_keys }
 
 test "penalty runs before the openers are chosen ask for no bowler, and add no batter" {
@@ -62,4 +63,38 @@ test "an innings goes just the same for its players with penalty runs as without
     expect awarded.innings().openers == plain.innings().openers
     expect_same_players(awarded, plain)
   }
+}
+
+test "batters who were chosen before penalty runs still face the next ball" {
+  app = app_after(".jxbSgp54")
+  expect lines_of(card_of(app, 0).batting)[2] == "Player 7: not out 4 1 1 0"
+  expect app.queries().is_empty()
+}
+
+test "a correction is queried at the next ball, and not at penalty runs" {
+  app = app_after("1jp54←←←\r2")
+  expect app.queries() == [(0, at(0, 2))]
+  expect app_after("1j.p54←←←←\r2f").book.game.figures(0).batting[0].runs == 6
+}
+
+test "penalty runs that were really a ball get its batters, and ask for its bowler" {
+  app = app_after("ScNdp5←\r4j")
+  expect marks(app) == "4" and app.queries().is_empty()
+  expect lines_of(card_of(app, 0).batting)[0] == "Player 3: not out 4 1 1 0"
+  expect lines_of(card_of(app, 0).bowling) == ["Player 10: 0.1 0 4 0 0 0"]
+}
+
+test "a batter who was sent in stays in when the last ball was really penalty runs" {
+  app = app_after(".jxbSg5←\rp5⎋4")
+  expect lines_of(card_of(app, 0).batting)[2] == "Player 7: not out 4 1 1 0"
+  expect marks(app) == "• W 5pen 4" and app.queries().is_empty()
+}
+
+test "penalty runs after the last wicket can't be made into a ball" {
+  app = app_after(four_all_out + "p5←\r4")
+  expect marks(app).ends_with("W 5pen") and app.notice.is_warning
+}
+
+test "an over that's split just before penalty runs doesn't give its bowler the next" {
+  expect app_after(".j..p5←o⎋4").mode is :picking(_)
 }

@@ -50,8 +50,15 @@ fn browsing_hints(app: App) -> List<Hint> {
 }
 
 fn playing_hints(app: App) -> List<Hint> {
-  if app.book.game.result() is not none { return [hint("Tab", "other innings"), hint("q", "quit")] }
-  if app.book.game.finish(app.side) is not none { return [hint("e", "start the second innings")] }
+  penalty = hint("p", "penalty")
+  if app.book.game.result() is not none {
+    return [hint("Tab", "other innings"), penalty, hint("q", "quit")]
+  }
+
+  if app.book.game.finish(app.side) is not none {
+    return [hint("e", "start the second innings"), penalty]
+  }
+
   keypad_hints(app, :ready) + [hint("s", "swap ends"), hint("S/N", "batter"), hint("c", "bowler")]
 }
 

@@ -64,7 +64,7 @@ pub fn doubt_at(innings: Innings, place: Place) -> Doubt? {
     return if over.is_complete() { none } else { :miscounted(over.balls()) }
   }
 
-  doubt_about(innings, place, entry.batters, entry.in_spite_of)
+  doubt_about(innings, place, try entry.batters, entry.in_spite_of)
 }
 
 fn doubt_about(innings: Innings, place: Place, batters: Pair, in_spite_of: Crease?) -> Doubt? {
@@ -94,7 +94,7 @@ pub fn open_queries(innings: Innings) -> List<Query> {
 // With no query open, nobody bats after being out, whatever the scorer has kept.
 pub proof fn nobody_bats_when_out(innings: Innings, place: Place, batter: Player) {
   require is_ball(innings, place),
-    is_in(batter, innings.overs[place.over].entries[place.index].batters)
+    innings.overs[place.over].entries[place.index].batters is some(pair) and is_in(batter, pair)
 
   claim if open_queries(innings).is_empty() { not is_out_before(innings, place, batter) }
 

@@ -14,13 +14,13 @@ test "balls that are only ever added raise no query" (plays: List<Play>) {
 
 test "a four that was really four leg byes casts no doubt" {
   var innings = innings_of(hits([1, 4, 0, 0, 0, 0, 1]))
-  amend(edit innings, at(0, 1), Play { kind: :leg_bye, runs: 4 })
+  amend(edit innings, at(0, 1), Play { kind: :leg_bye, runs: 4 }, 11)
   expect open_queries(innings).is_empty()
 }
 
 test "a single that was really two casts doubt on the next ball, and changes none" {
   var innings = innings_of(hits([1, 4, 0, 0, 0, 0, 1]))
-  amend(edit innings, at(0, 0), hit(2))
+  amend(edit innings, at(0, 0), hit(2), 11)
   expect open_queries(innings) == [batters_query(0, 1)]
   expect strikers(innings) == [0, 1, 1, 1, 1, 1, 0]
 
@@ -43,28 +43,28 @@ test "removing the first ball casts doubt on the second" {
 
 test "following on stops at a wicket, and at batters who were set by hand" {
   var innings = innings_of(hits([1, 0]) + [out(:bowled), hit(0)])
-  amend(edit innings, at(0, 0), hit(0))
+  amend(edit innings, at(0, 0), hit(0), 11)
   expect follow_on(edit innings, at(0, 1), 11) == 1
   expect open_queries(innings) == [batters_query(0, 2)]
 
   innings = innings_of(hits([1, 0]))
   set_batters(edit innings, innings.end(), pair(5, 0))
   bowl(edit innings, [hit(0)])
-  amend(edit innings, at(0, 0), hit(0))
+  amend(edit innings, at(0, 0), hit(0), 11)
   expect follow_on(edit innings, at(0, 1), 11) == 1
   expect open_queries(innings) == [batters_query(0, 2)]
 }
 
 test "the same batter is still run out when the ends are put right" {
   var innings = innings_of([hit(1), out(:run_out)])
-  amend(edit innings, at(0, 0), hit(0))
+  amend(edit innings, at(0, 0), hit(0), 11)
   _ = follow_on(edit innings, at(0, 1), 11)
   expect strikers(innings) == [0, 0] and innings.entries()[1].departed() == 1
 }
 
 test "a batter who turns out to have been dismissed has to be replaced" {
   var innings = innings_of(hits([0, 4, 4]))
-  amend(edit innings, at(0, 0), out(:bowled))
+  amend(edit innings, at(0, 0), out(:bowled), 11)
   keep(edit innings, at(0, 1))
   expect open_queries(innings) == [Query { place: at(0, 1), doubt: :already_out(0) }]
   expect follow_on(edit innings, at(0, 1), 11) == 2
@@ -73,13 +73,13 @@ test "a batter who turns out to have been dismissed has to be replaced" {
 
 test "a wicket that's taken away casts doubt on the batter who came in" {
   var innings = innings_of([out(:caught), hit(4)])
-  amend(edit innings, at(0, 0), hit(0))
+  amend(edit innings, at(0, 0), hit(0), 11)
   expect open_queries(innings) == [batters_query(0, 1)]
 }
 
 test "a ball that was really a wide leaves its over short" {
   var innings = innings_of(List.filled(8, hit(0)))
-  amend(edit innings, at(0, 2), Play { kind: :wide })
+  amend(edit innings, at(0, 2), Play { kind: :wide }, 11)
   expect open_queries(innings) == [Query { place: at(0, 6), doubt: :miscounted(5) }]
   if each(true, false) {
     keep(edit innings, at(0, 6))

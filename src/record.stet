@@ -1,5 +1,5 @@
 // The record of an innings. It holds only what the scorer saw, and every figure is worked out from
-// it. Each entry names its own batters and bowler, so correcting one can't silently change another.
+// it. Each ball names its own batters and bowler, so correcting one can't silently change another.
 import ./ball { End, Play, Player }
 import ./continuity
 import ./laws
@@ -29,17 +29,20 @@ pub fn Pair.replacing(self, leaving: Player, newcomer: Player) -> Pair {
 // Where one ball leaves the batters for the next. One of them may have to be replaced.
 pub data Crease { batters: Pair, departed: Player? = none }
 
+// Penalty runs are the side's alone, so their entry names no players.
 pub data Entry {
-  batters: Pair,
-  bowler: Player,
+  batters: Pair? = none,
+  bowler: Player? = none,
   play: Play,
   // Set if the scorer said that `batters` is right, when the ball before had left them like this.
   // That holds even if they followed from it, as a batter who is sent in for a wicket does.
   in_spite_of: Crease? = none,
 }
+  where play.kind is :penalty or (batters is not none and bowler is not none),
+    "needs its batters and bowler"
 
 // Returns the batter who was dismissed or retired.
-pub fn Entry.departed(self) -> Player? { @play.wicket.map(wicket => @batters.at(wicket.end)) }
+pub fn Entry.departed(self) -> Player? { (try @batters).at((try @play.wicket).end) }
 
 pub data Over {
   entries: List<Entry> = [],
@@ -85,6 +88,12 @@ pub fn Innings.entry_at(self, place: Place) -> Entry? {
   (try @overs.get(place.over)).entries.get(place.index)
 }
 
+// Returns whether this is the place of a ball, or of the next one, and not of penalty runs or a
+// gap.
+pub fn Innings.takes_batters(self, place: Place) -> Bool {
+  @entry_at(place)?.batters is not none or place == @end()
+}
+
 pub fn Innings.end_of(self, over: Size) -> Place {
   Place { over, index: @overs[over].entries.size }
 }
@@ -114,6 +123,11 @@ pub fn Innings.places(self) -> List<Place> {
   }
 
   places
+}
+
+// Returns the place of the first ball after this one, whether or not it has been bowled.
+pub fn Innings.ball_after(self, place: Place) -> Place {
+  @places().first_where(later => later > place and @takes_batters(later)) else @end()
 }
 
 pub fn Innings.entries_before(self, place: Place) -> List<Entry> {

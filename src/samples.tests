@@ -35,5 +35,5 @@ pub fn innings_of(plays: [Play], side_size: Size = 11) -> Innings {
 }
 
 pub fn strikers(innings: Innings) -> List<Size> {
-  innings.entries().map(entry => entry.batters.striker)
+  innings.entries().filter_map(entry => entry.batters?.striker)
 }

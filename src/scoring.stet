@@ -5,8 +5,8 @@ import ./continuity { crease_before, follows, is_ball, is_in, is_next_ball, leav
 import ./laws
 import ./untouched {
   bowlers_are_kept, leaves_room, settles_nothing, chosen_batters_are_kept, each_ball,
-  is_vouched_for, keeps_bowler, miscount_is_queried, other_overs_are_kept, over_notes_are_kept,
-  scores_alike, scores_are_kept,
+  is_vouched_for, has_bowler, keeps_bowler, miscount_is_queried, other_overs_are_kept,
+  over_notes_are_kept, scores_alike, scores_are_kept,
 }
 import ./queries { doubt_at }
 import ./strike { batters_for_insert, bowler_at, crease_at, expected_batters, follows_from }
@@ -30,12 +30,21 @@ pub fn insert(edit innings: Innings, place: Place, play: Play, side_size: Size) 
   claim other_overs_are_kept(old innings, innings, place.over)
 
   claim leaves_room(old innings, innings)
-  claim is_next_ball(old innings, place) or settles_nothing(old innings, innings, place.over)
+  claim (is_next_ball(old innings, place) and play.kind is not :penalty)
+    or settles_nothing(old innings, innings, place.over)
   claim miscount_is_queried(old innings, innings, place.over)
   claim bowlers_are_kept(old innings, innings)
 
+  // Penalty runs are never refused, and name no players.
+  claim if play.kind is :penalty {
+    succeeds and innings.overs[place.over].entries[place.index] == Entry { play }
+  }
+
   // The next ball goes to the batters who were chosen for it, and so does any query about them.
-  claim if succeeds and is_next_ball(old innings, place) and (old innings).choice is some(choice) {
+  claim if succeeds
+      and play.kind is not :penalty
+      and is_next_ball(old innings, place)
+      and (old innings).choice is some(choice) {
     innings.overs[place.over].entries[place.index].batters == choice.batters
       and is_vouched_for(innings.overs[place.over].entries[place.index])
       and needs_query(innings, place) == needs_query(old innings, place)
@@ -49,49 +58,90 @@ pub fn insert(edit innings: Innings, place: Place, play: Play, side_size: Size) 
       and innings.overs.size == (old innings).overs.size + if balls >= 6 { 1 } else { 0 }
   }
 
-  is_next = place == innings.end()
-  var entry = Entry {
-    batters: batters_for_insert(innings, place, side_size) else fail Refusal.no_batter,
-    bowler: bowler_at(innings, place) else fail Refusal.no_bowler,
-    play,
-  }
-
-  // Bowling the ball doesn't settle a query about the batters who were chosen for it.
-  if is_next and innings.choice is some(choice) {
-    entry.in_spite_of = choice.in_spite_of
-  } else {
-    crease = crease_at(innings, place)
-    if not follows_from(entry.batters, crease) { entry.in_spite_of = crease }
-  }
+  entry = new_entry(innings, place, play, side_size)
+  if place == innings.end() and play.kind is not :penalty { innings.choice = none }
 
   edit over = innings.overs[place.over]
   over.entries.insert(place.index, entry)
   if play.kind.is_legal { over.agreed_balls = none }
   over.bowler = over.bowler else entry.bowler
-  if is_next { innings.choice = none }
   close_full_over(edit innings)
 }
 
-// Changes what happened on one ball, but not who faced or bowled it.
-pub fn amend(edit innings: Innings, place: Place, play: Play) {
+fn new_entry(innings: Innings, place: Place, play: Play, side_size: Size) -> Entry {
+  if play.kind is :penalty { return Entry { play } }
+  batters = batters_for_insert(innings, place, side_size) else fail Refusal.no_batter
+  bowler = bowler_at(innings, place) else fail Refusal.no_bowler
+  var entry = Entry { batters, bowler, play }
+
+  // Bowling the ball doesn't settle a query about the batters who were chosen for it.
+  if place == innings.end() and innings.choice is some(choice) {
+    entry.in_spite_of = choice.in_spite_of
+  } else {
+    crease = crease_at(innings, place)
+    if not follows_from(batters, crease) { entry.in_spite_of = crease }
+  }
+
+  entry
+}
+
+// Changes what happened on one ball, but not who faced or bowled it. Penalty runs that turn out to
+// be a ball get the players that an inserted one would, so only that can be refused.
+pub fn amend(edit innings: Innings, place: Place, play: Play, side_size: Size) {
   require innings.entry_at(place) is not none
 
-  claim {
+  claim if fails {
+    innings == old innings
+      and play.kind is not :penalty
+      and innings.overs[place.over].entries[place.index].play.kind is :penalty
+  }
+
+  claim if succeeds {
     was = (old innings).overs[place.over].entries
     now = innings.overs[place.over].entries
     now.size == was.size and every at in 0..was.size {
-      now[at] == if at == place.index { Entry { ..was[at], play } } else { was[at] }
+      if at != place.index {
+        now[at] == was[at]
+      } else if play.kind is :penalty {
+        now[at] == Entry { play }
+      } else {
+        now[at].play == play
+          and (was[at].play.kind is :penalty or now[at] == Entry { ..was[at], play })
+      }
     }
   }
 
+  // A choice of batters can only be added, and only from a ball that was really penalty runs.
+  claim innings.choice == (old innings).choice
+    or (play.kind is :penalty
+      and (old innings).choice is none
+      and innings.choice?.batters == (old innings).overs[place.over].entries[place.index].batters)
+
   claim other_overs_are_kept(old innings, innings, place.over)
-  claim settles_nothing(old innings, innings, place.over) and leaves_room(old innings, innings)
+  claim settles_nothing(Innings { ..old innings, choice: innings.choice }, innings, place.over)
+    and leaves_room(old innings, innings)
   claim miscount_is_queried(old innings, innings, place.over)
   claim bowlers_are_kept(old innings, innings)
 
+  earlier = innings.overs[place.over].entries[place.index]
+  entry = if earlier.play.kind is :penalty or play.kind is :penalty {
+    new_entry(innings, place, play, side_size)
+  } else {
+    Entry { ..earlier, play }
+  }
+
+  // If the last ball was really penalty runs, batters who were chosen for it have yet to face.
+  if play.kind is :penalty
+      and earlier.batters is some(batters)
+      and earlier.in_spite_of is some(crease)
+      and innings.ball_after(place) == innings.end() {
+    innings.choice = innings.choice else Choice { batters, in_spite_of: crease }
+  }
+
   edit over = innings.overs[place.over]
-  earlier = replace(edit over.entries[place.index].play, play)
-  if earlier.kind.is_legal != play.kind.is_legal { over.agreed_balls = none }
+  over.entries[place.index] = entry
+  if earlier.play.kind.is_legal != play.kind.is_legal { over.agreed_balls = none }
+  over.bowler = over.bowler else entry.bowler
   close_full_over(edit innings)
 }
 
@@ -211,6 +261,7 @@ pub fn follow_on(edit innings: Innings, from: Place, side_size: Size) -> Int {
   for place in innings.places() {
     if place < from { continue }
     entry = innings.entry_at(place) else continue
+    if entry.batters is none { continue }
     is_by_hand = entry.in_spite_of is not none
     was_watched = entry.play.wicket is not none or is_by_hand
     if doubt_at(innings, place) is none or (was_watched and place != from) { break }
@@ -257,18 +308,18 @@ fn put_batters(edit innings: Innings, place: Place, batters: Pair, is_by_hand: B
 }
 
 fn close_full_over(edit innings: Innings) {
-  if innings.overs[innings.overs.size - 1].balls() >= balls_per_over { start_over(edit innings) }
+  if innings.overs[innings.overs.size - 1].balls() >= balls_per_over {
+    innings.overs.push(Over { pencilled_in: take_first(edit innings.later_bowlers) })
+  }
 }
 
-fn start_over(edit innings: Innings) {
-  var over = Over {}
-  if not innings.later_bowlers.is_empty() { over.pencilled_in = innings.later_bowlers.remove(0) }
-  innings.overs.push(over)
+fn take_first(edit bowlers: List<Player?>) -> Player? {
+  if bowlers.is_empty() { none } else { bowlers.remove(0) }
 }
 
 // Says who is batting at one place. No other ball changes.
 pub fn set_batters(edit innings: Innings, place: Place, batters: Pair) {
-  require innings.entry_at(place) is not none or place == innings.end()
+  require innings.takes_batters(place)
 
   claim scores_are_kept(old innings, innings) and over_notes_are_kept(old innings, innings)
   claim each_ball(old innings, innings, (at, was, now) => if at == place {
@@ -277,15 +328,22 @@ pub fn set_batters(edit innings: Innings, place: Place, batters: Pair) {
     now == was
   })
 
-  claim innings.openers
-    == if place.over == 0 and place.index == 0 { batters } else { (old innings).openers }
+  claim {
+    is_first = place.over == 0
+      and every at in 0..place.index { (old innings).overs[0].entries[at].batters is none }
+    innings.openers == if is_first { batters } else { (old innings).openers }
+  }
+
   claim if is_next_ball(old innings, place) {
     innings.choice?.batters == batters
   } else {
     innings.choice == (old innings).choice
   }
 
-  if place == Place { over: 0, index: 0 } { innings.openers = batters }
+  if place.over == 0 and innings.overs[0].entries[..place.index].all(it => it.batters is none) {
+    innings.openers = batters
+  }
+
   if place == innings.end() {
     innings.choice = Choice { batters, in_spite_of: crease_at(innings, place) }
   } else {
@@ -302,8 +360,7 @@ fn move_batters(edit entry: Entry, batters: Pair) {
   }
 
   if entry.play.wicket is some(wicket) and wicket.how.can_be_either_batter {
-    gone = entry.batters.at(wicket.end)
-    if batters.has(gone) {
+    if entry.departed() is some(gone) and batters.has(gone) {
       end: End = if batters.striker == gone { :striker } else { :non_striker }
       entry.play = Play { ..entry.play, wicket: Wicket { ..wicket, end } }
     }
@@ -320,7 +377,7 @@ pub fn set_bowler(edit innings: Innings, place: Place, bowler: Player) {
     old innings,
     innings,
     (at, was, now) => now
-      == if at.over == place.over and at.index >= place.index {
+      == if at.over == place.over and at.index >= place.index and was.bowler is not none {
         Entry { ..was, bowler }
       } else {
         was
@@ -336,10 +393,14 @@ pub fn set_bowler(edit innings: Innings, place: Place, bowler: Player) {
   for index in place.index..over.entries.size {
     invariant over.entries.size == before.size and every at in 0..before.size {
       over.entries[at]
-        == if place.index <= at < index { Entry { ..before[at], bowler } } else { before[at] }
+        == if place.index <= at < index and before[at].bowler is not none {
+          Entry { ..before[at], bowler }
+        } else {
+          before[at]
+        }
     }
 
-    over.entries[index].bowler = bowler
+    if over.entries[index].bowler is not none { over.entries[index].bowler = bowler }
   }
 }
 
@@ -362,7 +423,8 @@ pub fn call_over(edit innings: Innings, place: Place) {
 
   // The bowler who was down to finish the over finishes the part that has its last ball.
   claim {
-    last_part = if is_ball(old innings, place) { place.over + 1 } else { place.over }
+    rest = (old innings).overs[place.over].entries[place.index..]
+    last_part = if has_bowler(rest) { place.over + 1 } else { place.over }
     keeps_bowler((old innings).overs[place.over], innings.overs[last_part])
   }
 
@@ -376,20 +438,22 @@ pub fn call_over(edit innings: Innings, place: Place) {
     innings.choice == (old innings).choice
   }
 
-  is_next = place == innings.end()
-  if is_next and edit innings.choice is some(choice) {
+  if place == innings.end() and edit innings.choice is some(choice) {
     choice.batters = choice.batters.swapped()
     choice.in_spite_of.batters = choice.in_spite_of.batters.swapped()
   }
 
+  is_in_progress = place.over == innings.overs.size - 1
   edit over = innings.overs[place.over]
   var next = Over { entries: over.entries.split_off(place.index) }
-  if not next.entries.is_empty() {
+  if next.entries.any(entry => entry.bowler is not none) {
     next.bowler = over.bowler
-    if over.entries.last() is some(last) { over.bowler = last.bowler }
+    over.bowler = over.entries.last_where(it => it.bowler is not none)?.bowler else over.bowler
+  } else if is_in_progress {
+    next.pencilled_in = take_first(edit innings.later_bowlers)
   }
 
   over.agreed_balls = over.balls()
-  if is_next { start_over(edit innings) } else { innings.overs.insert(place.over + 1, next) }
+  innings.overs.insert(place.over + 1, next)
   proof untouched.splitting_keeps_balls((old innings).overs, innings.overs, place.over)
 }

@@ -12,11 +12,20 @@ fn have_crossed(play: Play) -> Bool {
 }
 
 fn crease_after(entries: [Entry], start: Crease) -> Crease {
-  last = entries.last() else return start
-  Crease {
-    batters: if have_crossed(last.play) { last.batters.swapped() } else { last.batters },
-    departed: last.departed(),
+  claim result == continuity.left_after(entries, start)
+
+  var crease = start
+  for at, entry in entries {
+    invariant crease == continuity.left_after(entries[..at], start)
+
+    pair = entry.batters else continue
+    crease = Crease {
+      batters: if have_crossed(entry.play) { pair.swapped() } else { pair },
+      departed: entry.departed(),
+    }
   }
+
+  crease
 }
 
 pub fn crease_at(innings: Innings, place: Place) -> Crease {
@@ -48,7 +57,7 @@ pub fn is_out(batter: Player, entries: [Entry]) -> Bool {
 }
 
 fn has_batted(batter: Player, entries: [Entry]) -> Bool {
-  entries.any(entry => entry.batters.has(batter))
+  entries.any(entry => entry.batters is some(pair) and pair.has(batter))
 }
 
 // Returns the players who could come in, with those who have retired after the rest.
@@ -66,7 +75,8 @@ pub fn expected_batters(innings: Innings, place: Place, side_size: Size) -> Pair
   gone = crease.departed else return crease.batters
   earlier = innings.entries_before(place)
   waiting = waiting_batters(crease.batters, earlier, side_size)
-  recorded = innings.entries().get(earlier.size)?.batters else innings.choice?.batters
+  later = innings.entries().split_off(earlier.size)
+  recorded = later.first_where(it => it.batters is not none)?.batters else innings.choice?.batters
   newcomer =
     waiting.first_where(player => recorded is some(pair) and pair.has(player)) else waiting.first()
   if newcomer is some(player) { return crease.batters.replacing(gone, player) }
@@ -87,7 +97,7 @@ pub fn batters_at(innings: Innings, place: Place, side_size: Size) -> Pair? {
       }
   }
 
-  if innings.entry_at(place) is some(entry) { return entry.batters }
+  if innings.entry_at(place)?.batters is some(recorded) { return recorded }
   expected = try expected_batters(innings, place, side_size)
   if place == innings.end() and innings.choice is some(choice) { choice.batters } else { expected }
 }
@@ -113,7 +123,8 @@ pub fn bowler_at(innings: Innings, place: Place) -> Player? {
     result == if is_two_running { none } else { some(due) }
   }
 
-  if innings.entry_at(place) is some(entry) { return entry.bowler }
+  rest = innings.overs[place.over].entries[place.index..]
+  if rest.first_where(entry => entry.bowler is not none) is some(entry) { return entry.bowler }
   if innings.overs[place.over].bowler is some(chosen) { return chosen }
   if innings.overs[place.over].pencilled_in is some(due) {
     last = innings.overs.get(place.over - 1)?.entries.last_where(it => it.play.kind.is_delivery)

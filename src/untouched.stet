@@ -70,8 +70,11 @@ pub spec fn down_for(innings: Innings, number: Int) -> Player? {
     return innings.later_bowlers.get(number - innings.overs.size) else none
   }
 
-  if over.bowler is none and over.entries.is_empty() { over.pencilled_in } else { over.bowler }
+  if over.bowler is none and not has_bowler(over.entries) { over.pencilled_in } else { over.bowler }
 }
+
+// They aren't all penalty runs.
+pub spec fn has_bowler(entries: [Entry]) -> Bool { entries.any(entry => entry.bowler is not none) }
 
 // The bowler bowled the over's last delivery.
 pub spec fn has_finished(bowler: Player, over: Over) -> Bool {

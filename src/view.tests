@@ -85,6 +85,11 @@ test "the screen says that the rest of a winning no-ball didn't count" {
   expect screen_after("4jed4jn4").contains("The rest of the ball didn't count")
 }
 
+test "penalty runs are shown with no players, and are on offer after the innings" {
+  expect screen_after("4jp5←").contains("Over 1, ball 2: penalty runs")
+  expect screen_after("4jed6j").contains("p penalty")
+}
+
 test "the team sheets show each player's letter" {
   screen = screen_after("t↓↓→s")
   expect screen.contains("Overs 20") and screen.contains("Team Nether Ends_")
@@ -164,14 +169,9 @@ fn check_run_out(start: App, opening: Str, end: Str) {
     is_offered = screen.contains(offer + batter_name(placed, entry.departed()))
     expect is_offered or (purpose is :undecided and not screen.contains(offer))
 
-    bowler = if was_asked {
-      "?"
-    } else {
-      placed.book.game.player_name(other(placed.side), entry.bowler)
-    }
-
+    bowler = if was_asked { "?" } else { bowler_name(placed, entry.bowler) }
     expect purpose is :undecided
-      or screen.contains(": {bowler} to {batter_name(placed, entry.batters.striker)}, with")
+      or screen.contains(": {bowler} to {batter_name(placed, entry.batters?.striker)}, with")
   }
 }
 
