@@ -98,3 +98,24 @@ test "penalty runs after the last wicket can't be made into a ball" {
 test "an over that's split just before penalty runs doesn't give its bowler the next" {
   expect app_after(".j..p5←o⎋4").mode is :picking(_)
 }
+
+test "penalty runs after the last over can win or tie the match" {
+  var app = app_after("t1⎋4j.....e.j.....")
+  expect app.book.game.result() == "First side won by 4 runs"
+  type_keys(edit app, "p5")
+  card = card_of(app, 1)
+  expect card.score == "5-0" and card.overs == "1"
+  expect lines_of(card.bowling) == ["Player 10: 1 1 0 0 0 0"]
+  expect app.book.game.result() == "Second side won by penalty runs"
+  type_keys(edit app, "u")
+  expect app.book.game.result() == "First side won by 4 runs"
+  expect app_after("t1⎋5j.....e.j.....p5").book.game.result() == "Match tied"
+}
+
+test "a batter who has just walked in stays on the card when penalty runs win the match" {
+  var app = app_after("4jed.jxb")
+  was = card_of(app, 1)
+  type_keys(edit app, "p5")
+  expect app.book.game.result() == "Second side won by 9 wickets"
+  expect card_of(app, 1).batting == was.batting
+}
