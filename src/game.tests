@@ -1,6 +1,6 @@
 import ./ball { Play }
 import ./samples { hit, hits, innings_of, out }
-import ./typing { random_session, type_keys }
+import ./typing { app_after, random_session, type_keys }
 
 // The first side has made 10.
 fn chase(plays: [Play]) -> Game {
@@ -65,15 +65,19 @@ fn result_by_hand(game: Game) -> Text? {
   (to_beat, _) = runs_and_wickets(game.innings[0]).last() else panic("there's always a score")
   scores = runs_and_wickets(game.innings[1])
   all_wickets = game.side_size(1) - 1
-  if scores.find_where(score => score.0 > to_beat) is some(winning) {
-    in_hand = all_wickets - scores[winning - 1].1
-    return "{game.team_name(1)} won by {in_hand.with_noun("wicket", "wickets")}"
-  }
-
   (runs, wickets) = scores[scores.size - 1]
   overs_bowled = game.innings[1].overs.size - 1
   is_played_out =
     wickets == all_wickets or (game.terms.over_limit is some(limit) and overs_bowled >= limit)
+  if scores.find_where(score => score.0 > to_beat) is some(winning) {
+    is_after_play = (is_played_out or game.endings[1] == :finished)
+      and game.innings[1].entries()[winning - 1..].all(entry => entry.play.kind is :penalty)
+    if is_after_play { return "{game.team_name(1)} won by penalty runs" }
+
+    in_hand = all_wickets - scores[winning - 1].1
+    return "{game.team_name(1)} won by {in_hand.with_noun("wicket", "wickets")}"
+  }
+
   if not is_played_out {
     if game.endings[1] is none { return none }
     if game.endings[1] == :called_off { return "Match drawn" }
@@ -97,5 +101,15 @@ test "whatever is typed, a book with no query has the result that its scores giv
     if app.queries().is_empty() {
       expect app.book.game.result() == result_by_hand(app.book.game)
     }
+  }
+}
+
+test "however the chase ended, the result follows the penalty runs that come after" {
+  ending = each("", "ea", "ed", ".....", "xbxbxbxbxbxbkxbxbxbxb", "6", "6p1", "p2p2.....")
+  limit = if ending.starts_with("xb") { 2 } else { 1 }
+  var app = app_after("t{limit}⎋4j.....e1j{ending}")
+  for _ in 0..3 {
+    type_keys(edit app, each("p1", "p3", "←Ip5", "←ip5", "\t←Ip5") + "⎋")
+    expect app.book.game.result() == result_by_hand(app.book.game)
   }
 }

@@ -45,6 +45,20 @@ test "whatever is typed, penalty runs can be inserted anywhere, and touch no pla
   })
 }
 
+test "whatever is typed, penalty runs in a chase that has begun touch no player" (seed: u64) {
+  var app = random_session(seed, (_, _) => {})
+  type_keys(edit app, "⎋⌫⎋")
+  if app.side == 0 { type_keys(edit app, "ea⎋") }
+  for keys in [".b", "xbb", "rrsb", "x1rnb", "xbb"] {
+    type_keys(edit app, keys + "⎋⎋")
+    if app.innings().entries().all(entry => entry.play.kind is :penalty) { continue }
+
+    var awarded = copy app
+    while awarded.book.game.finish(1) != :target_reached { type_keys(edit awarded, "⎋p9") }
+    expect_same_players(awarded, app)
+  }
+}
+
 const gestures: List<Text> = [
   ".", "1", "4", "w1", "xb", "x1rn", "rrs", "s", "Sc", "Sg", "Nd", "ca", "Cb", "a", "b", "⎋",
 ]
