@@ -6,7 +6,6 @@ import ./figures { Batting, Exit, Extras, balls_bowled, maidens }
 import ./game { Game, Side, other }
 import ./queries { open_queries }
 import ./record { overs_text }
-import ./strike
 
 // `noun` names the figure in a list of changes.
 pub data Column { title: Text, noun: Text, width: Size }
@@ -45,9 +44,7 @@ pub fn Card.of(game: Game, side: Side) -> Card {
   var figures = game.figures(side)
 
   // A batter is on the card from the moment of walking in.
-  if side == game.batting_side()
-      and game.finish(side) is none
-      and strike.batters_at(innings, innings.end(), game.side_size(side)) is some(pair) {
+  if game.batters_in(side) is some(pair) {
     for batter in [pair.striker, pair.non_striker] {
       edit line = figures.batting.get_or_insert(batter, Batting {})
       if line.exit?.wicket.how == :retired { line.exit = none }

@@ -2,7 +2,7 @@
 import ./ball { Play, Player }
 import ./figures { Figures, conceded_by, runs_of, wickets_of }
 import ./laws
-import ./record { Innings, Pair }
+import ./record { Entry, Innings, Pair }
 import ./strike
 
 // Side 0 bats first.
@@ -102,11 +102,43 @@ pub type Finish = target_reached | all_out | overs_bowled | closed
 
 // Returns why no more balls are due in this innings, if none are.
 pub fn Game.finish(self, side: Side) -> Finish? {
+  if side == 1 and @figures(1).total >= @target() { :target_reached } else { @end_of_play(side) }
+}
+
+// Returns why the innings couldn't go on, whatever the score.
+fn Game.end_of_play(self, side: Side) -> Finish? {
   innings = @innings[side]
-  if side == 1 and @figures(1).total >= @target() { return :target_reached }
   if strike.batters_at(innings, innings.end(), @side_size(side)) is none { return :all_out }
   if @terms.over_limit is some(limit) and innings.overs.size > limit { return :overs_bowled }
   if @endings[side] is none { none } else { :closed }
+}
+
+// Returns the entries of the chase from the one that reached the target.
+fn Game.from_winning_run(self) -> List<Entry> {
+  var entries = @innings[1].entries(), needed = @target()
+  for at in 0..entries.size {
+    needed -= entries[at].play.credit().total()
+    if needed <= 0 { return entries.split_off(at) }
+  }
+
+  []
+}
+
+fn are_penalties(entries: [Entry]) -> Bool { entries.all(entry => entry.play.kind is :penalty) }
+
+// Returns the batters who are waiting for the next ball, or were when penalty runs won the match.
+pub fn Game.batters_in(self, side: Side) -> Pair? {
+  innings = @innings[side]
+  if side != @batting_side() or @end_of_play(side) is not none { return none }
+  if @finish(side) == :target_reached {
+    (chase, rest) = (@figures(1), @from_winning_run())
+    is_won_without_them = chase.total - chase.extras.penalties >= @target()
+    is_won_by_last_ball = not are_penalties(rest) and are_penalties(rest[1..])
+    has_no_openers = innings.choice is none and are_penalties(innings.entries())
+    if is_won_without_them or is_won_by_last_ball or has_no_openers { return none }
+  }
+
+  strike.batters_at(innings, innings.end(), @side_size(side))
 }
 
 pub fn Game.result(self) -> Text? {
@@ -115,6 +147,11 @@ pub fn Game.result(self) -> Text? {
   chase = @figures(1)
   target = @target()
   if finish is :target_reached {
+    is_played_out = @end_of_play(1) is some(:all_out | :overs_bowled) or @endings[1] == :finished
+    if is_played_out and are_penalties(@from_winning_run()) {
+      return "{@team_name(1)} won by penalty runs"
+    }
+
     // Whatever happens after the winning run is no part of the match.
     in_hand = @side_size(1) - 1 - chase.falls.count(fall => fall.total < target)
     return "{@team_name(1)} won by {in_hand.with_noun("wicket", "wickets")}"

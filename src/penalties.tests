@@ -129,7 +129,17 @@ test "penalty runs after the last over can win or tie the match" {
 test "a batter who has just walked in stays on the card when penalty runs win the match" {
   var app = app_after("4jed.jxb")
   was = card_of(app, 1)
-  type_keys(edit app, "p5")
-  expect app.book.game.result() == "Second side won by 9 wickets"
+  (keys, margin) = each(("p5", "9 wickets"), ("←ip5", "10 wickets"))
+  type_keys(edit app, keys)
+  expect app.book.game.result() == "Second side won by {margin}"
   expect card_of(app, 1).batting == was.batting
+}
+
+test "nobody walks in after a run out on the winning ball, with penalty runs or without" {
+  expect card_of(app_after("4jed" + each("4jx1rs", "4jx1rsp5", "p4x1rsj")), 1).batting.size == 2
+}
+
+test "a chase that penalty runs win before it begins has only the openers who were chosen" {
+  expect card_of(app_after("4jedp5"), 1).batting.is_empty()
+  expect card_of(app_after("4jedScNdp5"), 1).batting.map(row => row.player) == [2, 3]
 }
