@@ -1,0 +1,16 @@
+// What becomes of the batters who were chosen for the next ball when the innings is closed.
+import ./card { scorecard }
+import ./typing { app_after, card_of }
+
+const declared = "4jxbSged"
+
+test "a correction to a closed innings doesn't ask who faces next" {
+  app = app_after(declared + ".j\t←\r.")
+  card = card_of(app, 0)
+  expect card.score == "4-0 dec" and card.batting.map(row => row.player) == [0, 1]
+  expect app.queries().is_empty() and not scorecard(app.book.game).contains("Provisional")
+}
+
+test "undoing the close brings back the batter who was sent in" {
+  expect app_after(declared + "u").batters()?.striker == 6
+}
