@@ -1,6 +1,6 @@
 // What becomes of the batters who were chosen for the next ball when the innings is closed.
 import ./card { scorecard }
-import ./typing { app_after, card_of }
+import ./typing { app_after, card_of, random_session }
 
 const declared = "4jxbSged"
 
@@ -13,4 +13,13 @@ test "a correction to a closed innings doesn't ask who faces next" {
 
 test "undoing the close brings back the batter who was sent in" {
   expect app_after(declared + "u").batters()?.striker == 6
+}
+
+test "whatever is typed, a closed innings has no query about its next ball" (seed: u64) {
+  _ = random_session(seed, (_, after) => {
+    game = after.book.game
+    for (side, place) in after.queries() {
+      expect game.endings[side] is none or place != game.innings[side].end()
+    }
+  })
 }
