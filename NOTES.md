@@ -2,22 +2,19 @@
 
 ## Open questions
 - Does rule 8 cover a batter who is on the card only for being next in? This assumes so, with two exceptions. If penalty runs win the match before any ball, openers who were never chosen leave the card, as they never batted. And if penalty runs that are inserted earlier, or given to the first side, change whether a wicket's ball was the winning one, the next batter walks in or doesn't to match.
-- SPEC.md doesn't say what form the match takes. This assumes one innings a side and six-ball overs, with or without a limit on the overs.
-- SPEC.md doesn't say which Laws apply. This follows the 2017 Code as revised in 2022. So byes off a no-ball are byes, and after a catch the new batter takes the striker's end.
-- If a ball is inserted just before one where the scorer swapped the ends, did the swap come before it or after? This assumes after, which is right for a missed single. If the inserted ball doesn't change the ends, nothing is queried. The alternative is to ask every time.
-- Should closing an innings drop a batter who was sent in but never took part in a ball? Today that batter leaves the card but stays chosen, so a later correction can ask who faces next, and the scorecard is provisional until `k` or `f`.
 
 ## Rules that must always hold
 1. A ball that I've seen recorded is never lost, even if the battery dies.
 2. Every run is credited once, to the right batter or kind of extra, and byes and leg byes never count against the bowler.
 3. A run out is never the bowler's wicket.
 4. Wides and no-balls don't advance the over.
-5. Correcting one ball never changes another behind my back. If it casts doubt on who faced a later ball, or leaves an over short or long, I'm shown where, until I settle it. That goes for the batters whom I've chosen for the next ball too, though they haven't faced yet. Settling a query never adds, loses or alters a run.
+5. Correcting one ball never changes another behind my back. If it casts doubt on who faced a later ball, or leaves an over short or long, I'm shown where, until I settle it. That goes for the batters whom I've chosen for the next ball too, though they haven't faced yet, until I close the innings. Settling a query never adds, loses or alters a run.
 6. Any change can be undone, and that puts the book back exactly as it was.
 7. An over goes to the bowler whom I chose for it, unless I choose again or am asked.
 8. Penalty runs change no batter's or bowler's line on the card, and add none.
 
 ## Other rules
+- Nobody can be chosen for the next ball of a closed innings. One that's over but not closed, such as a chase that's won, keeps its choice, since a correction may restart it.
 - One ball can have up to nine runs hit or run, since that's one key. A 4 or a 6 off the bat is a boundary unless it's keyed as all run, or has a wicket.
 - A no-ball is a ball faced, and a wide isn't. The columns wd and nb count runs.
 - Penalty runs that are amended to a ball get the players that an inserted ball would. If the last ball is amended to penalty runs, batters who were chosen for it face the next.

@@ -245,12 +245,13 @@ fn App.edit_innings(edit self, what: Str, change: fn(edit Innings)) {
 }
 
 // Every change to the match goes through here, so that it can be undone.
-fn App.commit(edit self, game: Game, what: Str) {
+fn App.commit(edit self, take game: Game, what: Str) {
   // No change leaves a closed innings with batters chosen for its next ball.
   claim @book == old @book or every side: Side {
     @book.game.endings[side] is none or @book.game.innings[side].choice is none
   }
 
+  game.drop_closed_choices()
   if game == @book.game { return }
   label = Label { what, side: @side, place: if @is_at_play() { none } else { @cursor } }
   @before = if @is_at_play() { none } else { Card.of(@book.game, @side) }

@@ -3,7 +3,8 @@ part of app
 
 // Returns the batters, if the cursor is on a ball or at the next one.
 fn App.selected_batters(edit self) -> Pair? {
-  if @innings().entry_at(@cursor)?.batters is not none or @is_at_play() {
+  has_next_ball = @is_at_play() and @book.game.endings[@side] is none
+  if @innings().entry_at(@cursor)?.batters is not none or has_next_ball {
     if @batters() is some(pair) { return pair }
   }
 

@@ -15,6 +15,11 @@ test "undoing the close brings back the batter who was sent in" {
   expect app_after(declared + "u").batters()?.striker == 6
 }
 
+test "nobody can be chosen for the next ball of an innings that's closed" {
+  app = app_after("4jed.jed" + each("s", "S", "N"))
+  expect app.notice.text == "Nobody is batting here." and app.innings().choice is none
+}
+
 test "whatever is typed, a closed innings has no query about its next ball" (seed: u64) {
   _ = random_session(seed, (_, after) => {
     game = after.book.game

@@ -44,6 +44,18 @@ pub fn Game.batting_side(self) -> Side {
   if @endings[0] is none { 0 } else { 1 }
 }
 
+// A closed innings has no next ball, so nobody can be chosen to face it.
+pub fn Game.drop_closed_choices(edit self) {
+  claim @terms == old @terms and @endings == old @endings
+  claim every side: Side {
+    was = (old @innings)[side]
+    @innings[side] == if @endings[side] is none { was } else { Innings { ..was, choice: none } }
+  }
+
+  if @endings[0] is not none { @innings[0].choice = none }
+  if @endings[1] is not none { @innings[1].choice = none }
+}
+
 pub fn Game.figures(self, side: Side) -> Figures {
   // The figures come from every ball in every over of this side's innings.
   claim result.total == laws.sum_over(@innings[side], entry => laws.runs_scored(entry.play))
