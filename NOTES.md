@@ -32,6 +32,7 @@
 - The next ball is refused once a side is all out, its overs are up or the target is reached. `i` still inserts one if there's anyone to face it. Penalty runs are never refused.
 - Penalty runs after a second innings that was ended as "nobody else can bat" win as they do after all out. After one that was ended as a draw, they win by wickets.
 - A win by wickets counts those in hand at the winning run. A second innings that's ended early is a draw, unless the scorer says that nobody else can bat.
+- A book from an earlier program is brought up to date as it's opened, and so is its undo history. Batters who were chosen at penalty runs pass to the ball after them, and a closed innings loses its choice. No ball is trimmed. The earlier program can't open a book that has today's penalty runs.
 - Names have to be typed. Pasted text is ignored.
 - The scorecard says that it's provisional while a query is open.
 - If the book can't be saved, scoring goes on under a warning, and saving is tried every second. `q` is refused meanwhile, and Ctrl-C prints the book and exits with 1.

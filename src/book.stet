@@ -3,6 +3,7 @@
 import json { Json }
 import ./ball { Player }
 import ./game { Ending, Game, Side, Terms }
+import ./old_books { up_to_date }
 import ./record { Choice, Innings, Over, Pair, Place }
 
 // Puts `overs` in place of those from `start` up to `end`.
@@ -159,15 +160,24 @@ pub table Damage | message: LogLine {
 pub fn Book.from_json(bytes: [u8]) -> Book {
   saved = json.decode_saved<Saved>(bytes)
   if not saved.game.knows_every_player() { fail Damage.unknown_player }
-  check_steps(saved.game, saved.to_undo)
-  check_steps(saved.game, saved.to_redo)
-  Book { game: saved.game, to_undo: saved.to_undo, to_redo: saved.to_redo }
+  Book {
+    game: up_to_date(saved.game),
+    to_undo: read_steps(saved.game, saved.to_undo),
+    to_redo: read_steps(saved.game, saved.to_redo),
+  }
 }
 
-fn check_steps(take start: Game, steps: [Step]) {
-  var reached = start
-  for step in reverse steps {
+// Returns steps that lead through the same matches, each brought up to date.
+fn read_steps(take start: Game, saved: [Step]) -> List<Step> {
+  var from = up_to_date(start), reached = start, steps = List<Step>()
+  for step in reverse saved {
     reached = patched(reached, step.patch) else fail Damage.broken_history
     if not reached.knows_every_player() { fail Damage.unknown_player }
+    to = up_to_date(reached)
+    steps.push(Step { label: step.label, patch: Patch.between(from, to) })
+    from = to
   }
+
+  steps.reverse()
+  steps
 }

@@ -29,7 +29,8 @@ pub fn Pair.replacing(self, leaving: Player, newcomer: Player) -> Pair {
 // Where one ball leaves the batters for the next. One of them may have to be replaced.
 pub data Crease { batters: Pair, departed: Player? = none }
 
-// Penalty runs are the side's alone, so their entry names no players.
+// Penalty runs are the side's alone, so their entry names no players. It may in an old book,
+// until old_books.stet has taken them off.
 pub data Entry {
   batters: Pair? = none,
   bowler: Player? = none,

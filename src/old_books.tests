@@ -1,0 +1,73 @@
+import ./app { App }
+import ./ball { Play }
+import ./book { Book }
+import ./samples { at, hit, pair }
+import ./typing { app_after, type_keys }
+
+// The earlier program saved this after the keys xbjSgp5.
+const sent_in_then_penalty: List<Text> = [
+  `{"game":{"terms":{"teams":[{"name":"","players":["","","","","","","","","","",""]},`,
+  `{"name":"","players":["","","","","","","","","","",""]}]},"innings":[{"openers":`,
+  `{"striker":0,"non_striker":1},"overs":[{"entries":[{"batters":{"striker":0,"non_striker":1},`,
+  `"bowler":9,"play":{"kind":"hit","runs":0,"is_all_run":false,"wicket":{"how":"bowled",`,
+  `"end":"striker"}}},{"batters":{"striker":6,"non_striker":1},"bowler":9,"play":`,
+  `{"kind":"penalty","runs":5,"is_all_run":false},"in_spite_of":{"batters":{"striker":0,`,
+  `"non_striker":1},"departed":0}}],"bowler":9}]},{"openers":{"striker":0,"non_striker":1},`,
+  `"overs":[{"entries":[]}]}],"endings":[null,null]},"to_undo":[{"label":`,
+  `{"what":"Recorded W in over 1","side":0},"patch":{"first":{"openers":{"striker":0,`,
+  `"non_striker":1},"start":0,"end":1,"overs":[{"entries":[]}]},"endings":[null,null]}},`,
+  `{"label":{"what":"Put in Player 7","side":0},"patch":{"first":{"openers":{"striker":0,`,
+  `"non_striker":1},"start":1,"end":1,"overs":[]},"endings":[null,null]}},{"label":`,
+  `{"what":"Recorded 5pen in over 1","side":0},"patch":{"first":{"openers":{"striker":0,`,
+  `"non_striker":1},"choice":{"batters":{"striker":6,"non_striker":1},"in_spite_of":{"batters":`,
+  `{"striker":0,"non_striker":1},"departed":0}},"start":0,"end":1,`,
+  `"overs":[{"entries":[{"batters":{"striker":0,"non_striker":1},"bowler":9,"play":`,
+  `{"kind":"hit","runs":0,"is_all_run":false,"wicket":{"how":"bowled","end":"striker"}}}],`,
+  `"bowler":9}]},"endings":[null,null]}}],"to_redo":[]}`,
+]
+
+test "an old book opens with its history, as if it had been keyed today" {
+  var app = App.new(Book.from_json(sent_in_then_penalty.join("")))
+  expect app.batters() == pair(6, 1)
+  for keys in ["xbjSgp5", "xbjSg", "xbj"] {
+    expect app.book.game == app_after(keys).book.game
+    type_keys(edit app, "u")
+  }
+
+  expect app.book.game == Game {}
+  type_keys(edit app, "UUU")
+  expect app.book.game == app_after("xbjSgp5").book.game
+}
+
+// The earlier program gave penalty runs their players just as it did a dot ball.
+fn old_game(keys: Str) -> Game {
+  var game = copy app_after(keys).book.game
+  for edit over in game.innings[0].overs {
+    for edit entry in over.entries {
+      if entry.play == hit(0) { entry.play = Play { kind: :penalty, runs: 5 } }
+    }
+  }
+
+  game
+}
+
+fn opened(game: Game) -> App { App.new(Book.from_json(Book.new(game).to_json())) }
+
+test "the batters who were chosen around old penalty runs stay chosen, with no new query" {
+  keys = each(".jScNd4", "ScNd.j4", "1js.4", "1j.s4", "1js..", "1j.s", "xbjSg.", "xbjSg.s.1")
+  app = opened(old_game(keys))
+  expect app.queries().is_empty() and app.batters() == app_after(keys).batters()
+  expect app.innings().entries().all(it => (it.play.kind is :penalty) == (it.batters is none))
+}
+
+test "a query at old penalty runs moves to the ball after them" {
+  expect opened(old_game("1j.4←←←\r2")).queries() == [(0, at(0, 2))]
+  app = opened(old_game("xbjSg.←←\r2"))
+  expect app.queries() == [(0, at(0, 2))] and app.batters() == pair(6, 1)
+}
+
+test "an old book's closed innings has no batters chosen" {
+  var game = copy app_after("4jxbSg").book.game
+  game.endings[0] = :called_off
+  expect opened(game).book.game == app_after("4jxbSged").book.game
+}
