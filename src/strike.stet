@@ -14,18 +14,17 @@ fn have_crossed(play: Play) -> Bool {
 fn crease_after(entries: [Entry], start: Crease) -> Crease {
   claim result == continuity.left_after(entries, start)
 
-  var crease = start
-  for at, entry in entries {
-    invariant crease == continuity.left_after(entries[..at], start)
+  for at, entry in reverse entries {
+    invariant continuity.left_after(entries[..at], start) == continuity.left_after(entries, start)
 
     pair = entry.batters else continue
-    crease = Crease {
+    return Crease {
       batters: if have_crossed(entry.play) { pair.swapped() } else { pair },
       departed: entry.departed(),
     }
   }
 
-  crease
+  start
 }
 
 pub fn crease_at(innings: Innings, place: Place) -> Crease {
@@ -35,7 +34,6 @@ pub fn crease_at(innings: Innings, place: Place) -> Crease {
 
   var crease = Crease { batters: innings.openers }
   for number, over in innings.overs[..place.over] {
-    // This goes forward through the overs, where the rule looks back to the last ball.
     invariant crease == continuity.crease_for_over(innings.openers, innings.overs[..number])
 
     crease = crease_after(over.entries, crease)
