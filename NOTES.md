@@ -21,7 +21,8 @@
 - The next batter on the team sheet comes in unless another is chosen. One who retired not out comes back after all the rest.
 - A batter who is run out is taken to have crossed on the run that failed. The fielder isn't recorded.
 - The bowler of two overs ago carries on unless another is chosen. The program asks if there's none, or if that would be two overs running, but it allows any choice.
-- Reopening an over keeps the bowler of the next, however many overs back it goes. The program asks again only if that bowler then bowls the reopened over's last ball.
+- Reopening an over keeps the bowler of the next, however many overs back it goes. The program asks again only if that bowler then bowls the reopened over's last ball. If the reopened over is split, that bowler follows its second part.
+- An over can't be reopened once the next has anything in it, even penalty runs. The missing ball can still be inserted.
 - An over that the umpire miscounted counts as one over once it's kept, and can be a maiden, provided that it has a legal ball. Until then the bowler has just its balls. An over that two bowlers shared is nobody's maiden.
 - Keeping a query holds only for the same facts: an agreed miscount lapses as soon as a correction changes that over's number of legal balls. A batter who is out can't be kept at the crease.
 - If the next ball is keyed while its chosen batters are in doubt, it goes to them, and the query moves to that ball. A choice can't keep a side from being all out.

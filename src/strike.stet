@@ -14,9 +14,7 @@ fn have_crossed(play: Play) -> Bool {
 fn crease_after(entries: [Entry], start: Crease) -> Crease {
   claim result == continuity.left_after(entries, start)
 
-  for at, entry in reverse entries {
-    invariant continuity.left_after(entries[..at], start) == continuity.left_after(entries, start)
-
+  for entry in reverse entries {
     pair = entry.batters else continue
     return Crease {
       batters: if have_crossed(entry.play) { pair.swapped() } else { pair },

@@ -110,6 +110,7 @@ pub proof fn splitting_keeps_balls(was: [Over], now: [Over], at: Size) {
 
   claim now.flat_map(over => over.entries) == was.flat_map(over => over.entries)
 
+  // The two parts stand just where the whole over did.
   prove now == was[..at] + [now[at]] + [now[at + 1]] + was[at + 1..]
 }
 
