@@ -1,7 +1,8 @@
 # Notes
 
 ## Open questions
-- Does rule 8 cover a batter who is on the card only for being next in? This assumes so, with two exceptions. If penalty runs win the match before any ball, openers who were never chosen leave the card, as they never batted. And if penalty runs that are inserted earlier, or given to the first side, change whether a wicket's ball was the winning one, the next batter walks in or doesn't to match.
+- What's the margin if `O` or `T` leaves a chase at its target when it's all out? It has no wickets left to win by, so this assumes that it wins by runs.
+- What's the worked target if corrections take every ball out of a first innings that rain ended? There's nothing to divide by, so this assumes the first side's total plus one.
 
 ## Rules that must always hold
 1. A ball that I've seen recorded is never lost, even if the battery dies.
@@ -9,9 +10,11 @@
 3. A run out is never the bowler's wicket.
 4. Wides and no-balls don't advance the over.
 5. Correcting one ball never changes another behind my back. If it casts doubt on who faced a later ball, or leaves an over short or long, I'm shown where, until I settle it. That goes for the batters whom I've chosen for the next ball too, though they haven't faced yet, until I close the innings. Settling a query never adds, loses or alters a run.
-6. Any change can be undone, and that puts the book back exactly as it was.
+6. Any change can be undone, and that puts the book back exactly as it was. Any change survives a dead battery.
 7. An over goes to the bowler whom I chose for it, unless I choose again or am asked.
-8. Penalty runs change no batter's or bowler's line on the card, and add none.
+8. Penalty runs change no batter's or bowler's line on the card, and add none. That covers a batter who is on the card only for being next in, with two exceptions. If penalty runs win the match before any ball, openers who were never chosen leave the card, as they never batted. And if penalty runs that are inserted earlier, or given to the first side, change whether a wicket's ball was the winning one, the next batter walks in or doesn't to match.
+9. The target always follows from the book as it is now, unless I typed it. Then it never changes behind my back, and I'm shown if its facts do.
+10. Changing the overs or the target never adds, loses or alters a ball.
 
 ## Other rules
 - Nobody can be chosen for the next ball of a closed innings. One that's over but not closed, such as a chase that's won, keeps its choice, since a correction may restart it.
@@ -31,9 +34,18 @@
 - A ball that's keyed while looking back changes nothing until the scorer says where it goes. So its prompt offers "striker" and "non-striker" with no names.
 - An inserted ball goes to the batters whom the ball before left there, and to the bowler of the ball after it in that over. The screen names them while it's being keyed.
 - The next ball is refused once a side is all out, its overs are up or the target is reached. `i` still inserts one if there's anyone to face it. Penalty runs are never refused.
-- Penalty runs after a second innings that was ended as "nobody else can bat" win as they do after all out. After one that was ended as a draw, they win by wickets.
-- A win by wickets counts those in hand at the winning run. A second innings that's ended early is a draw, unless the scorer says that nobody else can bat.
-- A book from an earlier program is brought up to date as it's opened, and so is its undo history. Batters who were chosen at penalty runs pass to the ball after them, and a closed innings loses its choice. No ball is trimmed. The earlier program can't open a book that has today's penalty runs.
+- Penalty runs after a second innings that was ended as "nobody else can bat" win as they do after all out. After one that was ended as a draw, they win by wickets, and after one that rain ended, by runs.
+- A win by wickets counts those in hand at the winning run. But if that run came before `O`, `T` or `f` last moved the target, it counts those in hand when the target moved, and a batter who had walked in stays on the card. Both go by the book as it's been corrected since.
+- A second innings that's ended early is a draw, unless the scorer says that nobody else can bat, that rain ended it or that the match is abandoned.
+- The first side can't still bat once it's all out or its overs are up, even before `e`. So `O` is then for the chase alone, and it takes `u` to give the first side more overs. `T` has to wait for `e`.
+- An over is begun by any delivery, even a wide, or by a run out backing up. A batter's retiring or being timed out doesn't begin one. An over is finished if the card counts it, even if it's short.
+- If `O` or `T` is refused outright, a number that's typed straight after it is ignored, so that it isn't scored as runs.
+- The team sheets' limit stays fixed even if the overs and the target are put back as they were. Only undoing frees it.
+- `O` doesn't restart an innings that was closed, and is refused once the match is abandoned.
+- In an abandoned match, a side that has only penalty runs hasn't batted. The scorecard gives those runs in a line, with no card.
+- A typed target's query lapses if its facts go back to what they were. `g` reaches it after the queries about balls, and `k` and `f` act on it only there.
+- The runs required per over are rounded to the nearest hundredth, with a half going up.
+- A book from an earlier program is brought up to date as it's opened, and so is its undo history. Batters who were chosen at penalty runs pass to the ball after them, and a closed innings loses its choice. No ball is trimmed. The earlier program can't open a book that has today's penalty runs, an innings that rain ended or an abandoned match, and it drops any cut overs or typed target.
 - Names have to be typed. Pasted text is ignored.
 - The scorecard says that it's provisional while a query is open.
 - If the book can't be saved, scoring goes on under a warning, and saving is tried every second. `q` is refused meanwhile, and Ctrl-C prints the book and exits with 1.
