@@ -159,7 +159,20 @@ pub fn fit(text: Str, width: Int) -> Text {
 // Returns the scorecard of the whole match, to print or pin up.
 pub fn scorecard(game: Game) -> Text {
   var text = "{game.team_name(0)} v {game.team_name(1)}\n{game.result() else "In progress"}\n"
-  for side in 0..=game.batting_side() { text.add("\n" + innings_text(game, side)) }
+  for side in 0..=game.batting_side() {
+    if game.has_card(side) {
+      text.add("\n" + innings_text(game, side))
+    } else if game.figures(side).total > 0 {
+      runs = game.figures(side).total.with_noun("penalty run", "penalty runs")
+      text.add("\n{game.team_name(side)} didn't bat, but had {runs}\n")
+    }
+
+    unsettled = open_queries(game.innings[side]).size
+    if unsettled > 0 {
+      text.add("\nProvisional: {unsettled.with_noun("query", "queries")} to settle\n")
+    }
+  }
+
   text
 }
 
@@ -190,11 +203,6 @@ fn innings_text(game: Game, side: Side) -> Text {
   )
   for row in card.bowling {
     lines.push(fit(row.name, name_width) + aligned(bowling_columns, row.cells))
-  }
-
-  unsettled = open_queries(game.innings[side]).size
-  if unsettled > 0 {
-    lines.push("\nProvisional: {unsettled.with_noun("query", "queries")} to settle")
   }
 
   lines.join("\n") + "\n"

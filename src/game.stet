@@ -19,7 +19,7 @@ pub type OverLimit = Int where it >= 1
 pub data Terms { teams: [Team; 2] = [Team {}, Team {}], over_limit: OverLimit? = none }
 
 // An innings that's called off is declared if it's the first, and drawn if it's the second.
-pub type Ending = finished | called_off
+pub type Ending = finished | called_off | abandoned
 
 pub data Game {
   terms: Terms = Terms {},
@@ -40,8 +40,15 @@ pub fn Game.player_name(self, side: Side, player: Player) -> Text {
 
 pub fn Game.side_size(self, side: Side) -> Size { @terms.teams[side].players.size }
 
+// A match that's abandoned in its first innings never has a second.
 pub fn Game.batting_side(self) -> Side {
-  if @endings[0] is none { 0 } else { 1 }
+  if @endings[0] is none | some(:abandoned) { 0 } else { 1 }
+}
+
+pub fn Game.is_abandoned(self) -> Bool { @endings[@batting_side()] == :abandoned }
+
+pub fn Game.has_card(self, side: Side) -> Bool {
+  not (@is_abandoned() and are_penalties(@innings[side].entries()))
 }
 
 // A closed innings has no next ball, so nobody can be chosen to face it.
@@ -92,7 +99,7 @@ pub fn Game.target(self) -> Int { @figures(0).total + 1 }
 // that wins the match, nothing else happens.
 pub fn Game.what_counts(self, play: Play) -> Play {
   claim {
-    is_level = @endings[0] is not none
+    is_level = @endings[0] is not none | some(:abandoned)
       and laws.sum_over(@innings[1], entry => laws.runs_scored(entry.play))
         == laws.sum_over(@innings[0], entry => laws.runs_scored(entry.play))
     if is_level and laws.wides(play) + laws.no_balls(play) > 0 {
@@ -154,6 +161,7 @@ pub fn Game.batters_in(self, side: Side) -> Pair? {
 }
 
 pub fn Game.result(self) -> Text? {
+  if @is_abandoned() { return "Match abandoned" }
   if @batting_side() == 0 { return none }
   finish = try @finish(1)
   chase = @figures(1)

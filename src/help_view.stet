@@ -22,6 +22,7 @@ const ball_keys: List<Hint> = [
   hint("C", "change bowler in mid-over"),
   hint("o", "the umpire calls over here"),
   hint("e", "end the innings"),
+  hint("en", "abandon the match"),
 ]
 
 const correcting_keys: List<Hint> = [

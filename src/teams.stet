@@ -103,7 +103,7 @@ fn App.swap_sides(edit self) {
   }
 
   terms = Terms { ..game.terms, teams: [game.terms.teams[1], game.terms.teams[0]] }
-  @commit(Game { terms }, "Swapped the sides")
+  @commit(Game { terms, endings: game.endings }, "Swapped the sides")
 }
 
 fn App.add_player(edit self, side: Side) {

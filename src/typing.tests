@@ -1,10 +1,11 @@
 // Lets tests type at the interface, with one character for each key.
 import random
-import extra/tui { Key }
+import extra/tui { Frame, Key }
 import ./app { App }
 import ./book { Book }
 import ./card { Card, Row }
 import ./game { Game, Side, Team }
+import ./view
 
 pub table key_for(char: Char) -> Key {
   '\r' => :enter
@@ -26,6 +27,18 @@ pub fn app_after(keys: Str) -> App {
   var app = App.new(Book.new())
   type_keys(edit app, keys)
   app
+}
+
+// Starts a match of four overs a side.
+pub fn limited_app(keys: Str) -> App { app_after("t4⎋" + keys) }
+
+// The first side makes 21-0 in its four overs, and the chase begins.
+pub const the_21 = "4j4....4k4....4.....1.....e"
+
+pub fn screen_of(app: App) -> Text {
+  var frame = Frame.new((80, 24))
+  view.draw(edit frame, app)
+  frame.text()
 }
 
 // Returns the innings that's on the screen, with a bar between overs.

@@ -45,7 +45,7 @@ pub fn draw(edit frame: Frame, app: App, trouble: Str = "") {
   card_height = min(max(card.batting.size + 2, 13), room - 3)
 
   put_lines(edit frame, 0, 0, score_lines(app, card, width))
-  draw_cards(edit frame, app, card, 2, card_height)
+  if app.book.game.has_card(app.side) { draw_cards(edit frame, app, card, 2, card_height) }
   put_lines(edit frame, 0, 2 + card_height, over_lines(app, width, room - card_height))
 }
 
