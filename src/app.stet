@@ -8,10 +8,11 @@ import ./game { Ending, Game, OverLimit, Side, Terms, other }
 import ./keypad { Keypad }
 import ./queries { Doubt, doubt_at, open_queries }
 import ./record { Innings, Pair, Place }
+import ./revising
 import ./scoring
 import ./strike
 
-part changing, moving, picking, settling, teams
+part changing, moving, picking, rain, settling, teams
 
 // What a ball is being keyed for. It's undecided if the scorer just starts typing while looking
 // back, which could mean either a correction or that play has resumed.
@@ -23,6 +24,8 @@ pub type Mode =
   | placing(Play)
   | picking(Picker)
   | ending
+  | setting_overs(digits: Text)
+  | refusing(reason: Text)
   | teams(Sheet)
   | help
 
@@ -86,6 +89,8 @@ pub fn App.press(edit self, key: Key) {
     :placing(play) => @place_ball(play, key)
     :picking(picker) => @pick(picker, key)
     :ending => @answer_ending(key)
+    :setting_overs(digits) => @key_overs(digits, key)
+    :refusing(reason) => @ignore_number(reason, key)
     :teams(sheet) => @edit_teams(sheet, key)
     :help => {}
   }
@@ -112,6 +117,7 @@ fn App.browse(edit self, key: Key) {
     :char('C') => @ask(:bowler(@cursor))
     :char('o') => @call_over()
     :char('e') => @begin_ending()
+    :char('O') => @begin_overs()
     :char('t') => @open_teams()
     :char('?') => @mode = :help
     :char('g') => @go_to_next_query()

@@ -162,8 +162,8 @@ pub fn scorecard(game: Game) -> Text {
   for side in 0..=game.batting_side() {
     if game.has_card(side) {
       text.add("\n" + innings_text(game, side))
-    } else if game.figures(side).total > 0 {
-      runs = game.figures(side).total.with_noun("penalty run", "penalty runs")
+    } else if game.total(side) > 0 {
+      runs = game.total(side).with_noun("penalty run", "penalty runs")
       text.add("\n{game.team_name(side)} didn't bat, but had {runs}\n")
     }
 

@@ -2,8 +2,9 @@
 import ./ball { Play, Player }
 import ./figures { Figures, conceded_by, runs_of, wickets_of }
 import ./laws
-import ./record { Entry, Innings, Pair }
+import ./record { Entry, Innings, Pair, balls_per_over }
 import ./strike
+import ./target { Facts }
 
 // Side 0 bats first.
 pub type Side = Int where 0 <= it <= 1
@@ -16,7 +17,15 @@ pub data Team { name: Text = "", players: List<Text> = List.filled(11, "") }
 
 pub type OverLimit = Int where it >= 1
 
-pub data Terms { teams: [Team; 2] = [Team {}, Team {}], over_limit: OverLimit? = none }
+// What rain has made of the team sheets' limit. `overs` is what each side was given.
+pub data Revised { overs: [OverLimit; 2] }
+
+pub data Terms {
+  teams: [Team; 2] = [Team {}, Team {}],
+  over_limit: OverLimit? = none,
+  // Once this is set, `over_limit` can't be changed.
+  revised: Revised? = none,
+}
 
 // An innings that's called off is declared if it's the first, and drawn if it's the second.
 pub type Ending = finished | called_off | abandoned
@@ -93,15 +102,38 @@ pub fn Game.figures(self, side: Side) -> Figures {
   Figures.of(@innings[side].entries())
 }
 
-pub fn Game.target(self) -> Int { @figures(0).total + 1 }
+// This is much quicker than working out all of the figures.
+pub fn Game.total(self, side: Side) -> Int {
+  claim result == laws.sum_over(@innings[side], entry => laws.runs_scored(entry.play))
+
+  @innings[side].overs.sum(over => over.entries.sum(entry => entry.play.credit().total()))
+}
+
+pub fn Game.overs_given(self, side: Side) -> OverLimit? {
+  if @terms.revised is some(revised) { revised.overs[side] } else { @terms.over_limit }
+}
+
+// Returns the balls that a side counts as having had, however few of them it used.
+fn Game.balls_for(self, side: Side) -> i128? { i128(try @overs_given(side)) * balls_per_over }
+
+// Returns none if the match has no limit.
+pub fn Game.facts(self) -> Facts? {
+  Facts { first_total: @total(0), balls: [try @balls_for(0), try @balls_for(1)] }
+}
+
+pub fn Game.target(self) -> i128 {
+  facts = @facts() else return @total(0) + 1
+  facts.worked_target()
+}
+
+pub fn Game.is_target_revised(self) -> Bool { @target() != @total(0) + 1 }
 
 // Returns what counts of the next ball. A wide or a no-ball scores its run as it's called, so if
 // that wins the match, nothing else happens.
 pub fn Game.what_counts(self, play: Play) -> Play {
   claim {
     is_level = @endings[0] is not none | some(:abandoned)
-      and laws.sum_over(@innings[1], entry => laws.runs_scored(entry.play))
-        == laws.sum_over(@innings[0], entry => laws.runs_scored(entry.play))
+      and laws.sum_over(@innings[1], entry => laws.runs_scored(entry.play)) + 1 == @target()
     if is_level and laws.wides(play) + laws.no_balls(play) > 0 {
       laws.runs_scored(result) == 1
         and result.wicket is none
@@ -113,7 +145,7 @@ pub fn Game.what_counts(self, play: Play) -> Play {
   }
 
   if not play.kind.is_delivery or play.kind.is_legal { return play }
-  if @batting_side() == 0 or @figures(1).total + 1 != @target() { return play }
+  if @batting_side() == 0 or @total(1) + 1 != @target() { return play }
   Play { kind: if play.kind is :wide { :wide } else { :no_ball } }
 }
 
@@ -121,16 +153,18 @@ pub type Finish = target_reached | all_out | overs_bowled | closed
 
 // Returns why no more balls are due in this innings, if none are.
 pub fn Game.finish(self, side: Side) -> Finish? {
-  if side == 1 and @figures(1).total >= @target() { :target_reached } else { @end_of_play(side) }
+  if side == 1 and @total(1) >= @target() { :target_reached } else { @end_of_play(side) }
 }
 
 // Returns why the innings couldn't go on, whatever the score.
 fn Game.end_of_play(self, side: Side) -> Finish? {
   innings = @innings[side]
   if strike.batters_at(innings, innings.end(), @side_size(side)) is none { return :all_out }
-  if @terms.over_limit is some(limit) and innings.overs.size > limit { return :overs_bowled }
+  if @overs_given(side) is some(limit) and innings.overs.size > limit { return :overs_bowled }
   if @endings[side] is none { none } else { :closed }
 }
+
+pub fn Game.can_first_side_bat(self) -> Bool { @end_of_play(0) is none }
 
 // Returns the entries of the chase from the one that reached the target.
 fn Game.from_winning_run(self) -> List<Entry> {
@@ -164,9 +198,14 @@ pub fn Game.result(self) -> Text? {
   if @is_abandoned() { return "Match abandoned" }
   if @batting_side() == 0 { return none }
   finish = try @finish(1)
+  if finish is :closed and @endings[1] == :called_off { return "Match drawn" }
+  @win_or_tie() + if @is_target_revised() { " (revised target)" } else { "" }
+}
+
+fn Game.win_or_tie(self) -> Text {
   chase = @figures(1)
   target = @target()
-  if finish is :target_reached {
+  if chase.total >= target {
     is_played_out = @end_of_play(1) is some(:all_out | :overs_bowled) or @endings[1] == :finished
     if is_played_out and are_penalties(@from_winning_run()) {
       return "{@team_name(1)} won by penalty runs"
@@ -177,13 +216,12 @@ pub fn Game.result(self) -> Text? {
     return "{@team_name(1)} won by {in_hand.with_noun("wicket", "wickets")}"
   }
 
-  if finish is :closed and @endings[1] == :called_off { return "Match drawn" }
   margin = target - 1 - chase.total
-  if margin == 0 {
-    "Match tied"
-  } else {
-    "{@team_name(0)} won by {margin.with_noun("run", "runs")}"
-  }
+  if margin == 0 { "Match tied" } else { @win_by_runs(0, margin) }
+}
+
+fn Game.win_by_runs(self, side: Side, margin: i128) -> Text {
+  "{@team_name(side)} won by {margin} {if margin == 1 { "run" } else { "runs" }}"
 }
 
 // Returns whether everyone whom the record names is on a team sheet.

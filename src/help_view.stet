@@ -40,6 +40,7 @@ const correcting_keys: List<Hint> = [
   hint("k", "keep it as it's recorded"),
   hint("", ""),
   hint("t", "teams, toss and overs"),
+  hint("O", "cut the overs, or add back"),
   hint("q", "quit: it's all saved"),
   hint("", ""),
   hint("", "s, S, N, c, C and o also"),

@@ -14,6 +14,8 @@ fn prompt_lines(app: App, card: Card, width: Size) -> List<Line> {
     :teams(sheet) => warning_lines(app, width) + hint_lines(team_hints(sheet), width)
     :help => hint_lines([hint("Any key", "back to the scorebook")], width)
     :ending => ask("How does the innings end?", ending_hints(app), width)
+    :setting_overs(digits) => ask("{overs_question(app)} {digits}_", number_hints, width)
+    :refusing(reason) => paragraph(reason, alarm, width) + hint_lines([hint("Esc", "back")], width)
   }
 }
 
@@ -68,6 +70,16 @@ fn ending_hints(app: App) -> List<Hint> {
     hint("a", "all out: nobody else can bat"),
     hint("n", "no result: abandon the match"),
   ]
+}
+
+const number_hints: List<Hint> = [hint("0-9", "a number"), hint("Enter", "set it")]
+
+fn overs_question(app: App) -> Str {
+  if app.book.game.can_first_side_bat() {
+    "How many overs for each side?"
+  } else {
+    "How many overs for the chase?"
+  }
 }
 
 table purpose_text(purpose: Purpose) -> Str {

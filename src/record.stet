@@ -147,12 +147,20 @@ pub fn Innings.entries(self) -> List<Entry> {
   @overs.flat_map(over => over.entries)
 }
 
+// An over begins with the bowler's run-up, so a run out backing up counts, as a delivery does.
+pub fn Innings.overs_begun(self) -> Int {
+  has_begun = @overs[@overs.size - 1].entries.any(
+    entry => entry.play.kind.is_delivery or entry.play.wicket?.how == :run_out
+  )
+  if has_begun { @overs.size } else { @overs.size - 1 }
+}
+
 // Returns how far the innings has got, as in "12.3".
 pub fn Innings.overs_text(self) -> Text {
   overs_text((@overs.size - 1) * balls_per_over + @overs[@overs.size - 1].balls())
 }
 
-pub fn overs_text(balls: Int) -> Text {
+pub fn overs_text(balls: i128) -> Text {
   (overs, rest) = (balls / balls_per_over, balls % balls_per_over)
   if rest == 0 { "{overs}" } else { "{overs}.{rest}" }
 }

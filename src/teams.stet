@@ -70,7 +70,7 @@ fn App.leave_field(edit self, sheet: Sheet, key: Key) {
 
 const name_row = 2
 
-// Returns false if the text is refused.
+// Returns false if the text has to be put right first.
 fn App.keep_field(edit self, sheet: Sheet) -> Bool {
   var game = copy @book.game
   text = sheet.draft.trim()
@@ -80,6 +80,12 @@ fn App.keep_field(edit self, sheet: Sheet) -> Bool {
         OverLimit.of(number)
       } else {
         none
+      }
+
+      if game.terms.revised is not none and game.terms != @book.game.terms {
+        // The scorer may still leave the field, which goes back to what it was.
+        @warn("The limit can't be changed once O, T or e r has been used.")
+        return true
       }
 
       if game.terms.over_limit is none and not text.is_empty() {

@@ -62,7 +62,7 @@ fn window(lines: [Line], focus: Int, height: Int) -> List<Line> {
 
 fn score_lines(app: App, card: Card, width: Size) -> List<Line> {
   game = app.book.game
-  limit = game.terms.over_limit.map(overs => " of {overs}") else ""
+  limit = game.overs_given(app.side).map(overs => " of {overs}") else ""
   score = " {game.team_name(app.side)}  {card.score}   overs {card.overs}{limit}"
   opponents = "  v {game.team_name(other(app.side))} "
   gap = max(width - tui.display_width(score + opponents), 0)
@@ -80,8 +80,8 @@ fn situation(app: App) -> Text {
     }
   }
 
-  var text = "{game.team_name(1)} need {game.target() - game.figures(1).total} to win"
-  if game.terms.over_limit is some(limit) {
+  var text = "{game.team_name(1)} need {game.target() - game.total(1)} to win"
+  if game.overs_given(1) is some(limit) {
     overs = game.innings[1].overs
     balls = i128(limit - overs.size + 1) * balls_per_over - overs[overs.size - 1].balls()
     text.add(if balls == 1 { " from the last ball" } else { " from {balls} balls" })

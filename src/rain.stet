@@ -1,0 +1,57 @@
+// The keys that change the terms of a match when it rains.
+part of app
+
+fn App.reason_for(self, refusal: revising.Refusal) -> Text {
+  match refusal {
+    :no_limit => "The team sheets have no limit of overs."
+    :abandoned => "The match has been abandoned."
+    :no_overs => "A side needs at least one over."
+    :above_limit(limit) => "That's more than the team sheets' limit of {overs_phrase(limit)}."
+    :overs_begun(side, overs) =>
+      "{@book.game.team_name(side)} have already begun {overs_phrase(overs)}."
+  }
+}
+
+fn overs_phrase(overs: Int) -> Text { overs.with_noun("over", "overs") }
+
+// The scorer may type the number without looking up, and it mustn't be scored as runs.
+fn App.ignore_number(edit self, reason: Str, key: Key) {
+  match key {
+    :char('0'..='9') | :backspace => @mode = :refusing(reason)
+    :enter => @warn(reason)
+    else => @browse(key)
+  }
+}
+
+fn digits_after(take digits: Text, key: Key) -> Text {
+  match key {
+    :char(char) if char.is_digit() => digits.push_char(char)
+    :backspace => _ = digits.pop()
+    else => {}
+  }
+
+  digits
+}
+
+fn App.begin_overs(edit self) {
+  @go_to_play()
+  @mode = :setting_overs("")
+  revising.check_overs_can_change(@book.game) catch refusal {
+    @mode = :refusing(@reason_for(refusal))
+  }
+}
+
+fn App.key_overs(edit self, digits: Str, key: Key) {
+  if key is :enter { return @set_overs(digits) }
+  @mode = :setting_overs(digits_after(digits, key))
+}
+
+fn App.set_overs(edit self, digits: Str) {
+  var game = copy @book.game
+  whom: Text = if game.can_first_side_bat() { "each side" } else { game.team_name(1) }
+  overs =
+    digits.to_int() else return @warn("Type a number of overs, from 1 to the team sheets' limit.")
+
+  revising.set_overs(edit game, overs) catch refusal { return @warn(@reason_for(refusal)) }
+  @commit(game, "Gave {whom} {overs_phrase(overs)}")
+}

@@ -1,0 +1,10 @@
+// What the chase has to score when the sides haven't had the same number of balls.
+
+// All that a target is worked out from. The team sheets take any limit that fits in an Int, so
+// balls, and the runs that follow from them, need an i128.
+pub data Facts { first_total: Int, balls: [i128; 2] }
+
+// Returns the score that ties, for a chase of this many balls.
+pub fn Facts.par(self, chase_balls: i128) -> i128 { i128(@first_total) * chase_balls / @balls[0] }
+
+pub fn Facts.worked_target(self) -> i128 { @par(@balls[1]) + 1 }
