@@ -212,6 +212,7 @@ fn App.record(edit self, take game: Game, keyed: Play) {
 
 fn App.insert(edit self, take game: Game, play: Play) {
   place = @cursor
+  revising.note_insertion(edit game, @side, place)
   scoring.insert(edit game.innings[@side], place, play, game.side_size(@side))
 
   verb = if @is_at_play() { "Recorded" } else { "Inserted" }
@@ -232,8 +233,10 @@ fn App.amend(edit self, take game: Game, play: Play) {
 fn App.remove(edit self) {
   place = @cursor
   if @innings().entry_at(place) is some(entry) {
-    what = "Removed {entry.play.mark()} from over {place.over + 1}"
-    @edit_innings(what, innings => scoring.remove(edit innings, place))
+    var game = copy @book.game
+    revising.note_removal(edit game, @side, place)
+    scoring.remove(edit game.innings[@side], place)
+    @commit(game, "Removed {entry.play.mark()} from over {place.over + 1}")
   } else if scoring.can_remove_over(@innings(), place.over) {
     what = "Removed over {place.over + 1}"
 

@@ -17,8 +17,14 @@ pub data Team { name: Text = "", players: List<Text> = List.filled(11, "") }
 
 pub type OverLimit = Int where it >= 1
 
-// What rain has made of the team sheets' limit. `overs` is what each side was given.
-pub data Revised { overs: [OverLimit; 2] }
+// What rain has made of the team sheets' limit.
+pub data Revised {
+  // What each side was given.
+  overs: [OverLimit; 2],
+  // How many of the chase's entries came before the scorer last moved the target. They all count,
+  // even if they take it past that target.
+  earlier_entries: Size = 0,
+}
 
 pub data Terms {
   teams: [Team; 2] = [Team {}, Team {}],
@@ -177,6 +183,17 @@ fn Game.from_winning_run(self) -> List<Entry> {
   []
 }
 
+// Returns the chase as it stood when the scorer last moved the target.
+fn Game.earlier_entries(self) -> List<Entry> {
+  revised = @terms.revised else return []
+  @innings[1].entries().first_items(revised.earlier_entries)
+}
+
+// Returns whether moving the target won the match, rather than a ball.
+pub fn Game.was_already_there(self) -> Bool {
+  @earlier_entries().sum(entry => entry.play.credit().total()) >= @target()
+}
+
 fn are_penalties(entries: [Entry]) -> Bool { entries.all(entry => entry.play.kind is :penalty) }
 
 // Returns the batters who are waiting for the next ball, or were when penalty runs won the match.
@@ -188,7 +205,8 @@ pub fn Game.batters_in(self, side: Side) -> Pair? {
     is_won_without_them = chase.total - chase.extras.penalties >= @target()
     is_won_by_last_ball = not are_penalties(rest) and are_penalties(rest[1..])
     has_no_openers = innings.choice is none and are_penalties(innings.entries())
-    if is_won_without_them or is_won_by_last_ball or has_no_openers { return none }
+    if has_no_openers { return none }
+    if (is_won_without_them or is_won_by_last_ball) and not @was_already_there() { return none }
   }
 
   strike.batters_at(innings, innings.end(), @side_size(side))
@@ -205,19 +223,27 @@ pub fn Game.result(self) -> Text? {
 fn Game.win_or_tie(self) -> Text {
   chase = @figures(1)
   target = @target()
-  if chase.total >= target {
-    is_played_out = @end_of_play(1) is some(:all_out | :overs_bowled) or @endings[1] == :finished
-    if is_played_out and are_penalties(@from_winning_run()) {
-      return "{@team_name(1)} won by penalty runs"
-    }
+  margin = chase.total - (target - 1)
+  if margin == 0 { return "Match tied" }
+  if margin < 0 { return @win_by_runs(0, -margin) }
 
-    // Whatever happens after the winning run is no part of the match.
-    in_hand = @side_size(1) - 1 - chase.falls.count(fall => fall.total < target)
-    return "{@team_name(1)} won by {in_hand.with_noun("wicket", "wickets")}"
+  wickets = @side_size(1) - 1
+  if @was_already_there() {
+    left = wickets - @earlier_entries().count(entry => entry.play.is_dismissal())
+    return if left > 0 { @win_by_wickets(left) } else { @win_by_runs(1, margin) }
   }
 
-  margin = target - 1 - chase.total
-  if margin == 0 { "Match tied" } else { @win_by_runs(0, margin) }
+  is_played_out = @end_of_play(1) is some(:all_out | :overs_bowled) or @endings[1] == :finished
+  if is_played_out and are_penalties(@from_winning_run()) {
+    return "{@team_name(1)} won by penalty runs"
+  }
+
+  // Whatever happens after the winning run is no part of the match.
+  @win_by_wickets(wickets - chase.falls.count(fall => fall.total < target))
+}
+
+fn Game.win_by_wickets(self, margin: Int) -> Text {
+  "{@team_name(1)} won by {margin.with_noun("wicket", "wickets")}"
 }
 
 fn Game.win_by_runs(self, side: Side, margin: i128) -> Text {

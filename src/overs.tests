@@ -118,3 +118,54 @@ test "the largest limit that the team sheets take gives an exact target" {
   app = restarted(app_after("t{most}⎋O1\r6j.....eO{most}\r"))
   expect screen_of(app).contains("need 55340232221128654843 to win")
 }
+
+// The chase is 12-2 after one over, and both wickets fell after it had passed 11.
+const two_down = the_21 + "6j6xbxb.."
+
+fn result_after(keys: Str) -> Text { limited_app(keys).book.game.result() else "none" }
+
+test "a chase that a cut leaves at its target wins by the wickets that it has left" {
+  var app = limited_app(two_down + "O2\r")
+  card = card_of(app, 1)
+  expect app.book.game.target() == 11 and card.score == "12-2" and card.overs == "1"
+  expect app.queries().is_empty() and card.batting == card_of(limited_app(two_down), 1).batting
+  expect screen_of(app).contains("Second side won by 8 wickets (revised target)")
+  type_keys(edit app, "O4\r")
+  expect app.book.game.result() is none
+  expect screen_of(app).contains("Second side need 10 to win from 18 balls")
+}
+
+test "the wickets that it had left follow any correction" {
+  (keys, left) = each(
+    ("←←←d", 9),
+    ("↑d⎋↑i6", 8),
+    ("←←←←←iw.⎋↑iw.⎋↑iw.", 8),
+    ("←Ixb", 7),
+    ("←\rxb", 7),
+    ("p5", 8),
+    ("\t↑↑↑↑\r.", 8),
+  )
+  result = result_after(two_down + "O2\r" + keys)
+  expect result == "Second side won by {left} wickets (revised target)"
+}
+
+test "a winning run that comes after the cut is still the end of the match" {
+  corrected = the_21 + "O3\r6j6xbxb\t↑↑↑↑\r.→\r."
+  run_out = the_21 + "6j4.O2\r" + each("", "←d⎋") + "x1rs"
+  result = result_after(each(corrected, run_out))
+  expect result == "Second side won by 10 wickets (revised target)"
+}
+
+test "a batter who has just walked in stays on the card when a cut wins the match" {
+  expect card_of(limited_app(the_21 + "6j6xbO2\r"), 1).batting.size == 3
+}
+
+test "penalty runs win the match only if they come after the cut" {
+  expect result_after(the_21 + "4j.....p5O1\r").starts_with("Second side won by 10 wickets")
+  expect result_after(the_21 + "4j.....O1\rp5").starts_with("Second side won by penalty runs")
+}
+
+test "a side that's all out when a cut leaves it at its target wins by runs" {
+  result = result_after(the_21 + "6j6xbxbxbxbxbkxbxbxbxbxbO2\r")
+  expect result == "Second side won by 2 runs (revised target)"
+}

@@ -1,5 +1,6 @@
 // The changes that rain makes to the terms of a match.
 import ./game { Game, OverLimit, Revised, Side }
+import ./record { Place }
 
 pub type Refusal = no_limit | abandoned | no_overs | above_limit(OverLimit) | overs_begun(Side, Int)
 
@@ -28,5 +29,35 @@ pub fn set_overs(edit game: Game, number: Int) {
   var revised = revised_terms(game)
   revised.overs[side] = overs
   revised.overs[1] = overs
+  revise(edit game, revised)
+}
+
+// If this moves the target, it notes how far the chase had got.
+fn revise(edit game: Game, take revised: Revised) {
+  was = game.target()
   game.terms.revised = revised
+  if game.target() != was {
+    revised.earlier_entries = game.innings[1].entries().size
+    game.terms.revised = revised
+  }
+}
+
+// These two keep that note at the same point in the play, and come just before the change.
+pub fn note_insertion(edit game: Game, side: Side, place: Place) {
+  if side == 0 { return }
+  revised = game.terms.revised else return
+  at = game.innings[1].entries_before(place).size
+
+  // Once the match was won there, a ball that's added can only be one that was missed.
+  if at < revised.earlier_entries or (at == revised.earlier_entries and game.was_already_there()) {
+    game.terms.revised = Revised { ..revised, earlier_entries: revised.earlier_entries + 1 }
+  }
+}
+
+pub fn note_removal(edit game: Game, side: Side, place: Place) {
+  if side == 0 { return }
+  revised = game.terms.revised else return
+  if game.innings[1].entries_before(place).size < revised.earlier_entries {
+    game.terms.revised = Revised { ..revised, earlier_entries: revised.earlier_entries - 1 }
+  }
 }
