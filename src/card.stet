@@ -79,12 +79,17 @@ pub fn Card.of(game: Game, side: Side) -> Card {
   var falls = List<Text>()
   for index, fall in figures.falls { falls.push("{index + 1}-{fall.total}") }
 
-  declared = if side == 0 and game.endings[0] == :called_off { " dec" } else { "" }
+  cut_short = match game.endings[side] {
+    some(:called_off) if side == 0 => " dec"
+    some(:rain) => " rain"
+    else => ""
+  }
+
   Card {
     batting,
     bowling,
     extras: extras_text(figures.extras),
-    score: "{figures.total}-{figures.falls.size}{declared}",
+    score: "{figures.total}-{figures.falls.size}{cut_short}",
     overs: innings.overs_text(),
     falls: falls.join(" "),
   }

@@ -60,6 +60,7 @@ fn App.answer_ending(edit self, key: Key) {
   match key {
     :char('d') => @end_innings(:called_off)
     :char('a') => @end_innings(:finished)
+    :char('r') => @end_by_rain()
     :char('n') => @end_innings(:abandoned)
     else => @mode = :ending
   }
@@ -68,10 +69,6 @@ fn App.answer_ending(edit self, key: Key) {
 fn App.end_innings(edit self, ending: Ending) {
   var game = copy @book.game
   game.endings[@side] = ending
-  what: Text = match ending {
-    :finished | :called_off => "Closed {game.team_name(@side)}'s innings"
-    :abandoned => "Abandoned the match"
-  }
-
-  @commit(game, what)
+  if ending is :abandoned { return @commit(game, "Abandoned the match") }
+  @commit(game, "Closed {game.team_name(@side)}'s innings")
 }

@@ -34,7 +34,7 @@ pub data Terms {
 }
 
 // An innings that's called off is declared if it's the first, and drawn if it's the second.
-pub type Ending = finished | called_off | abandoned
+pub type Ending = finished | called_off | rain | abandoned
 
 pub data Game {
   terms: Terms = Terms {},
@@ -119,8 +119,15 @@ pub fn Game.overs_given(self, side: Side) -> OverLimit? {
   if @terms.revised is some(revised) { revised.overs[side] } else { @terms.over_limit }
 }
 
-// Returns the balls that a side counts as having had, however few of them it used.
-fn Game.balls_for(self, side: Side) -> i128? { i128(try @overs_given(side)) * balls_per_over }
+// Returns the balls that a side counts as having had. Only rain excuses those that it didn't use.
+fn Game.balls_for(self, side: Side) -> i128? {
+  overs = try @overs_given(side)
+  if @endings[side] == :rain {
+    @innings[side].balls_on_card()
+  } else {
+    i128(overs) * balls_per_over
+  }
+}
 
 // Returns none if the match has no limit.
 pub fn Game.facts(self) -> Facts? {
@@ -226,6 +233,7 @@ fn Game.win_or_tie(self) -> Text {
   margin = chase.total - (target - 1)
   if margin == 0 { return "Match tied" }
   if margin < 0 { return @win_by_runs(0, -margin) }
+  if @endings[1] == :rain { return @win_by_runs(1, margin) }
 
   wickets = @side_size(1) - 1
   if @was_already_there() {

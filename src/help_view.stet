@@ -22,7 +22,7 @@ const ball_keys: List<Hint> = [
   hint("C", "change bowler in mid-over"),
   hint("o", "the umpire calls over here"),
   hint("e", "end the innings"),
-  hint("en", "abandon the match"),
+  hint("er en", "rain ends it, match abandoned"),
 ]
 
 const correcting_keys: List<Hint> = [

@@ -68,6 +68,7 @@ fn ending_hints(app: App) -> List<Hint> {
   [
     hint("d", if app.side == 0 { "declared" } else { "drawn" }),
     hint("a", "all out: nobody else can bat"),
+    hint("r", "rain"),
     hint("n", "no result: abandon the match"),
   ]
 }

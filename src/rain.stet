@@ -9,6 +9,7 @@ fn App.reason_for(self, refusal: revising.Refusal) -> Text {
     :above_limit(limit) => "That's more than the team sheets' limit of {overs_phrase(limit)}."
     :overs_begun(side, overs) =>
       "{@book.game.team_name(side)} have already begun {overs_phrase(overs)}."
+    :no_over_finished => "Rain can't end an innings until an over is finished."
   }
 }
 
@@ -54,4 +55,10 @@ fn App.set_overs(edit self, digits: Str) {
 
   revising.set_overs(edit game, overs) catch refusal { return @warn(@reason_for(refusal)) }
   @commit(game, "Gave {whom} {overs_phrase(overs)}")
+}
+
+fn App.end_by_rain(edit self) {
+  var game = copy @book.game
+  revising.end_by_rain(edit game) catch refusal { return @warn(@reason_for(refusal)) }
+  @commit(game, "Ended {game.team_name(@side)}'s innings for rain")
 }

@@ -155,10 +155,13 @@ pub fn Innings.overs_begun(self) -> Int {
   if has_begun { @overs.size } else { @overs.size - 1 }
 }
 
-// Returns how far the innings has got, as in "12.3".
-pub fn Innings.overs_text(self) -> Text {
-  overs_text((@overs.size - 1) * balls_per_over + @overs[@overs.size - 1].balls())
+// A finished over counts as six balls, however many it really had.
+pub fn Innings.balls_on_card(self) -> Int {
+  (@overs.size - 1) * balls_per_over + @overs[@overs.size - 1].balls()
 }
+
+// Returns how far the innings has got, as in "12.3".
+pub fn Innings.overs_text(self) -> Text { overs_text(@balls_on_card()) }
 
 pub fn overs_text(balls: i128) -> Text {
   (overs, rest) = (balls / balls_per_over, balls % balls_per_over)

@@ -2,7 +2,13 @@
 import ./game { Game, OverLimit, Revised, Side }
 import ./record { Place }
 
-pub type Refusal = no_limit | abandoned | no_overs | above_limit(OverLimit) | overs_begun(Side, Int)
+pub type Refusal =
+  | no_limit
+  | abandoned
+  | no_overs
+  | above_limit(OverLimit)
+  | overs_begun(Side, Int)
+  | no_over_finished
 
 // Returns the terms for a change to start from.
 fn revised_terms(game: Game) -> Revised {
@@ -30,6 +36,16 @@ pub fn set_overs(edit game: Game, number: Int) {
   revised.overs[side] = overs
   revised.overs[1] = overs
   revise(edit game, revised)
+}
+
+// After a first innings, the chase gets as many overs as were finished.
+pub fn end_by_rain(edit game: Game) {
+  var revised = revised_terms(game)
+  side = game.batting_side()
+  finished = OverLimit.of(game.innings[side].overs.size - 1) else fail Refusal.no_over_finished
+  if side == 0 { revised.overs[1] = finished }
+  game.terms.revised = revised
+  game.endings[side] = :rain
 }
 
 // If this moves the target, it notes how far the chase had got.

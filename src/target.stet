@@ -5,6 +5,10 @@
 pub data Facts { first_total: Int, balls: [i128; 2] }
 
 // Returns the score that ties, for a chase of this many balls.
-pub fn Facts.par(self, chase_balls: i128) -> i128 { i128(@first_total) * chase_balls / @balls[0] }
+pub fn Facts.par(self, chase_balls: i128) -> i128 {
+  // Corrections can empty an innings that rain ended, and then there's no rate to go by.
+  if @balls[0] == 0 { return @first_total }
+  i128(@first_total) * chase_balls / @balls[0]
+}
 
 pub fn Facts.worked_target(self) -> i128 { @par(@balls[1]) + 1 }
