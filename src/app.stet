@@ -2,7 +2,7 @@
 import extra/tui { Key }
 import ./ball { End, Play, Player, Wicket }
 import ./book { Book, Label }
-import ./card { Card }
+import ./card { Card, Target, target_change }
 import ./continuity { needs_query }
 import ./game { Ending, Game, OverLimit, Side, Terms, other }
 import ./keypad { Keypad }
@@ -263,10 +263,14 @@ fn App.commit(edit self, take game: Game, what: Str) {
   game.drop_closed_choices()
   if game == @book.game { return }
   label = Label { what, side: @side, place: if @is_at_play() { none } else { @cursor } }
-  @before = if @is_at_play() { none } else { Card.of(@book.game, @side) }
+
+  // Play itself needs no list of the figures that changed, unless it moves a revised target.
+  is_listed = not @is_at_play() or target_change(Target.of(@book.game), Target.of(game)) is not none
+  before = if is_listed { Card.of(@book.game, @side) } else { none }
   @book.change(game, label)
   @revision += 1
   @go_to_change(label)
+  @before = if @side == label.side { before } else { none }
   @point_at_doubt()
   @notice = Notice { text: "{what}." }
 }

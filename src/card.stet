@@ -30,6 +30,13 @@ pub const bowling_columns: List<Column> = [
 
 pub data Row { player: Player, name: Text, cells: List<Text> }
 
+pub data Target { runs: i128, is_revised: Bool }
+
+pub fn Target.of(game: Game) -> Target? {
+  if not game.has_target() { return none }
+  Target { runs: game.target(), is_revised: game.is_target_revised() }
+}
+
 pub data Card {
   batting: List<Row>,
   bowling: List<Row>,
@@ -37,6 +44,7 @@ pub data Card {
   score: Text,
   overs: Text,
   falls: Text,
+  target: Target?,
 }
 
 pub fn Card.of(game: Game, side: Side) -> Card {
@@ -92,6 +100,7 @@ pub fn Card.of(game: Game, side: Side) -> Card {
     score: "{figures.total}-{figures.falls.size}{cut_short}",
     overs: innings.overs_text(),
     falls: falls.join(" "),
+    target: Target.of(game),
   }
 }
 
@@ -121,13 +130,23 @@ fn how_out(game: Game, side: Side, exit: Exit?) -> Text {
 
 // Returns a phrase for each player or total that differs, such as "Ann runs 12→8, fours 2→1".
 pub fn changes(before: Card, after: Card) -> List<Text> {
-  var phrases = changed_rows(batting_columns, before.batting, after.batting)
-    + changed_rows(bowling_columns, before.bowling, after.bowling)
+  // The target comes first, since a long list is cut short and no card would show it.
+  var phrases = List<Text>()
+  if target_change(before.target, after.target) is some(phrase) { phrases.push(phrase) }
+  phrases += changed_rows(batting_columns, before.batting, after.batting)
+  phrases += changed_rows(bowling_columns, before.bowling, after.bowling)
   if before.extras != after.extras { phrases.push("Extras {before.extras}→{after.extras}") }
   if before.score != after.score { phrases.push("Total {before.score}→{after.score}") }
   if before.overs != after.overs { phrases.push("Overs {before.overs}→{after.overs}") }
   if before.falls != after.falls { phrases.push("Fall of wickets") }
   phrases
+}
+
+// A target that only follows the first side's total isn't worth a mention.
+pub fn target_change(before: Target?, after: Target?) -> Text? {
+  (was, now) = (try before, try after)
+  if was.runs == now.runs or not (was.is_revised or now.is_revised) { return none }
+  "Target {was.runs}→{now.runs}"
 }
 
 fn changed_rows(columns: [Column], before: [Row], after: [Row]) -> List<Text> {
@@ -164,6 +183,7 @@ pub fn fit(text: Str, width: Int) -> Text {
 // Returns the scorecard of the whole match, to print or pin up.
 pub fn scorecard(game: Game) -> Text {
   var text = "{game.team_name(0)} v {game.team_name(1)}\n{game.result() else "In progress"}\n"
+  if revised_target_line(game) is some(line) { text.add("{line}\n") }
   for side in 0..=game.batting_side() {
     if game.has_card(side) {
       text.add("\n" + innings_text(game, side))
@@ -179,6 +199,14 @@ pub fn scorecard(game: Game) -> Text {
   }
 
   text
+}
+
+fn revised_target_line(game: Game) -> Text? {
+  target = try Target.of(game)
+  if not target.is_revised { return none }
+  facts = try game.facts()
+  overs = [0, 1].map(side => "{game.team_name(side)} {overs_text(facts.balls[side])}")
+  "Target {target.runs}, worked out. Overs: {overs.join(", ")}"
 }
 
 fn innings_text(game: Game, side: Side) -> Text {

@@ -139,6 +139,14 @@ pub fn Game.target(self) -> i128 {
   facts.worked_target()
 }
 
+// Returns the score that would tie if rain ended the chase now.
+pub fn Game.par(self) -> i128? { (try @facts()).par(@innings[1].balls_on_card()) }
+
+// There's a target from the moment that the first side can't bat, unless no chase is to come.
+pub fn Game.has_target(self) -> Bool {
+  @endings[0] != :abandoned and (@batting_side() == 1 or not @can_first_side_bat())
+}
+
 pub fn Game.is_target_revised(self) -> Bool { @target() != @total(0) + 1 }
 
 // Returns what counts of the next ball. A wide or a no-ball scores its run as it's called, so if

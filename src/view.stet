@@ -63,13 +63,17 @@ fn window(lines: [Line], focus: Int, height: Int) -> List<Line> {
 fn score_lines(app: App, card: Card, width: Size) -> List<Line> {
   game = app.book.game
   limit = game.overs_given(app.side).map(overs => " of {overs}") else ""
-  score = " {game.team_name(app.side)}  {card.score}   overs {card.overs}{limit}"
+  target = if app.side == 1 and game.is_target_revised() { "   target {game.target()}" } else { "" }
+  score = " {game.team_name(app.side)}  {card.score}   overs {card.overs}{limit}{target}"
   opponents = "  v {game.team_name(other(app.side))} "
   gap = max(width - tui.display_width(score + opponents), 0)
-  [[run(score + " ".repeat(gap) + opponents, banner)], [run(" {situation(app)}", strong)]]
+  [
+    [run(score + " ".repeat(gap) + opponents, banner)],
+    [run(" {situation(app, width - 1)}", strong)],
+  ]
 }
 
-fn situation(app: App) -> Text {
+fn situation(app: App, width: Int) -> Text {
   game = app.book.game
   if game.result() is some(result) { return result }
   if game.batting_side() == 0 {
@@ -80,12 +84,18 @@ fn situation(app: App) -> Text {
     }
   }
 
-  var text = "{game.team_name(1)} need {game.target() - game.total(1)} to win"
+  needed = game.target() - game.total(1)
+  var text = " need {needed} to win"
   if game.overs_given(1) is some(limit) {
-    overs = game.innings[1].overs
-    balls = i128(limit - overs.size + 1) * balls_per_over - overs[overs.size - 1].balls()
+    balls = i128(limit) * balls_per_over - game.innings[1].balls_on_card()
     text.add(if balls == 1 { " from the last ball" } else { " from {balls} balls" })
+    if (needed * balls_per_over * 100).div_round(balls, :half_up) is some(rate) {
+      text.add(" at {rate / 100}.{Int(rate % 100).zero_pad(2)} an over")
+    }
   }
 
-  text
+  if game.par() is some(par) { text.add(", par {par}") }
+
+  // A long name gives way to the figures.
+  tui.truncate(game.team_name(1), max(width - text.size, 0)) + text
 }
