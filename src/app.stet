@@ -11,6 +11,7 @@ import ./record { Innings, Pair, Place }
 import ./revising
 import ./scoring
 import ./strike
+import ./target { TypedRuns }
 
 part changing, moving, picking, rain, settling, teams
 
@@ -24,7 +25,7 @@ pub type Mode =
   | placing(Play)
   | picking(Picker)
   | ending
-  | setting_overs(digits: Text)
+  | setting(Setting, digits: Text)
   | refusing(reason: Text)
   | teams(Sheet)
   | help
@@ -89,7 +90,7 @@ pub fn App.press(edit self, key: Key) {
     :placing(play) => @place_ball(play, key)
     :picking(picker) => @pick(picker, key)
     :ending => @answer_ending(key)
-    :setting_overs(digits) => @key_overs(digits, key)
+    :setting(setting, digits) => @key_number(setting, digits, key)
     :refusing(reason) => @ignore_number(reason, key)
     :teams(sheet) => @edit_teams(sheet, key)
     :help => {}
@@ -117,7 +118,8 @@ fn App.browse(edit self, key: Key) {
     :char('C') => @ask(:bowler(@cursor))
     :char('o') => @call_over()
     :char('e') => @begin_ending()
-    :char('O') => @begin_overs()
+    :char('O') => @begin_setting(:overs)
+    :char('T') => @begin_setting(:target)
     :char('t') => @open_teams()
     :char('?') => @mode = :help
     :char('g') => @go_to_next_query()

@@ -206,7 +206,8 @@ fn revised_target_line(game: Game) -> Text? {
   if not target.is_revised { return none }
   facts = try game.facts()
   overs = [0, 1].map(side => "{game.team_name(side)} {overs_text(facts.balls[side])}")
-  "Target {target.runs}, worked out. Overs: {overs.join(", ")}"
+  source = if game.typed_target() is none { "worked out" } else { "typed" }
+  "Target {target.runs}, {source}. Overs: {overs.join(", ")}"
 }
 
 fn innings_text(game: Game, side: Side) -> Text {

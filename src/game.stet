@@ -4,7 +4,7 @@ import ./figures { Figures, conceded_by, runs_of, wickets_of }
 import ./laws
 import ./record { Entry, Innings, Pair, balls_per_over }
 import ./strike
-import ./target { Facts }
+import ./target { Facts, TypedTarget }
 
 // Side 0 bats first.
 pub type Side = Int where 0 <= it <= 1
@@ -21,6 +21,7 @@ pub type OverLimit = Int where it >= 1
 pub data Revised {
   // What each side was given.
   overs: [OverLimit; 2],
+  typed_target: TypedTarget? = none,
   // How many of the chase's entries came before the scorer last moved the target. They all count,
   // even if they take it past that target.
   earlier_entries: Size = 0,
@@ -134,13 +135,19 @@ pub fn Game.facts(self) -> Facts? {
   Facts { first_total: @total(0), balls: [try @balls_for(0), try @balls_for(1)] }
 }
 
+pub fn Game.typed_target(self) -> TypedTarget? { (try @terms.revised).typed_target }
+
 pub fn Game.target(self) -> i128 {
+  if @typed_target() is some(typed) { return typed.runs }
   facts = @facts() else return @total(0) + 1
   facts.worked_target()
 }
 
-// Returns the score that would tie if rain ended the chase now.
-pub fn Game.par(self) -> i128? { (try @facts()).par(@innings[1].balls_on_card()) }
+// Returns the score that would tie if rain ended the chase now, unless that's a matter for tables.
+pub fn Game.par(self) -> i128? {
+  if @typed_target() is not none { return none }
+  (try @facts()).par(@innings[1].balls_on_card())
+}
 
 // There's a target from the moment that the first side can't bat, unless no chase is to come.
 pub fn Game.has_target(self) -> Bool {

@@ -41,6 +41,8 @@ const correcting_keys: List<Hint> = [
   hint("", ""),
   hint("t", "teams, toss and overs"),
   hint("O", "cut the overs, or add back"),
+  hint("T", "type a target for the chase"),
+  hint("T Enter", "back to the worked target"),
   hint("q", "quit: it's all saved"),
   hint("", ""),
   hint("", "s, S, N, c, C and o also"),

@@ -14,7 +14,7 @@ fn prompt_lines(app: App, card: Card, width: Size) -> List<Line> {
     :teams(sheet) => warning_lines(app, width) + hint_lines(team_hints(sheet), width)
     :help => hint_lines([hint("Any key", "back to the scorebook")], width)
     :ending => ask("How does the innings end?", ending_hints(app), width)
-    :setting_overs(digits) => ask("{overs_question(app)} {digits}_", number_hints, width)
+    :setting(setting, digits) => setting_lines(app, setting, digits, width)
     :refusing(reason) => paragraph(reason, alarm, width) + hint_lines([hint("Esc", "back")], width)
   }
 }
@@ -73,14 +73,15 @@ fn ending_hints(app: App) -> List<Hint> {
   ]
 }
 
-const number_hints: List<Hint> = [hint("0-9", "a number"), hint("Enter", "set it")]
-
-fn overs_question(app: App) -> Str {
-  if app.book.game.can_first_side_bat() {
-    "How many overs for each side?"
-  } else {
-    "How many overs for the chase?"
+fn setting_lines(app: App, setting: Setting, digits: Str, width: Size) -> List<Line> {
+  question = match setting {
+    :overs if app.book.game.can_first_side_bat() => "How many overs for each side?"
+    :overs => "How many overs for the chase?"
+    :target => "What's the target?"
   }
+
+  action = if setting is :target and digits.is_empty() { "use the worked target" } else { "set it" }
+  ask("{question} {digits}_", [hint("0-9", "a number"), hint("Enter", action)], width)
 }
 
 table purpose_text(purpose: Purpose) -> Str {

@@ -1,6 +1,8 @@
 // The keys that change the terms of a match when it rains.
 part of app
 
+pub type Setting = overs | target
+
 fn App.reason_for(self, refusal: revising.Refusal) -> Text {
   match refusal {
     :no_limit => "The team sheets have no limit of overs."
@@ -10,6 +12,7 @@ fn App.reason_for(self, refusal: revising.Refusal) -> Text {
     :overs_begun(side, overs) =>
       "{@book.game.team_name(side)} have already begun {overs_phrase(overs)}."
     :no_over_finished => "Rain can't end an innings until an over is finished."
+    :no_chase => "A target can only be typed in the chase."
   }
 }
 
@@ -24,27 +27,28 @@ fn App.ignore_number(edit self, reason: Str, key: Key) {
   }
 }
 
-fn digits_after(take digits: Text, key: Key) -> Text {
+fn App.begin_setting(edit self, setting: Setting) {
+  @go_to_play()
+  @mode = :setting(setting, "")
+  {
+    match setting {
+      :overs => revising.check_overs_can_change(@book.game)
+      :target => revising.check_target_can_change(@book.game)
+    }
+  } catch refusal {
+    @mode = :refusing(@reason_for(refusal))
+  }
+}
+
+fn App.key_number(edit self, setting: Setting, take digits: Text, key: Key) {
   match key {
+    :enter => return if setting is :overs { @set_overs(digits) } else { @type_target(digits) }
     :char(char) if char.is_digit() => digits.push_char(char)
     :backspace => _ = digits.pop()
     else => {}
   }
 
-  digits
-}
-
-fn App.begin_overs(edit self) {
-  @go_to_play()
-  @mode = :setting_overs("")
-  revising.check_overs_can_change(@book.game) catch refusal {
-    @mode = :refusing(@reason_for(refusal))
-  }
-}
-
-fn App.key_overs(edit self, digits: Str, key: Key) {
-  if key is :enter { return @set_overs(digits) }
-  @mode = :setting_overs(digits_after(digits, key))
+  @mode = :setting(setting, digits)
 }
 
 fn App.set_overs(edit self, digits: Str) {
@@ -61,4 +65,20 @@ fn App.end_by_rain(edit self) {
   var game = copy @book.game
   revising.end_by_rain(edit game) catch refusal { return @warn(@reason_for(refusal)) }
   @commit(game, "Ended {game.team_name(@side)}'s innings for rain")
+}
+
+fn App.type_target(edit self, digits: Str) {
+  if digits.is_empty() { return @take_worked_target() }
+  runs = parse_target(digits) else return @warn("A target has to be from 1 to 999.")
+  @set_target(runs, "Set the target to {runs}")
+}
+
+fn parse_target(digits: Str) -> TypedRuns? { TypedRuns.of(try digits.to_int()) }
+
+fn App.take_worked_target(edit self) { @set_target(none, "Returned to the worked target") }
+
+fn App.set_target(edit self, runs: TypedRuns?, what: Str) {
+  var game = copy @book.game
+  revising.set_target(edit game, runs) catch refusal { return @warn(@reason_for(refusal)) }
+  @commit(game, what)
 }

@@ -1,6 +1,7 @@
 // The changes that rain makes to the terms of a match.
 import ./game { Game, OverLimit, Revised, Side }
 import ./record { Place }
+import ./target { TypedRuns, TypedTarget }
 
 pub type Refusal =
   | no_limit
@@ -9,6 +10,7 @@ pub type Refusal =
   | above_limit(OverLimit)
   | overs_begun(Side, Int)
   | no_over_finished
+  | no_chase
 
 // Returns the terms for a change to start from.
 fn revised_terms(game: Game) -> Revised {
@@ -46,6 +48,23 @@ pub fn end_by_rain(edit game: Game) {
   if side == 0 { revised.overs[1] = finished }
   game.terms.revised = revised
   game.endings[side] = :rain
+}
+
+// Fails unless the target can be set at all.
+pub fn check_target_can_change(game: Game) {
+  if game.terms.over_limit is none { fail Refusal.no_limit }
+  if game.batting_side() == 0 { fail Refusal.no_chase }
+}
+
+// Sets the target on the facts as they are now, or with no runs, returns to the worked one.
+pub fn set_target(edit game: Game, typed: TypedRuns?) {
+  check_target_can_change(game)
+  if typed is none and game.typed_target() is none { return }
+
+  facts = game.facts() else fail Refusal.no_limit
+  var revised = revised_terms(game)
+  revised.typed_target = typed.map(runs => TypedTarget { runs, facts })
+  revise(edit game, revised)
 }
 
 // If this moves the target, it notes how far the chase had got.

@@ -12,3 +12,8 @@ pub fn Facts.par(self, chase_balls: i128) -> i128 {
 }
 
 pub fn Facts.worked_target(self) -> i128 { @par(@balls[1]) + 1 }
+
+pub type TypedRuns = Int where 1 <= it <= 999
+
+// A target from a league's tables, and the facts as they were when the scorer typed it.
+pub data TypedTarget { runs: TypedRuns, facts: Facts }

@@ -1,6 +1,6 @@
 // The screen: the score, the two cards, the overs, and what the next key will do.
 import extra/tui { Frame, Run, Style }
-import ./app { App, Field, Picker, Purpose, Sheet, field_text, letter, sheet_fields }
+import ./app { App, Field, Picker, Purpose, Setting, Sheet, field_text, letter, sheet_fields }
 import ./ball { Play, Player }
 import ./card { Card, Column, Row, batting_columns, bowling_columns, changes, fit }
 import ./game { Side, other }
@@ -63,14 +63,20 @@ fn window(lines: [Line], focus: Int, height: Int) -> List<Line> {
 fn score_lines(app: App, card: Card, width: Size) -> List<Line> {
   game = app.book.game
   limit = game.overs_given(app.side).map(overs => " of {overs}") else ""
-  target = if app.side == 1 and game.is_target_revised() { "   target {game.target()}" } else { "" }
-  score = " {game.team_name(app.side)}  {card.score}   overs {card.overs}{limit}{target}"
+  score = " {game.team_name(app.side)}  {card.score}   overs {card.overs}{limit}{target_note(app)}"
   opponents = "  v {game.team_name(other(app.side))} "
   gap = max(width - tui.display_width(score + opponents), 0)
   [
     [run(score + " ".repeat(gap) + opponents, banner)],
     [run(" {situation(app, width - 1)}", strong)],
   ]
+}
+
+fn target_note(app: App) -> Text {
+  game = app.book.game
+  if app.side == 0 { return "" }
+  if game.typed_target() is some(typed) { return "   typed target {typed.runs}" }
+  if game.is_target_revised() { "   target {game.target()}" } else { "" }
 }
 
 fn situation(app: App, width: Int) -> Text {

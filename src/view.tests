@@ -98,6 +98,7 @@ test "the team sheets show each player's letter" {
 
 test "the help fits the screen, and the key that closes it records nothing" {
   expect screen_after("?").contains("end the innings")
+  for item in ball_keys + correcting_keys { expect screen_after("?").contains(item.meaning) }
   expect screen_after("?4") == screen_after("")
 }
 
