@@ -27,6 +27,7 @@ pub type Mode =
   | ending
   | setting(Setting, digits: Text)
   | refusing(reason: Text)
+  | at_target  // The cursor is at play, but `k` and `f` are about the typed target's query.
   | teams(Sheet)
   | help
 
@@ -92,6 +93,7 @@ pub fn App.press(edit self, key: Key) {
     :ending => @answer_ending(key)
     :setting(setting, digits) => @key_number(setting, digits, key)
     :refusing(reason) => @ignore_number(reason, key)
+    :at_target => @settle_target(key)
     :teams(sheet) => @edit_teams(sheet, key)
     :help => {}
   }

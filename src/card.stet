@@ -149,6 +149,25 @@ pub fn target_change(before: Target?, after: Target?) -> Text? {
   "Target {was.runs}→{now.runs}"
 }
 
+// Says what has changed under a typed target, if anything has.
+pub fn target_doubt(game: Game) -> Text? {
+  if not game.is_target_queried() { return none }
+  (was, now) = ((try game.typed_target()).facts, try game.facts())
+  figures: [(Side, Str, i128, i128); 3] = [
+    (0, "total has", was.first_total, now.first_total),
+    (0, "balls have", was.balls[0], now.balls[0]),
+    (1, "balls have", was.balls[1], now.balls[1]),
+  ]
+  var phrases = List<Text>()
+  for (side, figure, from, to) in figures {
+    if from != to {
+      phrases.push("{game.team_name(side)}'s {figure} gone from {from} to {to}")
+    }
+  }
+
+  "Is the target still {game.target()}? {phrases.join(", and ")}."
+}
+
 fn changed_rows(columns: [Column], before: [Row], after: [Row]) -> List<Text> {
   var phrases = List<Text>()
   for row in after {
@@ -184,6 +203,7 @@ pub fn fit(text: Str, width: Int) -> Text {
 pub fn scorecard(game: Game) -> Text {
   var text = "{game.team_name(0)} v {game.team_name(1)}\n{game.result() else "In progress"}\n"
   if revised_target_line(game) is some(line) { text.add("{line}\n") }
+  if target_doubt(game) is some(doubt) { text.add("Provisional: {doubt}\n") }
   for side in 0..=game.batting_side() {
     if game.has_card(side) {
       text.add("\n" + innings_text(game, side))

@@ -143,6 +143,10 @@ pub fn Game.target(self) -> i128 {
   facts.worked_target()
 }
 
+pub fn Game.is_target_queried(self) -> Bool {
+  @typed_target() is some(typed) and @facts() != typed.facts
+}
+
 // Returns the score that would tie if rain ended the chase now, unless that's a matter for tables.
 pub fn Game.par(self) -> i128? {
   if @typed_target() is not none { return none }

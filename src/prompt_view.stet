@@ -4,8 +4,10 @@ part of view
 fn prompt_lines(app: App, card: Card, width: Size) -> List<Line> {
   match app.mode {
     :browsing => notice_lines(app, card, width)
+      + target_query_lines(app, width)
       + query_lines(app, width)
       + hint_lines(browsing_hints(app), width)
+    :at_target => target_query_lines(app, width) + hint_lines(target_hints(app), width)
     :keying(purpose, keypad) =>
       ask(purpose_text(purpose) + keypad.question(), keypad_hints(app, keypad), width)
     :placing(play) =>

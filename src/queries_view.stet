@@ -60,3 +60,19 @@ fn settling_hints(app: App, doubt: Doubt) -> List<Hint> {
   if doubt is :wrong_batters { hints.push(hint("k", "keep: the book is right")) }
   hints
 }
+
+fn target_query_lines(app: App, width: Size) -> List<Line> {
+  doubt = target_doubt(app.book.game) else return []
+  directions = if app.mode is :at_target { "" } else { " Press g to go there." }
+  paragraph("? {doubt}{directions}", queried, width)
+}
+
+fn target_hints(app: App) -> List<Hint> {
+  facts = app.book.game.facts() else panic("a target is only typed if there's a limit")
+  [
+    hint("k", "keep it"),
+    hint("f", "take the worked one, {facts.worked_target()}"),
+    hint("T", "type another"),
+    hint("Esc", "back to play"),
+  ]
+}

@@ -3,7 +3,7 @@ part of app
 
 pub fn App.doubt(self) -> Doubt? { doubt_at(@innings(), @cursor) }
 
-// Returns the queries of both innings, in the order of play.
+// Returns the queries about both innings' balls, in the order of play.
 pub fn App.queries(self) -> List<(Side, Place)> {
   claim every side: Side {
     every place: Place {
@@ -18,12 +18,35 @@ fn App.queries_of(self, side: Side) -> List<(Side, Place)> {
   open_queries(@book.game.innings[side]).map(query => (side, query.place))
 }
 
+// A query about the target comes after all the others.
 fn App.go_to_next_query(edit self) {
   all = @queries()
+  later = all.first_where(query => query > (@side, @cursor))
+  if later is none and @book.game.is_target_queried() {
+    @go_to_play()
+    @mode = :at_target
+    return
+  }
+
   first = all.first() else return @warn("There's nothing to settle.")
-  (side, place) = all.first_where(query => query > (@side, @cursor)) else first
-  if side != @side { @before = none }
-  (@side, @cursor) = (side, place)
+  @go_to_query(later else first)
+}
+
+fn App.go_to_query(edit self, query: (Side, Place)) {
+  if query.0 != @side { @before = none }
+  (@side, @cursor) = query
+}
+
+fn App.settle_target(edit self, key: Key) {
+  match key {
+    :char('k') => {
+      typed = @book.game.typed_target() else panic("only a typed target is queried")
+      @set_target(typed.runs, "Kept the target at {typed.runs}")
+    }
+    :char('f') => @take_worked_target()
+    :char('g') if @queries().first() is some(first) => @go_to_query(first)
+    else => @browse(key)
+  }
 }
 
 // A correction can only cast doubt on its own ball and those after it.

@@ -1,6 +1,7 @@
 // A target that the scorer types, from a league's tables.
 import ./card { scorecard }
-import ./typing { app_after, card_of, limited_app, marks, screen_of, the_21, type_keys }
+import ./samples { at }
+import ./typing { app_after, card_of, limited_app, marks, restarted, screen_of, the_21, type_keys }
 
 const nineteen = the_21 + "O3\rT19\r"
 
@@ -58,4 +59,81 @@ test "a higher target restarts a chase that was won" {
   expect app.book.game.result() is none
   type_keys(edit app, "4")
   expect card_of(app, 1).score == "28-0"
+}
+
+// The first ball of the match was really a dot.
+const amended = nineteen + "\t↑↑↑↑\r."
+
+test "a typed target stays through a correction, but is queried, even after a restart" {
+  app = each(limited_app(amended), restarted(limited_app(amended)))
+  doubt = "Is the target still 19? First side's total has gone from 21 to 17."
+  expect app.book.game.target() == 19 and screen_of(app).contains("? {doubt} Press g")
+  expect scorecard(app.book.game).contains("Provisional: {doubt}")
+}
+
+test "the query can be settled in any of three ways, or taken back" {
+  var app = restarted(limited_app(amended))
+  (keys, target) = each(("gk", 19), ("ggk", 19), ("gf", 13), ("gT15\r", 15), ("u", 19))
+  type_keys(edit app, keys)
+  expect app.book.game.target() == target and not screen_of(app).contains("Is the target")
+  expect not scorecard(app.book.game).contains("Provisional")
+}
+
+test "g shows how to settle it, and u brings it back" {
+  screen = screen_of(limited_app(amended + "g"))
+  expect screen.contains("typed target 19?")
+  expect screen.contains("k keep it  f take the worked one, 13  T type another")
+  expect limited_app(amended + each("gk", "gf") + "u").book.game == limited_app(amended).book.game
+}
+
+test "a target that's kept is queried again if the new facts change" {
+  expect screen_of(limited_app(amended + "gk\t↑↑↑↑\r4")).contains("gone from 17 to 21")
+}
+
+test "the query lapses when the facts are as they were" {
+  expect not limited_app(each(amended + "\r4", nineteen + "O2\rO3\r")).book.game.is_target_queried()
+}
+
+test "a change in either side's balls is queried too" {
+  (keys, doubt) = each(
+    (nineteen + "O2\r", "Second side's balls have gone from 18 to 12."),
+    (nineteen + "4j.....er", "Second side's balls have gone from 18 to 6."),
+    ("4j.....4k.erT9\r\t←d", "First side's balls have gone from 8 to 7."),
+    ("4j.....4k.erT9\r\t←←d", "total has gone from 8 to 4, and First side's balls have gone"),
+  )
+  expect scorecard(limited_app(keys).book.game).contains(doubt)
+}
+
+test "play, and a correction that leaves the facts alone, raise no query" {
+  expect not limited_app(nineteen + each("4j6←d", "\t↑↑↑↑\rl4")).book.game.is_target_queried()
+}
+
+test "k and f leave the target alone until g has gone there" {
+  expect limited_app(amended + each("", "⎋", "g⎋", "g←") + each("k", "f")).book
+    == limited_app(amended).book
+}
+
+test "play goes on from the target's query, which stays open" {
+  app = limited_app(amended + "g4j")
+  expect marks(app) == "4" and app.book.game.is_target_queried()
+}
+
+test "g goes round the target's query and the others, and each is settled by itself" {
+  var app = limited_app(nineteen + "\t↑↑↑↑\r1")
+  type_keys(edit app, "g")
+  expect app.mode is :at_target
+  type_keys(edit app, "g")
+  expect app.mode is :browsing and (app.side, app.cursor) == (0, at(0, 1))
+  type_keys(edit app, "k")
+  expect app.queries().is_empty() and app.book.game.is_target_queried()
+}
+
+test "a query about who faces next isn't settled with the target's" {
+  app = limited_app(nineteen + "1j1xbSg←\rxrsO2\rgk")
+  expect app.doubt() == :wrong_batters and not app.book.game.is_target_queried()
+}
+
+test "a chase that's already at the worked target wins when f takes it" {
+  result = limited_app(nineteen + "6j6xbO2\rgf").book.game.result()
+  expect result == "Second side won by 9 wickets (revised target)"
 }

@@ -2,7 +2,7 @@
 import extra/tui { Frame, Run, Style }
 import ./app { App, Field, Picker, Purpose, Setting, Sheet, field_text, letter, sheet_fields }
 import ./ball { Play, Player }
-import ./card { Card, Column, Row, batting_columns, bowling_columns, changes, fit }
+import ./card { Card, Column, Row, batting_columns, bowling_columns, changes, fit, target_doubt }
 import ./game { Side, other }
 import ./keypad { Hint, Keypad, hint }
 import ./queries { Doubt, doubt_at }
@@ -75,7 +75,10 @@ fn score_lines(app: App, card: Card, width: Size) -> List<Line> {
 fn target_note(app: App) -> Text {
   game = app.book.game
   if app.side == 0 { return "" }
-  if game.typed_target() is some(typed) { return "   typed target {typed.runs}" }
+  if game.typed_target() is some(typed) {
+    return "   typed target {typed.runs}{if game.is_target_queried() { "?" } else { "" }}"
+  }
+
   if game.is_target_revised() { "   target {game.target()}" } else { "" }
 }
 
