@@ -133,7 +133,8 @@ fn check_card(played: Game, side: Side) {
     expect not is_bowled(entry) or card.bowling.any(row => row.player == entry.bowler)
   }
 
-  expect card.score.trim_suffix(" dec") == "{total}-{falls.size}" and card.falls == falls.join(" ")
+  mark = if played.endings[side] == :rain { " rain" } else { " dec" }
+  expect card.score.trim_suffix(mark) == "{total}-{falls.size}" and card.falls == falls.join(" ")
   expect card.extras.cut(' ').0 == "{total - entries.sum(bat_runs)}"
   for row in card.batting {
     expect row.cells[1..] == batting_by_hand(entries, row.player)
@@ -146,7 +147,8 @@ test "whatever is typed, the cards have the figures that the balls add up to" (s
   _ = random_session(seed, (before, after) => {
     if after.book != before.book {
       check_card(after.book.game, after.side)
-      expect scorecard(after.book.game).contains("Provisional") == not after.queries().is_empty()
+      is_open = not after.queries().is_empty() or after.book.game.is_target_queried()
+      expect scorecard(after.book.game).contains("Provisional") == is_open
     }
   })
 }

@@ -1,6 +1,6 @@
 import ./ball { Play }
 import ./samples { hit, hits, innings_of, out }
-import ./typing { app_after, random_session, type_keys }
+import ./typing { app_after, random_session, type_keys, wet_session }
 
 // The first side has made 10.
 fn chase(plays: [Play]) -> Game {
@@ -60,21 +60,62 @@ fn runs_and_wickets(innings: Innings) -> List<(Int, Int)> {
   scores
 }
 
+fn total_by_hand(innings: Innings) -> Int {
+  (runs_and_wickets(innings).last() else panic("there's always a score")).0
+}
+
+fn overs_by_hand(game: Game, side: Side) -> Int? {
+  game.terms.revised.map(revised => Int(revised.overs[side])) else game.terms.over_limit
+}
+
+// After rain, it reads the overs off the card.
+fn balls_by_hand(game: Game, side: Side) -> Int? {
+  if game.endings[side] != :rain { return 6 * try overs_by_hand(game, side) }
+  shown = game.innings[side].overs_text()
+  (overs, balls) = shown.cut('.')
+  6 * (try overs.to_int()) + try (balls else "0").to_int()
+}
+
+// It counts up to the first score whose run rate is better.
+fn target_by_hand(game: Game) -> Int {
+  if game.terms.revised?.typed_target is some(typed) { return typed.runs }
+  first = total_by_hand(game.innings[0])
+  (some(had), some(has)) = (balls_by_hand(game, 0), balls_by_hand(game, 1)) else return first + 1
+  if had == 0 { return first + 1 }
+
+  var score = 0
+  while score * had <= first * has { score += 1 }
+  score
+}
+
 fn result_by_hand(game: Game) -> Text? {
+  if game.endings.has(:abandoned) { return "Match abandoned" }
   if game.endings[0] is none { return none }
-  (to_beat, _) = runs_and_wickets(game.innings[0]).last() else panic("there's always a score")
+  to_beat = target_by_hand(game) - 1
+  outcome = try outcome_by_hand(game, to_beat)
+  is_plain = outcome == "Match drawn" or to_beat == total_by_hand(game.innings[0])
+  if is_plain { outcome } else { "{outcome} (revised target)" }
+}
+
+fn outcome_by_hand(game: Game, to_beat: Int) -> Text? {
   scores = runs_and_wickets(game.innings[1])
   all_wickets = game.side_size(1) - 1
   (runs, wickets) = scores[scores.size - 1]
   overs_bowled = game.innings[1].overs.size - 1
   is_played_out =
-    wickets == all_wickets or (game.terms.over_limit is some(limit) and overs_bowled >= limit)
+    wickets == all_wickets or (overs_by_hand(game, 1) is some(limit) and overs_bowled >= limit)
   if scores.find_where(score => score.0 > to_beat) is some(winning) {
-    is_after_play = (is_played_out or game.endings[1] == :finished)
+    by_runs = "{game.team_name(1)} won by {(runs - to_beat).with_noun("run", "runs")}"
+    if game.endings[1] == :rain { return by_runs }
+
+    moved_at = game.terms.revised?.earlier_entries else 0
+    is_after_play = moved_at < winning
+      and (is_played_out or game.endings[1] == :finished)
       and game.innings[1].entries()[winning - 1..].all(entry => entry.play.kind is :penalty)
     if is_after_play { return "{game.team_name(1)} won by penalty runs" }
 
-    in_hand = all_wickets - scores[winning - 1].1
+    in_hand = all_wickets - scores[max(winning - 1, moved_at)].1
+    if in_hand == 0 and moved_at >= winning { return by_runs }
     return "{game.team_name(1)} won by {in_hand.with_noun("wicket", "wickets")}"
   }
 
@@ -85,6 +126,32 @@ fn result_by_hand(game: Game) -> Text? {
 
   if runs == to_beat { return "Match tied" }
   "{game.team_name(0)} won by {(to_beat - runs).with_noun("run", "runs")}"
+}
+
+test "whatever is typed in the rain, the target and the result follow the book" (seed: u64) {
+  _ = wet_session(seed, (_, after) => {
+    game = after.book.game
+    expect game.target() == target_by_hand(game)
+    expect not after.queries().is_empty() or game.result() == result_by_hand(game)
+  })
+}
+
+test "whatever is typed, a typed target is queried just while its facts differ" (seed: u64) {
+  var when_typed: (Int, Int?, Int?)? = none
+  _ = wet_session(seed, (before, after) => {
+    game = after.book.game
+    facts = (total_by_hand(game.innings[0]), balls_by_hand(game, 0), balls_by_hand(game, 1))
+    said = after.notice.text
+    if ["Set the target", "Kept the target"].any(words => said.starts_with(words)) {
+      when_typed = facts
+    } else if ["Undid", "Redid", "Returned to the worked"].any(words => said.starts_with(words)) {
+      if game.typed_target() != before.book.game.typed_target() { when_typed = none }
+    } else {
+      expect game.typed_target() == before.book.game.typed_target()
+    }
+
+    if when_typed is some(was) { expect game.is_target_queried() == (facts != was) }
+  })
 }
 
 test "whatever is typed, a book with no query has the result that its scores give" (seed: u64) {

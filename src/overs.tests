@@ -1,5 +1,7 @@
 // Cutting the overs, and the target that's worked out from them.
-import ./typing { app_after, card_of, limited_app, marks, restarted, screen_of, the_21, type_keys }
+import ./typing {
+  app_after, card_of, limited_app, marks, restarted, screen_of, the_21, type_keys, wet_session,
+}
 
 const three_overs = the_21 + "O3\r"
 
@@ -168,4 +170,33 @@ test "penalty runs win the match only if they come after the cut" {
 test "a side that's all out when a cut leaves it at its target wins by runs" {
   result = result_after(the_21 + "6j6xbxbxbxbxbkxbxbxbxbxbO2\r")
   expect result == "Second side won by 2 runs (revised target)"
+}
+
+test "whatever is typed, only O and rain change the overs that a side was given" (seed: u64) {
+  _ = wet_session(seed, (before, after) => {
+    (was, now) = (before.book.game, after.book.game)
+    is_asked_for = before.mode is :setting(:overs, _) | :ending
+      or (before.mode is :teams(_) and was.terms.revised is none)
+      or ["Undid", "Redid"].any(verb => after.notice.text.starts_with(verb))
+    expect is_asked_for or [0, 1].all(side => now.overs_given(side) == was.overs_given(side))
+  })
+}
+
+test "whatever is typed, changing the overs or the target leaves every ball alone" (seed: u64) {
+  _ = wet_session(seed, (before, after) => {
+    if after.mode is :browsing and after.book != before.book {
+      for keys in ["O1\r", "O3\r", "T7\r", "T\r"] {
+        var changed = copy after
+        type_keys(edit changed, keys)
+        (was, now) = (after.book.game, changed.book.game)
+        expect now.innings == was.innings and now.endings == was.endings
+
+        left = now.side_size(1) - 1 - now.figures(1).falls.size
+        is_there = now.target() != was.target() and now.total(1) >= now.target()
+        if is_there and left > 0 and now.endings[1] is not some(:rain | :abandoned) {
+          expect now.result() is some(result) and result.contains("won by {left} wicket")
+        }
+      }
+    }
+  })
 }

@@ -48,7 +48,11 @@ test "whatever is typed, penalty runs can be inserted anywhere, and touch no pla
 test "whatever is typed, penalty runs in a chase that has begun touch no player" (seed: u64) {
   var app = random_session(seed, (_, _) => {})
   type_keys(edit app, "⎋⌫⎋")
-  if app.side == 0 { type_keys(edit app, "ea⎋") }
+
+  // A match that's abandoned in its first innings has no chase, until that's undone.
+  while app.book.game.endings[0] == :abandoned { type_keys(edit app, "u") }
+  if app.book.game.batting_side() == 0 { type_keys(edit app, "ea") }
+  type_keys(edit app, "⎋")
   for keys in [".b", "xbb", "rrsb", "x1rnb", "xbb"] {
     type_keys(edit app, keys + "⎋⎋")
     if app.innings().entries().all(entry => entry.play.kind is :penalty) { continue }

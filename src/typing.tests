@@ -90,15 +90,29 @@ const gestures: List<Text> = [
   "t↓ ⎋", "t⌫⌫3⎋", "⎋xbSe", "⎋s←\r1", "⎋xbSe←\rxrs", "⎋b2", "a4", "6",
 ]
 
+// These take a short match into its chase, and change its terms on the way.
+const rain_gestures: List<Text> = [
+  "⎋O1\r", "⎋O2\r", "⎋O3\r", "O4\r", "O5\r", "O", "⎋T9\r", "T25\r", "T\r", "T", "⎋er", "⎋e", "⎋enu",
+  "⎋6", "⎋4b.1.2.", "⎋2b.....", "⎋xb", "⎋\t←\r3", "⎋\t←d", "⎋←d", "⎋↑i2", "⎋gk", "⎋gf", "⎋1bo.ber",
+]
+
 // Types a random session, and calls `check` with the state before and after each key. The sides are
-// small, so that they're often all out.
+// small, so that they're often all out. It rains in one session out of three.
 pub fn random_session(seed: u64, check: fn(App, App)) -> App {
+  play_session(seed, seed % 3 == 2, check)
+}
+
+pub fn wet_session(seed: u64, check: fn(App, App)) -> App { play_session(seed, true, check) }
+
+fn play_session(seed: u64, is_wet: Bool, check: fn(App, App)) -> App {
   var rng = random.new(seed), played = Game {}
   for edit team in played.terms.teams { team.players.truncate(5) }
+  if is_wet { played.terms.over_limit = 4 }
 
   var app = App.new(Book.new(played))
   for _ in 0..60 {
-    var keys = copy gestures[rng.below(gestures.size)]
+    choices = if is_wet and rng.below(3) > 0 { rain_gestures } else { gestures }
+    var keys = copy choices[rng.below(choices.size)]
     if app.mode is :picking(_) { keys = "b" + keys }
     for char in keys.chars {
       before = copy app

@@ -116,7 +116,7 @@ test "whatever is typed, the screen says so while a query is open, and only then
         .text()
         .lines()
         .any(line => line.starts_with(" ? ") and not line.starts_with(" ? all keys"))
-      expect is_shown == not after.queries().is_empty()
+      expect is_shown == (not after.queries().is_empty() or after.book.game.is_target_queried())
     }
   })
 }
