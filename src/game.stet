@@ -2,6 +2,7 @@
 import ./ball { Play, Player }
 import ./figures { Figures, conceded_by, runs_of, wickets_of }
 import ./laws
+import ./rain_rules
 import ./record { Entry, Innings, Pair, balls_per_over }
 import ./strike
 import ./target { Facts, TypedTarget }
@@ -132,23 +133,50 @@ fn Game.balls_for(self, side: Side) -> i128? {
 
 // Returns none if the match has no limit.
 pub fn Game.facts(self) -> Facts? {
+  claim match result {
+    some(facts) => rain_rules.are_current(facts, self)
+    none => not rain_rules.has_limit(self)
+  }
+
   Facts { first_total: @total(0), balls: [try @balls_for(0), try @balls_for(1)] }
 }
 
 pub fn Game.typed_target(self) -> TypedTarget? { (try @terms.revised).typed_target }
 
 pub fn Game.target(self) -> i128 {
+  claim result == rain_rules.target(self)
+
+  // Whatever that rule says, a worked target is the lowest score with a better run rate.
+  claim if rain_rules.typed(self) is none and rain_rules.has_limit(self) {
+    (first, had, has) =
+      (rain_rules.total(self, 0), rain_rules.balls(self, 0), rain_rules.balls(self, 1))
+    had == 0 or (result - 1) * had <= first * has < result * had
+  }
+
+  // If it hasn't rained, the chase has just to pass the first side.
+  claim if @terms.revised is none and not @endings.has(:rain) {
+    result == rain_rules.total(self, 0) + 1
+  }
+
   if @typed_target() is some(typed) { return typed.runs }
   facts = @facts() else return @total(0) + 1
   facts.worked_target()
 }
 
 pub fn Game.is_target_queried(self) -> Bool {
+  claim result
+    == (rain_rules.typed(self) is some(typed) and not rain_rules.are_current(typed.facts, self))
+
   @typed_target() is some(typed) and @facts() != typed.facts
 }
 
 // Returns the score that would tie if rain ended the chase now, unless that's a matter for tables.
 pub fn Game.par(self) -> i128? {
+  claim (result is not none) == (rain_rules.has_limit(self) and rain_rules.typed(self) is none)
+  claim if result is some(par) {
+    par + 1 == rain_rules.target(Game { ..self, endings: [@endings[0], :rain] })
+  }
+
   if @typed_target() is not none { return none }
   (try @facts()).par(@innings[1].balls_on_card())
 }
@@ -165,7 +193,7 @@ pub fn Game.is_target_revised(self) -> Bool { @target() != @total(0) + 1 }
 pub fn Game.what_counts(self, play: Play) -> Play {
   claim {
     is_level = @endings[0] is not none | some(:abandoned)
-      and laws.sum_over(@innings[1], entry => laws.runs_scored(entry.play)) + 1 == @target()
+      and rain_rules.total(self, 1) + 1 == rain_rules.target(self)
     if is_level and laws.wides(play) + laws.no_balls(play) > 0 {
       laws.runs_scored(result) == 1
         and result.wicket is none

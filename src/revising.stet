@@ -1,5 +1,6 @@
 // The changes that rain makes to the terms of a match.
 import ./game { Game, OverLimit, Revised, Side }
+import ./rain_rules { keeps_overs, keeps_record }
 import ./record { Place }
 import ./target { TypedRuns, TypedTarget }
 
@@ -26,6 +27,27 @@ pub fn check_overs_can_change(game: Game) {
 
 // Sets the overs for both sides while the first can still bat, and afterwards for the chase alone.
 pub fn set_overs(edit game: Game, number: Int) {
+  claim keeps_record(old game, game) and game.endings == (old game).endings
+  claim rain_rules.typed(game) == rain_rules.typed(old game)
+  claim if fails { game == old game }
+  claim if succeeds {
+    first = if (old game).can_first_side_bat() {
+      number
+    } else {
+      rain_rules.overs_given(old game, 0)
+    }
+
+    rain_rules.overs_given(game, 0) == first and rain_rules.overs_given(game, 1) == number
+  }
+
+  claim {
+    batting = (old game).innings[if (old game).can_first_side_bat() { 0 } else { 1 }]
+    succeeds
+      == ((old game).terms.over_limit is some(limit)
+        and max(1, batting.overs_begun()) <= number <= limit
+        and not (old game).is_abandoned())
+  }
+
   check_overs_can_change(game)
   overs = OverLimit.of(number) else fail Refusal.no_overs
   if game.terms.over_limit is some(limit) and overs > limit { fail Refusal.above_limit(limit) }
@@ -42,6 +64,19 @@ pub fn set_overs(edit game: Game, number: Int) {
 
 // After a first innings, the chase gets as many overs as were finished.
 pub fn end_by_rain(edit game: Game) {
+  claim keeps_record(old game, game) and rain_rules.typed(game) == rain_rules.typed(old game)
+  claim if fails { game == old game }
+  claim {
+    side = (old game).batting_side()
+    finished = rain_rules.overs_finished(game.innings[side])
+    chase = if side == 0 { finished } else { rain_rules.overs_given(old game, 1) }
+    succeeds == (game.terms.over_limit is not none and finished > 0)
+      and (fails
+        or (game.endings[side] == :rain
+          and rain_rules.overs_given(game, 0) == rain_rules.overs_given(old game, 0)
+          and rain_rules.overs_given(game, 1) == chase))
+  }
+
   var revised = revised_terms(game)
   side = game.batting_side()
   finished = OverLimit.of(game.innings[side].overs.size - 1) else fail Refusal.no_over_finished
@@ -58,6 +93,19 @@ pub fn check_target_can_change(game: Game) {
 
 // Sets the target on the facts as they are now, or with no runs, returns to the worked one.
 pub fn set_target(edit game: Game, typed: TypedRuns?) {
+  claim keeps_record(old game, game) and keeps_overs(old game, game)
+  claim game.endings == (old game).endings
+  claim succeeds == (game.terms.over_limit is not none and game.batting_side() == 1)
+  claim if fails { game == old game }
+
+  // It's the target that was asked for, and any query about the old one is settled.
+  claim if succeeds {
+    match rain_rules.typed(game) {
+      some(now) => typed == now.runs and rain_rules.are_current(now.facts, game)
+      none => typed is none
+    }
+  }
+
   check_target_can_change(game)
   if typed is none and game.typed_target() is none { return }
 
@@ -79,6 +127,9 @@ fn revise(edit game: Game, take revised: Revised) {
 
 // These two keep that note at the same point in the play, and come just before the change.
 pub fn note_insertion(edit game: Game, side: Side, place: Place) {
+  claim keeps_record(old game, game) and keeps_overs(old game, game)
+  claim rain_rules.typed(game) == rain_rules.typed(old game)
+
   if side == 0 { return }
   revised = game.terms.revised else return
   at = game.innings[1].entries_before(place).size
@@ -90,6 +141,9 @@ pub fn note_insertion(edit game: Game, side: Side, place: Place) {
 }
 
 pub fn note_removal(edit game: Game, side: Side, place: Place) {
+  claim keeps_record(old game, game) and keeps_overs(old game, game)
+  claim rain_rules.typed(game) == rain_rules.typed(old game)
+
   if side == 0 { return }
   revised = game.terms.revised else return
   if game.innings[1].entries_before(place).size < revised.earlier_entries {
