@@ -46,6 +46,7 @@
 - A typed target's query lapses if its facts go back to what they were. `g` reaches it after the queries about balls, and `k` and `f` act on it only there.
 - The runs required per over are rounded to the nearest hundredth, with a half going up.
 - A book from an earlier program is brought up to date as it's opened, and so is its undo history. Batters who were chosen at penalty runs pass to the ball after them, and a closed innings loses its choice. No ball is trimmed. The earlier program can't open a book that has today's penalty runs, an innings that rain ended or an abandoned match, and it drops any cut overs or typed target.
+- `O` is lost if it comes within 50 ms of Esc, since that's how a terminal begins a function key.
 - Names have to be typed. Pasted text is ignored.
 - The scorecard says that it's provisional while a query is open.
 - If the book can't be saved, scoring goes on under a warning, and saving is tried every second. `q` is refused meanwhile, and Ctrl-C prints the book and exits with 1.

@@ -3,7 +3,14 @@ import ./card { scorecard }
 import ./typing { app_after, card_of, limited_app, marks, restarted, screen_of, the_21, type_keys }
 
 test "an abandoned match takes corrections but no more balls, until that's undone" {
-  var app = app_after("4j4....en")
+  // With no limit, this is all that can be done about rain.
+  var app = app_after("4j4....")
+  for keys in ["O", "T", "er"] {
+    type_keys(edit app, keys)
+    expect screen_of(app).contains("no limit") and app.book == app_after("4j4....").book
+  }
+
+  type_keys(edit app, "en")
   printed = scorecard(app.book.game)
   expect screen_of(app).contains("Match abandoned") and printed.contains("Match abandoned")
   expect printed.contains("First side 8-0 (overs 1)") and printed.count("Batting") == 1

@@ -49,6 +49,17 @@ test "after a dead battery, the match carries on and can still be undone" with s
   })
 }
 
+test "cut overs, a typed target and its query survive a dead battery" with scenarios {
+  scenarios.run(main, autostart: false, () => {
+    scorer = open_match()
+    press(scorer, "t4\r\x1b4j.....4kerT9\rO2\r", "gone from 6 to 12")
+    power_loss()
+    press(open_match(), "", "Is the target still 9?")
+    power_loss()
+    press(open_match(), "uu", "need 7 to win from 6 balls")
+  })
+}
+
 test "whatever fails, a ball that was shown with no warning is in the book" with scenarios {
   scenarios.run(main, autostart: false, () => {
     scorer = open_match()

@@ -1,5 +1,8 @@
 #!/usr/bin/env python3
-"""Scores two innings of 100 overs on the built program, which is killed at tea and restarted."""
+"""Scores two innings of 100 overs on the built program, which is killed at tea and restarted.
+
+Rain then changes the target, and it's killed again.
+"""
 import fcntl
 import os
 import pty
@@ -9,7 +12,7 @@ import subprocess
 import termios
 import time
 
-ESC, UP, ENTER = "\x1b", "\x1b[A", "\r"
+ESC, UP, ENTER, TAB = "\x1b", "\x1b[A", "\r", "\t"
 
 # Six balls, a wide and a no-ball, for 14 runs, of which 12 count against the bowler.
 OVER = "41w..l2n23."
@@ -66,5 +69,17 @@ try:
     started = time.monotonic()
     scorer.press("1", "Second side won by 10 wickets")
     print(f"the last ball took {time.monotonic() - started:.3f} s")
+
+    # Without that ball, and with 102 overs a side, the chase is ahead of the rate. The arrow keeps
+    # Esc and O apart, since together they're how a terminal begins a function key.
+    scorer.press("ut102" + ENTER + ESC + UP + "O101" + ENTER, "Target 1387, worked out")
+    scorer.press("uer", "Second side won by 28 runs (revised target)")
+    scorer.press("T999" + ENTER, "Second side won by 402 runs (revised target)")
+    scorer.press(TAB + "p5i", "First side's total has gone from 1400 to 1405")
+    scorer.kill()
+
+    scorer = Scorer()
+    assert "Provisional" in scorecard(), scorecard()
+    scorer.press("gf", "Second side won by 23 runs (revised target)")
 finally:
     scorer.kill()
