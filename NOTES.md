@@ -1,8 +1,8 @@
 # Notes
 
 ## Open questions
-- What's the margin if `O` or `T` leaves a chase at its target when it's all out? It has no wickets left to win by, so this assumes that it wins by runs.
-- What's the worked target if corrections take every ball out of a first innings that rain ended? There's nothing to divide by, so this assumes the first side's total plus one.
+- If a correction takes a batter to the "Retire at" score at an earlier ball, does the next batter get the balls since? The ticket has that batter take over "from that point", but rule 5 says that no other ball changes behind your back. So this writes the retirement there, leaves the later balls alone and queries the first. `f` hands them over, and `k`, or `d` on the retirement, lets the batter bat on.
+- Does a batter who comes back still below the score retire on reaching it? That can follow an injury, a correction or a higher score on the team sheets. This assumes so, and that "bats on" is about one who is already there.
 
 ## Rules that must always hold
 1. A ball that I've seen recorded is never lost, even if the battery dies.
@@ -15,6 +15,8 @@
 8. Penalty runs change no batter's or bowler's line on the card, and add none. That covers a batter who is on the card only for being next in, with two exceptions. If penalty runs win the match before any ball, openers who were never chosen leave the card, as they never batted. And if penalty runs that are inserted earlier, or given to the first side, change whether a wicket's ball was the winning one, the next batter walks in or doesn't to match.
 9. The target always follows from the book as it is now, unless I typed it. Then it never changes behind my back, and I'm shown if its facts do.
 10. Changing the overs or the target never adds, loses or alters a ball.
+11. Retiring at the score is never a wicket, and costs nobody a run or a ball.
+12. With "Retire at" blank, the book retires nobody. Changing that line by itself retires nobody and brings nobody back.
 
 ## Other rules
 - Nobody can be chosen for the next ball of a closed innings. One that's over but not closed, such as a chase that's won, keeps its choice, since a correction may restart it.
@@ -22,6 +24,10 @@
 - A no-ball is a ball faced, and a wide isn't. The columns wd and nb count runs.
 - Penalty runs that are amended to a ball get the players that an inserted ball would. If the last ball is amended to penalty runs, batters who were chosen for it face the next.
 - The next batter on the team sheet comes in unless another is chosen. One who retired not out comes back after all the rest.
+- Any change that takes a batter's runs on the card up to "Retire at" retires that batter: a new, amended or inserted ball, or `f`, `s`, `S` or `N` on an earlier one. It doesn't if the batter was already out, or already retires before the next delivery.
+- Once it's written, a retirement at the score is like a keyed one. No correction moves or removes it, even one that takes the runs away, but `d` does. If the partner was out on that ball, it names the partner's replacement, so that's where to choose another.
+- A batter who reached the score and didn't retire stays in, even if a later change takes away the reason, such as by restarting the innings.
+- For retiring, a ball ended the innings if it completed the last over, or was the last before "nobody else can bat". It ended the match if it had the winning run. Nobody retires after such a ball either. A declaration, a draw, rain, abandoning and a moved target aren't a ball's doing.
 - A batter who is run out is taken to have crossed on the run that failed. The fielder isn't recorded.
 - The bowler of two overs ago carries on unless another is chosen. The program asks if there's none, or if that would be two overs running, but it allows any choice.
 - Reopening an over keeps the bowler of the next, however many overs back it goes. The program asks again only if that bowler then bowls the reopened over's last ball. If the reopened over is split, that bowler follows its second part.
@@ -36,6 +42,8 @@
 - The next ball is refused once a side is all out, its overs are up or the target is reached. `i` still inserts one if there's anyone to face it. Penalty runs are never refused.
 - Penalty runs after a second innings that was ended as "nobody else can bat" win as they do after all out. After one that was ended as a draw, they win by wickets, and after one that rain ended, by runs.
 - A win by wickets counts those in hand at the winning run. But if that run came before `O`, `T` or `f` last moved the target, it counts those in hand when the target moved, and a batter who had walked in stays on the card. Both go by the book as it's been corrected since.
+- If `O` or `T` leaves a chase at its target when it's all out, it wins by runs.
+- If corrections take every ball out of a first innings that rain ended, the worked target is the first side's total plus one.
 - A second innings that's ended early is a draw, unless the scorer says that nobody else can bat, that rain ended it or that the match is abandoned.
 - The first side can't still bat once it's all out or its overs are up, even before `e`. So `O` is then for the chase alone, and it takes `u` to give the first side more overs. `T` has to wait for `e`.
 - An over is begun by any delivery, even a wide, or by a run out backing up. A batter's retiring or being timed out doesn't begin one. An over is finished if the card counts it, even if it's short.
@@ -45,7 +53,7 @@
 - In an abandoned match, a side that has only penalty runs hasn't batted. The scorecard gives those runs in a line, with no card.
 - A typed target's query lapses if its facts go back to what they were. `g` reaches it after the queries about balls, and `k` and `f` act on it only there.
 - The runs required per over are rounded to the nearest hundredth, with a half going up.
-- A book from an earlier program is brought up to date as it's opened, and so is its undo history. Batters who were chosen at penalty runs pass to the ball after them, and a closed innings loses its choice. No ball is trimmed. The earlier program can't open a book that has today's penalty runs, an innings that rain ended or an abandoned match, and it drops any cut overs or typed target.
+- A book from an earlier program is brought up to date as it's opened, and so is its undo history. Batters who were chosen at penalty runs pass to the ball after them, and a closed innings loses its choice. No ball is trimmed. The earlier program can't open a book that has today's penalty runs, an innings that rain ended or an abandoned match, and it drops any cut overs, typed target or "Retire at".
 - `O` is lost if it comes within 50 ms of Esc, since that's how a terminal begins a function key.
 - Names have to be typed. Pasted text is ignored.
 - The scorecard says that it's provisional while a query is open.
