@@ -49,5 +49,5 @@ test "a chase stays abandoned when a correction takes it past the target" {
 }
 
 test "swapping the sides doesn't restart a match that was abandoned before play" {
-  expect app_after("t↓↓Wold⎋ent↓ ⎋").book.game.result() == "Match abandoned"
+  expect app_after("t↓↓↓Wold⎋ent↓↓ ⎋").book.game.result() == "Match abandoned"
 }

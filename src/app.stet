@@ -4,7 +4,7 @@ import ./ball { End, Play, Player, Wicket }
 import ./book { Book, Label }
 import ./card { Card, Target, target_change }
 import ./continuity { needs_query }
-import ./game { Ending, Game, OverLimit, Side, Terms, other }
+import ./game { Ending, Game, OverLimit, RetiringScore, Side, Terms, other }
 import ./keypad { Keypad }
 import ./queries { Doubt, doubt_at, open_queries }
 import ./record { Innings, Pair, Place }

@@ -135,7 +135,7 @@ test "a batter who was chosen for the next ball can't be kept there once out" {
 }
 
 test "a choice of batters doesn't keep a side from being all out" {
-  start = "t↓↓↓" + "-".repeat(9) + "⎋.js←\rxb"
+  start = "t↓↓↓↓" + "-".repeat(9) + "⎋.js←\rxb"
   expect marks(app_after(start + "4")) == "W" and app_after(start).book.game.finish(0) == :all_out
   expect app_after(start + "f").queries().is_empty()
 }
@@ -197,22 +197,22 @@ test "a whole match, with a correction to the first innings at tea" {
 }
 
 test "the teams can be typed in, and the sides swapped after the toss" {
-  game = app_after("t40\r\rWoldd⌫\r\rAnn\r→Zoë↑↑↑ Nether End ↑ ⎋").book.game
+  game = app_after("t40\r\r\rWoldd⌫\r\rAnn\r→Zoë↑↑↑ Nether End ↑ ⎋").book.game
   expect game.terms.over_limit == 40
   expect game.team_name(0) == "Nether End" and game.player_name(0, 1) == "Zoë"
   expect game.team_name(1) == "Wold" and game.player_name(1, 0) == "Ann"
 }
 
-test "a change of name can be undone" { expect app_after("t↓↓Wold⎋u").book.game == Game {} }
+test "a change of name can be undone" { expect app_after("t↓↓↓Wold⎋u").book.game == Game {} }
 
 test "a side can be larger or smaller, but keeps whoever is in the book" {
-  expect app_after("t↓↓↓+").book.game.side_size(0) == 12
-  expect app_after("t↓↓↓" + "-".repeat(12)).book.game.side_size(0) == 2
-  expect app_after(".jt↓↓↓→---").book.game.side_size(1) == 10
+  expect app_after("t↓↓↓↓+").book.game.side_size(0) == 12
+  expect app_after("t↓↓↓↓" + "-".repeat(12)).book.game.side_size(0) == 2
+  expect app_after(".jt↓↓↓↓→---").book.game.side_size(1) == 10
 }
 
 test "the sheet refuses no overs at all, and a new toss once play has begun" {
-  expect app_after(each("t0⎋", "t99999999999999999999⎋", ".jt↓ ")).notice.is_warning
+  expect app_after(each("t0⎋", "t99999999999999999999⎋", ".jt↓↓ ")).notice.is_warning
 }
 
 test "whatever is typed, every change is counted for saving, and reads back" (seed: u64) {

@@ -17,6 +17,7 @@ pub data Team { name: Text = "", players: List<Text> = List.filled(11, "") }
   where players.size >= 2, "needs at least two players"
 
 pub type OverLimit = Int where it >= 1
+pub type RetiringScore = Int where 1 <= it <= 999
 
 // What rain has made of the team sheets' limit.
 pub data Revised {
@@ -33,6 +34,7 @@ pub data Terms {
   over_limit: OverLimit? = none,
   // Once this is set, `over_limit` can't be changed.
   revised: Revised? = none,
+  retire_at: RetiringScore? = none,
 }
 
 // An innings that's called off is declared if it's the first, and drawn if it's the second.

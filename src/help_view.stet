@@ -39,7 +39,7 @@ const correcting_keys: List<Hint> = [
   hint("f", "fix it to follow on"),
   hint("k", "keep it as it's recorded"),
   hint("", ""),
-  hint("t", "teams, toss and overs"),
+  hint("t", "teams, toss, overs, retire at"),
   hint("O", "cut the overs, or add back"),
   hint("T", "type a target for the chase"),
   hint("T Enter", "back to the worked target"),

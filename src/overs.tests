@@ -101,11 +101,11 @@ test "the team sheets' limit is fixed once O has been used, until that's undone"
   app = limited_app(keys + "t⌫" + each("3", "") + each("\r", "⎋"))
   expect app.book.game.terms.over_limit == 4 and screen_of(app).contains("can't be changed")
   expect limited_app(keys + "ut⌫3⎋").book.game.terms.over_limit == 3
-  expect limited_app(keys + "t↓↓Wold⎋").book.game.team_name(0) == "Wold"
+  expect limited_app(keys + "t↓↓↓Wold⎋").book.game.team_name(0) == "Wold"
 }
 
 test "a cut before the toss outlasts it" {
-  expect limited_app("t↓↓Wold⎋O2\rt↓ ⎋").book.game.overs_given(each(0, 1)) == 2
+  expect limited_app("t↓↓↓Wold⎋O2\rt↓↓ ⎋").book.game.overs_given(each(0, 1)) == 2
 }
 
 test "a cut survives a restart, and can then be undone" {

@@ -53,6 +53,7 @@ pub spec fn keeps_record(was: Game, now: Game) -> Bool {
   now.innings == was.innings
     and now.terms.teams == was.terms.teams
     and now.terms.over_limit == was.terms.over_limit
+    and now.terms.retire_at == was.terms.retire_at
 }
 
 pub spec fn keeps_overs(was: Game, now: Game) -> Bool {

@@ -32,7 +32,7 @@ test "a bowler who bowled only part of the reopened over, or none of it, still g
 }
 
 test "a bowler who is waiting for an over can't be dropped from the side" {
-  app = app_after(".j......a.....ck←df⎋" + each("", ".") + "t↓↓↓→-")
+  app = app_after(".j......a.....ck←df⎋" + each("", ".") + "t↓↓↓↓→-")
   expect app.book.game.side_size(1) == 11 and app.notice.is_warning
 }
 

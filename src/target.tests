@@ -23,7 +23,7 @@ test "a chase with no limit shows neither" {
 }
 
 test "a long name doesn't push the par off the screen" {
-  expect screen_after("t↓↓→{"Wold ".repeat(9)}⎋" + the_21).contains("at 5.50 an over, par 0")
+  expect screen_after("t↓↓↓→{"Wold ".repeat(9)}⎋" + the_21).contains("at 5.50 an over, par 0")
 }
 
 test "the heading gives a revised target" {

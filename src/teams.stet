@@ -1,13 +1,13 @@
 // The team sheets, where names can be filled in at any point in the match.
 part of app
 
-pub type Field = overs | toss | name | size | player(Player)
+pub type Field = overs | retire_at | toss | name | size | player(Player)
 
 // `draft` is the text of the selected field, which is kept when the scorer moves off it.
 pub data Sheet { side: Side, field: Field, draft: Text }
 
 pub fn sheet_fields(terms: Terms, side: Side) -> List<Field> {
-  above: List<Field> = [:overs, :toss, :name, :size]
+  above: List<Field> = [:overs, :retire_at, :toss, :name, :size]
   above + List.filled_by(terms.teams[side].players.size, player => Field.player(player))
 }
 
@@ -15,6 +15,7 @@ pub fn sheet_fields(terms: Terms, side: Side) -> List<Field> {
 pub fn field_text(terms: Terms, side: Side, field: Field) -> Text? {
   match field {
     :overs => terms.over_limit.map(limit => "{limit}") else ""
+    :retire_at => terms.retire_at.map(score => "{score}") else ""
     :name => terms.teams[side].name
     :player(player) => terms.teams[side].players[player]
     :toss | :size => none
@@ -50,7 +51,7 @@ fn App.edit_teams(edit self, take sheet: Sheet, key: Key) {
 
 fn accepts(field: Field, char: Char) -> Bool {
   match field {
-    :overs => char.is_digit()
+    :overs | :retire_at => char.is_digit()
     :name | :player(_) => not char.is_unsafe_to_print()
     :toss | :size => false
   }
@@ -68,7 +69,7 @@ fn App.leave_field(edit self, sheet: Sheet, key: Key) {
   }
 }
 
-const name_row = 2
+const name_row = 3
 
 // Returns false if the text has to be put right first.
 fn App.keep_field(edit self, sheet: Sheet) -> Bool {
@@ -93,13 +94,31 @@ fn App.keep_field(edit self, sheet: Sheet) -> Bool {
         return false
       }
     }
+    :retire_at => {
+      game.terms.retire_at = if text.to_int() is some(number) {
+        RetiringScore.of(number)
+      } else {
+        none
+      }
+
+      if game.terms.retire_at is none and not text.is_empty() {
+        @warn("Type a score from 1 to 999, or leave it blank for none.")
+        return false
+      }
+    }
     :name => game.terms.teams[sheet.side].name = text
     :player(player) => game.terms.teams[sheet.side].players[player] = text
     :toss | :size => {}
   }
 
-  @commit(game, if sheet.field is :overs { "Changed the overs" } else { "Changed a name" })
+  @commit(game, change_to(sheet.field))
   true
+}
+
+table change_to(field: Field) -> Str {
+  :overs     => "Changed the overs"
+  :retire_at => "Changed the score to retire at"
+  else       => "Changed a name"
 }
 
 fn App.swap_sides(edit self) {

@@ -14,12 +14,13 @@ fn draw_teams(edit frame: Frame, app: App, sheet: Sheet, height: Int) {
 
 fn field_line(app: App, sheet: Sheet, side: Side, field: Field, width: Int) -> Line {
   game = app.book.game
-  is_shared = field is :overs | :toss
+  is_shared = field is :overs | :retire_at | :toss
   if is_shared and side == 1 { return [] }
 
   // The second text is what stands in for a field that's blank.
   (label, blank): (Text, Text) = match field {
     :overs => ("Overs", "no limit")
+    :retire_at => ("Retire at", "none")
     :toss => ("Bats first", game.team_name(0))
     :name => ("Team", game.team_name(side))
     :size => ("Players", "{game.side_size(side)}")
@@ -39,6 +40,7 @@ fn field_line(app: App, sheet: Sheet, side: Side, field: Field, width: Int) -> L
 fn team_hints(sheet: Sheet) -> List<Hint> {
   action = match sheet.field {
     :overs => hint("0-9", "overs a side, or blank for no limit")
+    :retire_at => hint("0-9", "a batter's runs, or blank for none")
     :toss => hint("Space", "swap the sides")
     :size => hint("+ -", "add or drop the last player")
     :name | :player(_) => hint("Type", "a name, now or later")

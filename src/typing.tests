@@ -86,8 +86,8 @@ const gestures: List<Text> = [
   ".", "1", "1", "2", "4", "......", "1.1.1.", "w.", "w1", "n4", "nb1", "l1", "p5", "xb", "xcb",
   "x1rn", "wxsa", "rrs", "rbn", "←", "←←←", "↑", "↑↑", "→", "↓", "\t", "⎋", "\r", "\r1", "\r2",
   "\rw.", "\rxb", "\rxrn", "i1", "I.", "ixl", "d", "dd", "g", "gf", "gk", "f", "k", "s", "Sc", "Nd",
-  "ca", "Cb", "o", "ea", "ed", "u", "uu", "U", "a", "b", "i", "n", "x", "S", "t↓↓↓-⎋", "t↓↓↓→+⎋",
-  "t↓ ⎋", "t⌫⌫3⎋", "⎋xbSe", "⎋s←\r1", "⎋xbSe←\rxrs", "⎋b2", "a4", "6",
+  "ca", "Cb", "o", "ea", "ed", "u", "uu", "U", "a", "b", "i", "n", "x", "S", "t↓↓↓↓-⎋", "t↓↓↓↓→+⎋",
+  "t↓↓ ⎋", "t⌫⌫3⎋", "⎋xbSe", "⎋s←\r1", "⎋xbSe←\rxrs", "⎋b2", "a4", "6",
 ]
 
 // These take a short match into its chase, and change its terms on the way.

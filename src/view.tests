@@ -91,7 +91,7 @@ test "penalty runs are shown with no players, and are on offer after the innings
 }
 
 test "the team sheets show each player's letter" {
-  screen = screen_after("t↓↓→s")
+  screen = screen_after("t↓↓↓→s")
   expect screen.contains("Overs 20") and screen.contains("Team Nether Ends_")
   expect screen.contains("j Yates")
 }
