@@ -8,6 +8,7 @@ import ./game { Ending, Game, OverLimit, RetiringScore, Side, Terms, other }
 import ./keypad { Keypad }
 import ./queries { Doubt, doubt_at, open_queries }
 import ./record { Innings, Pair, Place }
+import ./retiring
 import ./revising
 import ./scoring
 import ./strike
@@ -264,6 +265,12 @@ fn App.commit(edit self, take game: Game, what: Str) {
     @book.game.endings[side] is none or @book.game.innings[side].choice is none
   }
 
+  retirements = if @is_at_play() {
+    retiring.retire_at_score(edit game, @side, @innings())
+  } else {
+    []
+  }
+
   game.drop_closed_choices()
   if game == @book.game { return }
   label = Label { what, side: @side, place: if @is_at_play() { none } else { @cursor } }
@@ -277,6 +284,10 @@ fn App.commit(edit self, take game: Game, what: Str) {
   @before = if @side == label.side { before } else { none }
   @point_at_doubt()
   @notice = Notice { text: "{what}." }
+  for retired in retirements {
+    name = @book.game.player_name(label.side, retired.batter)
+    @notice.text.add(" {name} has retired on {retired.runs}.")
+  }
 }
 
 fn App.retrace(edit self, verb: Str, done: Str, step: fn(edit Book) -> Label?) {

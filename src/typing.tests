@@ -32,6 +32,12 @@ pub fn app_after(keys: Str) -> App {
 // Starts a match of four overs a side.
 pub fn limited_app(keys: Str) -> App { app_after("t4⎋" + keys) }
 
+// Starts a match of four overs a side, in which a batter retires at 10.
+pub fn league_app(keys: Str) -> App { limited_app("t↓10⎋" + keys) }
+
+// Returns the keys that cut the first side down to this many players.
+pub fn side_of(players: Int) -> Text { "t↓↓↓↓{"-".repeat(11 - players)}⎋" }
+
 // The first side makes 21-0 in its four overs, and the chase begins.
 pub const the_21 = "4j4....4k4....4.....1.....e"
 
