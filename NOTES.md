@@ -27,7 +27,7 @@
 - Any change that takes a batter's runs on the card up to "Retire at" retires that batter: a new, amended or inserted ball, or `f`, `s`, `S` or `N` on an earlier one. It doesn't if the batter was already out, or already retires before the next delivery.
 - Once it's written, a retirement at the score is like a keyed one. No correction moves or removes it, even one that takes the runs away, but `d` does. If the partner was out on that ball, it names the partner's replacement, so that's where to choose another.
 - A batter who reached the score and didn't retire stays in, even if a later change takes away the reason, such as by restarting the innings.
-- For retiring, a ball ended the innings if it completed the last over, or was the last before "nobody else can bat". It ended the match if it had the winning run. Nobody retires after such a ball either. A declaration, a draw, rain, abandoning and a moved target aren't a ball's doing.
+- For retiring, a ball ended the innings if it completed the last over, or was the last of an innings that was closed as all out or with its overs up. It ended the match if it had the winning run. Nobody retires after such a ball either. A declaration, a draw, rain, abandoning and a moved target aren't a ball's doing.
 - A batter who is run out is taken to have crossed on the run that failed. The fielder isn't recorded.
 - The bowler of two overs ago carries on unless another is chosen. The program asks if there's none, or if that would be two overs running, but it allows any choice.
 - Reopening an over keeps the bowler of the next, however many overs back it goes. The program asks again only if that bowler then bowls the reopened over's last ball. If the reopened over is split, that bowler follows its second part.

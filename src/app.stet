@@ -265,12 +265,7 @@ fn App.commit(edit self, take game: Game, what: Str) {
     @book.game.endings[side] is none or @book.game.innings[side].choice is none
   }
 
-  retirements = if @is_at_play() {
-    retiring.retire_at_score(edit game, @side, @innings())
-  } else {
-    []
-  }
-
+  retirements = retiring.retire_at_score(edit game, @side, @innings())
   game.drop_closed_choices()
   if game == @book.game { return }
   label = Label { what, side: @side, place: if @is_at_play() { none } else { @cursor } }

@@ -250,6 +250,14 @@ pub fn Game.was_already_there(self) -> Bool {
   @earlier_entries().sum(entry => entry.play.credit().total()) >= @target()
 }
 
+// Returns whether the match was over after these first entries of the chase. It wasn't if they only
+// reach a target that was moved afterwards, by the scorer or by rain.
+pub fn Game.was_won_by(self, entries: [Entry]) -> Bool {
+  @endings[1] != :rain
+    and entries.size > @earlier_entries().size
+    and entries.sum(entry => entry.play.credit().total()) >= @target()
+}
+
 fn are_penalties(entries: [Entry]) -> Bool { entries.all(entry => entry.play.kind is :penalty) }
 
 // Returns the batters who are waiting for the next ball, or were when penalty runs won the match.

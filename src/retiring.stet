@@ -1,14 +1,14 @@
 // Retiring a batter who reaches the score on the team sheets.
 import ./ball { End, Play, Player, Wicket }
 import ./game { Game, Side }
-import ./record { Entry, Innings, Place }
+import ./record { Entry, Innings, Place, balls_per_over }
 import ./revising
 import ./strike
 
 pub data Retirement { batter: Player, runs: Int }
 
 // Retires the batters whom a change to this side's innings has taken to the score. `was` is that
-// innings before the change.
+// innings before the change. Any later balls keep their batters, so the first of them is queried.
 pub fn retire_at_score(edit game: Game, side: Side, was: Innings) -> List<Retirement> {
   score = game.terms.retire_at else return []
   earlier = was.entries()
@@ -51,7 +51,8 @@ fn place_on_reaching(innings: Innings, batter: Player, score: Int) -> Place? {
 fn retirement_at(game: Game, side: Side, place: Place, batter: Player) -> Entry? {
   (innings, side_size) = (game.innings[side], game.side_size(side))
   earlier = innings.entries_before(place)
-  if strike.is_out(batter, earlier) or game.finish(side) is not none { return none }
+  if strike.is_out(batter, earlier) or had_ended(game, side, place) { return none }
+  if already_retires(batter, innings.entries()[earlier.size..]) { return none }
 
   // A partner who was out on that ball is replaced first.
   batters = try strike.expected_batters(innings, place, side_size)
@@ -63,4 +64,31 @@ fn retirement_at(game: Game, side: Side, place: Place, batter: Player) -> Entry?
     bowler: earlier.last()?.bowler,
     play: Play { kind: :stoppage, wicket: Wicket { how: :retired, end } },
   }
+}
+
+// Returns whether a ball before this place had ended the innings or the match, other than by the
+// last wicket.
+fn had_ended(game: Game, side: Side, place: Place) -> Bool {
+  innings = game.innings[side]
+  earlier = innings.entries_before(place)
+  if side == 1 and game.was_won_by(earlier) { return true }
+  if game.endings[side] == :finished and not has_delivery(innings.entries()[earlier.size..]) {
+    return true
+  }
+
+  limit = game.overs_given(side) else return false
+  over = innings.overs[place.over]
+  is_full = over.is_complete() or over.balls() > balls_per_over
+  ends_over = is_full and not has_delivery(over.entries[place.index..])
+  place.over >= limit or (place.over == limit - 1 and ends_over)
+}
+
+fn has_delivery(entries: [Entry]) -> Bool { entries.any(entry => entry.play.kind.is_delivery) }
+
+// Returns whether the book has the batter retiring before another ball is bowled.
+fn already_retires(batter: Player, later: [Entry]) -> Bool {
+  next_ball = later.find_where(entry => entry.play.kind.is_delivery) else later.size
+  later[..next_ball].any(
+    entry => entry.departed() == batter and entry.play.wicket?.how is some(:retired | :retired_out)
+  )
 }

@@ -1,5 +1,5 @@
 import ./app { App }
-import ./samples { pair }
+import ./samples { at, pair }
 import ./typing {
   card_of, league_app, limited_app, lines_of, marks, restarted, screen_of, side_of, type_keys,
 }
@@ -106,4 +106,99 @@ test "raising the score, or making it blank, brings nobody back" {
 test "the scorer can choose who takes over" {
   app = league_app("6j6Sg4")
   expect batting(app)[2..] == ["Player 7: not out 4 1 1 0"] and app.queries().is_empty()
+}
+
+test "a correction that takes a batter to the score retires that batter, and is undone with it" {
+  (correction, over) =
+    each(("\r4", "4 4 4 (ret)"), ("i4", "4 4 4 (ret) •"), ("I4", "4 4 • 4 (ret)"))
+  app = league_app("4j4.←" + correction)
+  expect marks(app) == over
+  expect screen_of(app).contains("Player 1 has retired on 12.")
+  expect league_app("4j4.←{correction}u").book.game == league_app("4j4.").book.game
+}
+
+// The first ball was really a four, so Player 1 had 10 after the third, and faced two more.
+const found_late = "2j42.1←←←←←\r4"
+
+test "the retirement follows the ball that got there, and later balls are only queried" {
+  app = league_app(found_late)
+  expect marks(app) == "4 4 2 (ret) • 1" and app.notice.text.contains("has retired on 10.")
+  expect app.innings().entries()[4..] == limited_app(found_late).innings().entries()[3..]
+  expect app.cursor == at(0, 4) and app.queries() == [(0, at(0, 4))]
+  expect screen_of(app).contains("Who faced this? The ball before leaves Player 3 on strike")
+}
+
+test "f gives the later balls to the next batter" {
+  expect league_app(found_late + "f").book.game == league_app("4j42.1").book.game
+}
+
+test "k, or removing the retirement, lets the batter bat on" {
+  app = league_app(found_late + each("k", "←d") + "⎋s4")
+  expect batting(app) == ["Player 1: not out 15 6 3 0", "Player 2: not out 0 0 0 0"]
+  expect app.queries().is_empty()
+}
+
+test "a retirement leaves the batters who were chosen for the next ball, and queries them" {
+  app = league_app("4j4.Ng←\r2")
+  expect marks(app) == "4 4 2 (ret)" and app.innings().entries()[3].batters == pair(0, 1)
+  expect app.batters() == pair(0, 6) and app.doubt() == :wrong_batters
+}
+
+test "a batter who was sent in for the partner is still the one who replaces that partner" {
+  expect league_app("4j4xrnSg←\rx2rnf").batters() == pair(6, 2)
+}
+
+test "a batter retires on being given the runs by f, s or S" {
+  expect league_app("4j14←←\r2f").book.game == league_app("4j24").book.game
+  app = league_app("4j16←" + each("s", "Sa"))
+  expect marks(app) == "4 1 6 (ret)" and app.notice.text.contains("Player 1 has retired on 11.")
+}
+
+test "the next batter retires in turn if the later balls are enough" {
+  app = league_app("6j.3←←\r4t↓⌫⌫3⎋gf")
+  expect marks(app) == "6 4 (ret) 3 (ret)" and app.notice.text.contains("Player 3 has retired")
+}
+
+test "a retirement stays if its runs are taken away, and isn't written twice when they're back" {
+  expect batting(league_app("4j44←←\rl4"))[0] == "Player 1: retired not out 8 3 2 0"
+  expect marks(league_app("4j44←←\rl4\r4")) == "4 4 4 (ret)"
+  expect marks(league_app("4j4....rrnk←←\r2")) == "4 4 • • • 2 | (ret)"
+}
+
+test "a batter who is batting after being out doesn't retire" {
+  expect marks(league_app(".j44←←←\rxb⎋4")) == "W 4 4 4"
+}
+
+test "a correction goes by who was left to come in at that ball" {
+  app = league_app(side_of(3) + "4j4.xbxbe\t←←←\r2")
+  expect marks(app) == "4 4 2 (ret) W W" and card_of(app, 0).score == "10-2"
+}
+
+test "in a finished innings, only the ball that ended it retires nobody" {
+  start = one_over + "4j4...." + each("", "e\t")
+  expect marks(league_app(start + "←\r2")) == "4 4 • • • 2 |"
+  expect marks(league_app(start + "←I2")) == "4 4 • • • • 2 |"
+  expect marks(league_app(start + "←←\r2")) == "4 4 • • 2 (ret) • |"
+}
+
+test "a last ball that was really a no-ball didn't end the innings" {
+  app = league_app(one_over + "4j4....←\rn2f")
+  expect marks(app) == "4 4 • • • nb+2 (ret)" and app.batters() == pair(2, 1)
+}
+
+test "a batter retires before a declaration, but not if nobody else can bat" {
+  expect marks(league_app("4j4.ed\t←\r2")) == "4 4 2 (ret)"
+  expect marks(league_app("4j4.ea\t←\r2")) == "4 4 2"
+}
+
+test "nobody retires at a ball that a correction makes the winning one, or after it" {
+  expect marks(league_app("9jed4j4..←←\r2")) == "4 4 2 •"
+  expect marks(league_app("9jedb4j.4←←←I6")) == "4b 6 • 4"
+}
+
+test "a target that was moved afterwards doesn't make a ball the winning one" {
+  app = league_app("9jb9ed4j4.xbT5\r←←\r2")
+  expect marks(app) == "4 4 2 (ret) W"
+  expect app.book.game.result() == "Second side won by 9 wickets (revised target)"
+  expect marks(league_app("9jb9ed4j4....er←←\r2")) == "4 4 • • 2 (ret) • |"
 }
