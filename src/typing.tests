@@ -102,22 +102,42 @@ const rain_gestures: List<Text> = [
   "⎋6", "⎋4b.1.2.", "⎋2b.....", "⎋xb", "⎋\t←\r3", "⎋\t←d", "⎋←d", "⎋↑i2", "⎋gk", "⎋gf", "⎋1bo.ber",
 ]
 
+// These take batters to the score to retire at, in play and by corrections, and change that score.
+const league_gestures: List<Text> = [
+  "⎋2", "⎋4", "⎋n3", "⎋x3rs", "⎋x2rn", "⎋←←\r4", "⎋↑\r6", "⎋←←i4", "⎋←s", "⎋gf", "⎋t↓⌫3⎋", "⎋t↓⌫8⎋",
+]
+
 // Types a random session, and calls `check` with the state before and after each key. The sides are
-// small, so that they're often all out. It rains in one session out of three.
+// small, so that they're often all out. It rains in one session out of three, and batters retire
+// at a score in two out of five.
 pub fn random_session(seed: u64, check: fn(App, App)) -> App {
-  play_session(seed, seed % 3 == 2, check)
+  play_session(seed, seed % 3 == 2, seed % 5 >= 3, check)
 }
 
-pub fn wet_session(seed: u64, check: fn(App, App)) -> App { play_session(seed, true, check) }
+pub fn wet_session(seed: u64, check: fn(App, App)) -> App {
+  play_session(seed, true, seed % 5 >= 3, check)
+}
 
-fn play_session(seed: u64, is_wet: Bool, check: fn(App, App)) -> App {
+pub fn league_session(seed: u64, check: fn(App, App)) -> App {
+  play_session(seed, seed % 3 == 2, true, check)
+}
+
+fn play_session(seed: u64, is_wet: Bool, is_league: Bool, check: fn(App, App)) -> App {
   var rng = random.new(seed), played = Game {}
   for edit team in played.terms.teams { team.players.truncate(5) }
   if is_wet { played.terms.over_limit = 4 }
+  if is_league { played.terms.retire_at = 5 }
 
   var app = App.new(Book.new(played))
   for _ in 0..60 {
-    choices = if is_wet and rng.below(3) > 0 { rain_gestures } else { gestures }
+    choices = if is_league and rng.below(3) == 0 {
+      league_gestures
+    } else if is_wet and rng.below(3) > 0 {
+      rain_gestures
+    } else {
+      gestures
+    }
+
     var keys = copy choices[rng.below(choices.size)]
     if app.mode is :picking(_) { keys = "b" + keys }
     for char in keys.chars {
