@@ -1,7 +1,13 @@
 // Retiring a batter who reaches the score on the team sheets.
 import ./ball { End, Play, Player, Wicket }
-import ./game { Game, Side }
+import ./game { Game, RetiringScore, Side }
+import ./laws
+import ./rain_rules
 import ./record { Entry, Innings, Place, balls_per_over }
+import ./retiring_rules {
+  costs_nothing, has_just_reached, is_retirement, keeps_balls, keeps_score, keeps_the_rest,
+  runs_before, runs_in,
+}
 import ./revising
 import ./strike
 
@@ -10,20 +16,55 @@ pub data Retirement { batter: Player, runs: Int }
 // Retires the batters whom a change to this side's innings has taken to the score. `was` is that
 // innings before the change. Any later balls keep their batters, so the first of them is queried.
 pub fn retire_at_score(edit game: Game, side: Side, was: Innings) -> List<Retirement> {
+  // It's never a wicket, costs nobody a run or a ball, and changes no ball or choice of players.
+  claim keeps_score((old game).innings[side], game.innings[side])
+  claim every player: Player {
+    costs_nothing((old game).innings[side], game.innings[side], player)
+  }
+
+  claim keeps_balls((old game).innings[side], game.innings[side])
+  claim keeps_the_rest(old game, game, side)
+
+  // Nothing happens if the line is blank, or if the change was to something else, such as the line.
+  claim if (old game).terms.retire_at is none or (old game).innings[side] == was {
+    game == old game and result.is_empty()
+  }
+
   score = game.terms.retire_at else return []
-  earlier = was.entries()
   var retirements = List<Retirement>()
   for batter in 0..game.side_size(side) {
-    if runs_by(batter, earlier) >= score { continue }
-    place = place_on_reaching(game.innings[side], batter, score) else continue
+    invariant keeps_score((old game).innings[side], game.innings[side])
+    invariant every player: Player {
+      costs_nothing((old game).innings[side], game.innings[side], player)
+    }
+
+    invariant keeps_balls((old game).innings[side], game.innings[side])
+    invariant keeps_the_rest(old game, game, side)
+    invariant if (old game).innings[side] == was { game == old game and retirements.is_empty() }
+
+    if not runs_on_card(was, batter) < score <= runs_on_card(game.innings[side], batter) {
+      continue
+    }
+
+    place = place_on_reaching(game.innings[side], batter, score)
     entry = retirement_at(game, side, place, batter) else continue
     runs = runs_by(batter, game.innings[side].entries_before(place))
     revising.note_insertion(edit game, side, place)
-    game.innings[side].overs[place.over].entries.insert(place.index, entry)
+    write(edit game.innings[side], place, entry)
     retirements.push(Retirement { batter, runs })
   }
 
   retirements
+}
+
+// Unlike a keyed retirement, this doesn't use up a choice of batters for the next ball.
+fn write(edit innings: Innings, place: Place, retirement: Entry) {
+  proved require is_retirement(retirement)
+
+  claim keeps_score(old innings, innings) and keeps_balls(old innings, innings)
+  claim every player: Player { costs_nothing(old innings, innings, player) }
+
+  innings.overs[place.over].entries.insert(place.index, retirement)
 }
 
 fn runs_from(entry: Entry, batter: Player) -> Int {
@@ -34,21 +75,35 @@ fn runs_by(batter: Player, entries: [Entry]) -> Int {
   entries.sum(entry => runs_from(entry, batter))
 }
 
+fn runs_on_card(innings: Innings, batter: Player) -> Int {
+  claim result == runs_in(innings.overs, batter)
+
+  innings.overs.sum(over => runs_by(batter, over.entries))
+}
+
 // Returns the place straight after the ball that takes the batter to the score, in the same over.
-fn place_on_reaching(innings: Innings, batter: Player, score: Int) -> Place? {
+fn place_on_reaching(innings: Innings, batter: Player, score: RetiringScore) -> Place {
+  claim has_just_reached(innings, result, batter, score)
+
   var runs = 0
   for number, over in innings.overs {
+    invariant runs < score and runs == runs_in(innings.overs[..number], batter)
+
     for index, entry in over.entries {
+      invariant runs < score and runs == runs_before(innings, number, index, batter)
+
       runs += runs_from(entry, batter)
       if runs >= score { return Place { over: number, index: index + 1 } }
     }
   }
 
-  none
+  panic("the batter hasn't reached the score")
 }
 
 // Returns what to write for a batter who has just reached the score, or none if they don't retire.
 fn retirement_at(game: Game, side: Side, place: Place, batter: Player) -> Entry? {
+  claim if result is some(entry) { is_retirement(entry) }
+
   (innings, side_size) = (game.innings[side], game.side_size(side))
   earlier = innings.entries_before(place)
   if strike.is_out(batter, earlier) or had_ended(game, side, place) { return none }
