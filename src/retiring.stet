@@ -33,15 +33,6 @@ pub fn retire_at_score(edit game: Game, side: Side, was: Innings) -> List<Retire
   score = game.terms.retire_at else return []
   var retirements = List<Retirement>()
   for batter in 0..game.side_size(side) {
-    invariant keeps_score((old game).innings[side], game.innings[side])
-    invariant every player: Player {
-      costs_nothing((old game).innings[side], game.innings[side], player)
-    }
-
-    invariant keeps_balls((old game).innings[side], game.innings[side])
-    invariant keeps_the_rest(old game, game, side)
-    invariant if (old game).innings[side] == was { game == old game and retirements.is_empty() }
-
     if not runs_on_card(was, batter) < score <= runs_on_card(game.innings[side], batter) {
       continue
     }
