@@ -60,6 +60,18 @@ test "cut overs, a typed target and its query survive a dead battery" with scena
   })
 }
 
+test "a retirement survives a dead battery, and is undone with its ball" with scenarios {
+  scenarios.run(main, autostart: false, () => {
+    press(open_match(), "t4\r10\r\x1b4j44", "Player 1 has retired on 12.")
+    power_loss()
+    scorer = open_match()
+    expect screen(scorer).contains("retired not out")
+    press(scorer, "u", "Next: Player 10 to Player 1,")
+    expect saved_balls() == 2
+    press(scorer, "2", "Player 1 has retired on 10.")
+  })
+}
+
 test "whatever fails, a ball that was shown with no warning is in the book" with scenarios {
   scenarios.run(main, autostart: false, () => {
     scorer = open_match()

@@ -108,6 +108,11 @@ test "the scorer can choose who takes over" {
   expect batting(app)[2..] == ["Player 7: not out 4 1 1 0"] and app.queries().is_empty()
 }
 
+test "the partner's replacement can be chosen at the retirement" {
+  app = league_app("4j4x2rn←Sg⎋")
+  expect app.batters() == pair(6, 2) and app.queries().is_empty()
+}
+
 test "a correction that takes a batter to the score retires that batter, and is undone with it" {
   (correction, over) =
     each(("\r4", "4 4 4 (ret)"), ("i4", "4 4 4 (ret) •"), ("I4", "4 4 • 4 (ret)"))

@@ -1,7 +1,7 @@
 #!/usr/bin/env python3
 """Scores two innings of 100 overs on the built program, which is killed at tea and restarted.
 
-Rain then changes the target, and it's killed again.
+Rain then changes the target, and it's killed again. Last, a correction retires a batter.
 """
 import fcntl
 import os
@@ -12,7 +12,7 @@ import subprocess
 import termios
 import time
 
-ESC, UP, ENTER, TAB = "\x1b", "\x1b[A", "\r", "\t"
+ESC, UP, DOWN, ENTER, TAB = "\x1b", "\x1b[A", "\x1b[B", "\r", "\t"
 
 # Six balls, a wide and a no-ball, for 14 runs, of which 12 count against the bowler.
 OVER = "41w..l2n23."
@@ -81,5 +81,9 @@ try:
     scorer = Scorer()
     assert "Provisional" in scorecard(), scorecard()
     scorer.press("gf", "Second side won by 23 runs (revised target)")
+
+    # The chase really began with a six, which takes Player 1 past 501 with one ball to go.
+    scorer.press("t" + DOWN + "501" + ESC + UP * 100 + ENTER + "6", "1 query to settle")
+    scorer.press("f", "Player 1   retired not out  502")
 finally:
     scorer.kill()
