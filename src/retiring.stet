@@ -2,7 +2,6 @@
 import ./ball { End, Play, Player, Wicket }
 import ./game { Game, RetiringScore, Side }
 import ./laws
-import ./rain_rules
 import ./record { Entry, Innings, Place, balls_per_over }
 import ./retiring_rules {
   costs_nothing, has_just_reached, is_retirement, keeps_balls, keeps_score, keeps_the_rest,
