@@ -34,3 +34,37 @@ These follow README.md and NOTES.md, or aren't covered by them, but could hurt.
 - **Should a result be given while the chase has batted on after being all out?** With two players in the second side and no limit, key `4aed.j6`, and amend the dot to `xb`. It says "won by 0 wickets", though with a query open. Random sessions also reached "won by -1 wickets".
 - **Should `en` abandon a match at the interval?** Once the first side's overs are up, `e` starts the chase and `n` begins a no-ball, so it takes a second `e` first.
 - **Should a window check that the book is still its own before saving?** Replace an open match's folder with a copy, and a second window can open it. Two balls that were keyed there were lost, with no warning, at the first window's next ball.
+
+## 2027-01-06, a second review, at eab17a0
+The code is the same, so the bugs above are still open. Tried on the built program, in a terminal:
+- Removing and amending balls whose batters were chosen, penalty runs and retirements between overs, changing the bowler, and keys after an innings or the match has ended.
+- 300 random books written by three earlier versions. Each opened, and was the same after undoing and redoing everything. No run or wicket changed. Nine of the oldest version's had other not-out batters or one query fewer, which fits what NOTES.md says of penalty runs and closed innings.
+- About 400 random innings with a ball amended and `f` at every query, against the same innings keyed rightly. They differed only where a wicket was taken away (see the second question).
+- SIGHUP, SIGTERM and SIGKILL with a ball half keyed, a save that fails and then recovers, and copying what Ctrl-C prints into book.json. No recorded ball was lost.
+
+Unless it says otherwise, each case starts in a new folder with 4 overs and "Retire at" blank, and the keys follow Esc at the team sheets.
+
+### Bugs
+1. **Removing the last ball drops the batters who were chosen before it, so the next runs go to the wrong one.**
+   - Input: `4jxrs`, and `s` as the screen suggests, to put Player 3 on strike. Key `.` by mistake, remove it with `←`, `d`, and key `4`.
+   - Right: the four is Player 3's, or the scorer is asked who faces. Only a dot was removed, and rule 5 in NOTES.md has a correction leave the scorer's choice of batters alone. Taking the ball back with `u`, or amending it to penalty runs, does keep a batter who was sent in.
+   - Seen: the swap is undone, and Player 2 gets the four. There's no query, and the list of changes doesn't mention the strike.
+   - It also happens to a batter who was sent in: `4jxb`, `Se`, `.`, `←`, `d`, `4`. Player 5 leaves the card, and Player 3, who never went in, is 4 not out. That is in the list of changes, but isn't queried.
+2. **`o` between overs can use up an over that was never begun, which can change the winner.**
+   - Input: `6j66666ed`, `6j6....`, and `p5` for an offence on that sixth ball. Press `o` as the umpire calls over, and then `er`.
+   - Right: `o` says "An over already ends here", as it does without the penalty. The chase is 17-0 after 1 over, and Second side won by 8 runs. NOTES.md says that it takes a delivery, or a run out backing up, to begin an over.
+   - Seen: over 2 ends with no ball and no bowler, and counts as six balls. It's "First side won by 1 run (revised target)", with no query. The innings has 2 overs, and its bowlers have 1.
+   - It also happens after a keyed retirement. With 2 overs, `4j.....`, `rrsk`, `o` says "The overs are up" after six balls, and the next is refused.
+3. **A batter can be stumped by the bowler.** This one is small.
+   - Input: `4jxsj`.
+   - Right: the bowler isn't offered, or is refused. Only the wicket-keeper can stump, and README.md says that a ball that the Laws rule out can't be keyed.
+   - Seen: Player 1 is stumped by Player 10 off Player 10's bowling, with no warning.
+
+### For the owner to decide
+- **Should the team sheets refuse a limit below the overs already bowled, as `O` does?** First side make 24 in their 4 overs, and the chase is 12-0 after 1.1, with a par of 7. Change the limit there to 2, instead of using `O`, and key `er`. First side win by 2 runs, though they're behind on run rate. The scorecard gives their overs as both 2 and 4, with no query.
+- **When a wicket is taken away, should the later batters move up?** After `4jxb.xb6`, amend the first wicket to a dot, and press `ff`. Player 4 comes in at the only wicket and keeps the six, and Player 3 is skipped, with no query. It's the same after `d` on a retirement. This is close to the first review's bug 1.
+- **Should `o` work at play once the match is over?** `6j66666ed`, `6j4.....k`, `er` is a tie. A stray `o` makes the one ball of over 2 a whole maiden over, and First side win by 8 runs. The changed figures are listed, but nothing is asked.
+- **Should a ball beyond the limit be queried?** With 1 over, `4j.....`, `i4k` gives "overs 1.1 of 1". The four counts towards the target, with no query. If it was the over's seventh ball, it has gone to the wrong batter.
+- **Should a run out after the winning run count?** `4jed4jx1rs` has Player 1 run out and Second side 5-1, but they "won by 10 wickets".
+- **Should a new book overwrite a scorecard that's already in the folder?** If book.json is refused as damaged, and the scorer moves it aside and starts again, scorecard.txt becomes 0-0 before any key. It was the only readable copy of the match.
+- **Whose name should an over have when its bowler changes before the first ball?** After two overs, `rrs`, `Ce` and six balls, the over's line names Player 10, though Player 5 bowled it all. The bowling figures are right.
