@@ -1,8 +1,7 @@
 # Notes
 
 ## Open questions
-- If a correction takes a batter to the "Retire at" score at an earlier ball, does the next batter get the balls since? The ticket has that batter take over "from that point", but rule 5 says that no other ball changes behind your back. So this writes the retirement there, leaves the later balls alone and queries the first. `f` hands them over, and `k`, or `d` on the retirement, lets the batter bat on.
-- Does a batter who comes back still below the score retire on reaching it? That can follow an injury, a correction or a higher score on the team sheets. This assumes so, and that "bats on" is about one who is already there.
+None.
 
 ## Rules that must always hold
 1. A ball that I've seen recorded is never lost, even if the battery dies.
@@ -25,6 +24,7 @@
 - Penalty runs that are amended to a ball get the players that an inserted ball would. If the last ball is amended to penalty runs, batters who were chosen for it face the next.
 - The next batter on the team sheet comes in unless another is chosen. One who retired not out comes back after all the rest.
 - Any change that takes a batter's runs on the card up to "Retire at" retires that batter: a new, amended or inserted ball, or `f`, `s`, `S` or `N` on an earlier one. It doesn't if the batter was already out, or already retires before the next delivery.
+- A batter who comes back still below the score retires on reaching it.
 - Once it's written, a retirement at the score is like a keyed one. No correction moves or removes it, even one that takes the runs away, but `d` does. If the partner was out on that ball, it names the partner's replacement, so that's where to choose another.
 - A batter who reached the score and didn't retire stays in, even if a later change takes away the reason, such as by restarting the innings.
 - For retiring, a ball ended the innings if it completed the last over, or was the last of an innings that was closed as all out or with its overs up. It ended the match if it had the winning run. Nobody retires after such a ball either. A declaration, a draw, rain, abandoning and a moved target aren't a ball's doing.
