@@ -1,5 +1,6 @@
 // Typing a number again, after O or T has refused one.
-import ./typing { app_after, limited_app, screen_of, the_21, type_keys }
+import random
+import ./typing { app_after, limited_app, screen_of, the_21, type_keys, wet_session }
 
 test "a number that's typed again sets the overs or the target, and isn't scored" {
   var app = app_after("t20⎋4jO" + each("25", "") + "\r15\r")
@@ -18,4 +19,30 @@ test "the screen gives the reason, and asks again with the number cleared" {
   )
   screen = screen_of(limited_app(the_21 + keys))
   expect screen.contains(reason) and screen.contains(question)
+}
+
+const numbers: List<Text> = [
+  "", "0", "1", "2", "4", "5", "14", "999", "1000", "99999999999999999999",
+]
+
+test "whatever is typed, a refused number changes nothing, and the next is taken afresh" (
+  seed: u64,
+) {
+  var rng = random.new(seed)
+  _ = wet_session(seed, (_, after) => {
+    if after.mode is :setting(_, digits) and digits.is_empty() {
+      var retrying = copy after
+      loop {
+        keys = numbers[rng.below(numbers.size)] + "\r"
+        var first_try = copy after
+        type_keys(edit first_try, keys)
+        type_keys(edit retrying, keys)
+        expect retrying.book.game.innings == after.book.game.innings
+        expect retrying.book == first_try.book and retrying.notice == first_try.notice
+        if not retrying.notice.is_warning { break }
+      }
+
+      expect retrying.mode is :browsing
+    }
+  })
 }
