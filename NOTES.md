@@ -16,6 +16,7 @@ None.
 10. Changing the overs or the target never adds, loses or alters a ball.
 11. Retiring at the score is never a wicket, and costs nobody a run or a ball.
 12. With "Retire at" blank, the book retires nobody. Changing that line by itself retires nobody and brings nobody back.
+13. A number that I type for the overs or the target is never scored as runs.
 
 ## Other rules
 - Nobody can be chosen for the next ball of a closed innings. One that's over but not closed, such as a chase that's won, keeps its choice, since a correction may restart it.

@@ -16,7 +16,8 @@ fn prompt_lines(app: App, card: Card, width: Size) -> List<Line> {
     :teams(sheet) => warning_lines(app, width) + hint_lines(team_hints(sheet), width)
     :help => hint_lines([hint("Any key", "back to the scorebook")], width)
     :ending => ask("How does the innings end?", ending_hints(app), width)
-    :setting(setting, digits) => setting_lines(app, setting, digits, width)
+    :setting(setting, digits) =>
+      warning_lines(app, width) + setting_lines(app, setting, digits, width)
     :refusing(reason) => paragraph(reason, alarm, width) + hint_lines([hint("Esc", "back")], width)
   }
 }

@@ -42,7 +42,13 @@ fn App.begin_setting(edit self, setting: Setting) {
 
 fn App.key_number(edit self, setting: Setting, take digits: Text, key: Key) {
   match key {
-    :enter => return if setting is :overs { @set_overs(digits) } else { @type_target(digits) }
+    :enter => {
+      if setting is :overs { @set_overs(digits) } else { @type_target(digits) }
+      if not @notice.is_warning { return }
+
+      // The scorer will type another number, which mustn't be scored as runs.
+      digits.clear()
+    }
     :char(char) if char.is_digit() => digits.push_char(char)
     :backspace => _ = digits.pop()
     else => {}

@@ -32,7 +32,9 @@ test "whatever is typed, a refused number changes nothing, and the next is taken
   _ = wet_session(seed, (_, after) => {
     if after.mode is :setting(_, digits) and digits.is_empty() {
       var retrying = copy after
-      loop {
+
+      // No number will do if more overs than the limit have been begun.
+      for _ in 0..8 {
         keys = numbers[rng.below(numbers.size)] + "\r"
         var first_try = copy after
         type_keys(edit first_try, keys)
@@ -42,6 +44,7 @@ test "whatever is typed, a refused number changes nothing, and the next is taken
         if not retrying.notice.is_warning { break }
       }
 
+      if retrying.notice.is_warning { type_keys(edit retrying, "⎋") }
       expect retrying.mode is :browsing
     }
   })
