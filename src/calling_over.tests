@@ -1,5 +1,8 @@
 // Ending an over with `o`, which mustn't use up one that was never begun.
-import ./typing { app_after, card_of, limited_app, lines_of, marks, screen_of, type_keys }
+import ./record { Innings }
+import ./typing {
+  app_after, card_of, limited_app, lines_of, marks, random_session, screen_of, type_keys,
+}
 
 const no_over_to_end = "An over already ends here"
 
@@ -27,4 +30,24 @@ test "o doesn't split off an over that has only penalty runs or a retirement" {
 test "o ends an over that a wide or a run out backing up has begun" {
   (keys, overs) = each(("w.jo", "wd |"), ("rbnjo", "(W) |"))
   expect marks(limited_app(keys)) == overs
+}
+
+// Counts the finished overs in which no bowler ever ran up.
+fn wasted_overs(innings: Innings) -> Int {
+  innings.overs[..innings.overs.size - 1].count(
+    over => over.entries.all(
+      entry => entry.play.kind is :penalty | :stoppage and entry.play.wicket?.how != :run_out
+    )
+  )
+}
+
+test "whatever is typed, o never costs a side an over that it hadn't begun" (seed: u64) {
+  _ = random_session(seed, (_, after) => {
+    if after.mode is :browsing {
+      var called = copy after
+      type_keys(edit called, "o")
+      expect wasted_overs(called.innings()) == wasted_overs(after.innings())
+      expect (called.book == after.book) == called.notice.text.starts_with(no_over_to_end)
+    }
+  })
 }
