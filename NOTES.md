@@ -17,6 +17,7 @@ None.
 11. Retiring at the score is never a wicket, and costs nobody a run or a ball.
 12. With "Retire at" blank, the book retires nobody. Changing that line by itself retires nobody and brings nobody back.
 13. A number that I type for the overs or the target is never scored as runs.
+14. `o` never costs a side an over that it hadn't begun.
 
 ## Other rules
 - Nobody can be chosen for the next ball of a closed innings. One that's over but not closed, such as a chase that's won, keeps its choice, since a correction may restart it.
@@ -48,6 +49,7 @@ None.
 - A second innings that's ended early is a draw, unless the scorer says that nobody else can bat, that rain ended it or that the match is abandoned.
 - The first side can't still bat once it's all out or its overs are up, even before `e`. So `O` is then for the chase alone, and it takes `u` to give the first side more overs. `T` has to wait for `e`.
 - An over is begun by any delivery, even a wide, or by a run out backing up. A batter's retiring or being timed out doesn't begin one. An over is finished if the card counts it, even if it's short.
+- `o` says "An over already ends here" if the over hasn't begun by that point, or if it would split a finished over and the rest has nothing that begins one.
 - If `O` or `T` is refused outright, a number that's typed straight after it is ignored, so that it isn't scored as runs.
 - The team sheets' limit stays fixed even if the overs and the target are put back as they were. Only undoing frees it.
 - `O` doesn't restart an innings that was closed, and is refused once the match is abandoned.

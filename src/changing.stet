@@ -43,7 +43,8 @@ fn App.put_bowler(edit self, from: Place, player: Player) {
 
 fn App.call_over(edit self) {
   place = @cursor
-  if place.index == 0 or not (@is_at_play() or @innings().entry_at(place) is not none) {
+  is_on_ball = @is_at_play() or @innings().entry_at(place) is not none
+  if not (is_on_ball and scoring.can_call_over(@innings(), place)) {
     return @warn("An over already ends here.")
   }
 

@@ -148,11 +148,12 @@ pub fn Innings.entries(self) -> List<Entry> {
 }
 
 // An over begins with the bowler's run-up, so a run out backing up counts, as a delivery does.
+pub fn begin_an_over(entries: [Entry]) -> Bool {
+  entries.any(entry => entry.play.kind.is_delivery or entry.play.wicket?.how == :run_out)
+}
+
 pub fn Innings.overs_begun(self) -> Int {
-  has_begun = @overs[@overs.size - 1].entries.any(
-    entry => entry.play.kind.is_delivery or entry.play.wicket?.how == :run_out
-  )
-  if has_begun { @overs.size } else { @overs.size - 1 }
+  if begin_an_over(@overs[@overs.size - 1].entries) { @overs.size } else { @overs.size - 1 }
 }
 
 // A finished over counts as six balls, however many it really had.

@@ -1,6 +1,6 @@
 // The changes that the scorer can make to an innings.
 import ./ball { End, Play, Player, Wicket }
-import ./record { Choice, Crease, Entry, Innings, Over, Pair, Place, balls_per_over }
+import ./record { Choice, Crease, Entry, Innings, Over, Pair, Place, balls_per_over, begin_an_over }
 import ./continuity { crease_before, follows, is_ball, is_in, is_next_ball, leaver, needs_query }
 import ./laws
 import ./untouched {
@@ -404,9 +404,16 @@ pub fn set_bowler(edit innings: Innings, place: Place, bowler: Player) {
   }
 }
 
+// A finished over costs the side six balls, so each part that this would finish must have begun.
+pub fn can_call_over(innings: Innings, place: Place) -> Bool {
+  entries = innings.overs[place.over].entries
+  begin_an_over(entries[..place.index])
+    and (place.over == innings.overs.size - 1 or begin_an_over(entries[place.index..]))
+}
+
 // Says that the umpire called over just before `place`, however many balls had been bowled.
 pub fn call_over(edit innings: Innings, place: Place) {
-  require innings.has(place)
+  require innings.has(place), can_call_over(innings, place)
 
   // One over is cut in two, and no ball is lost or changed.
   claim innings.overs.flat_map(it => it.entries) == (old innings).overs.flat_map(it => it.entries)
