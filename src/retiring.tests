@@ -1,10 +1,8 @@
 import ./app { App }
 import ./samples { at, pair }
 import ./typing {
-  card_of, league_app, limited_app, lines_of, marks, restarted, screen_of, side_of, type_keys,
+  batting, card_of, league_app, limited_app, marks, restarted, screen_of, side_of, type_keys,
 }
-
-fn batting(app: App) -> List<Text> { lines_of(card_of(app, app.side).batting) }
 
 fn score_of(app: App) -> Text {
   card = card_of(app, app.side)

@@ -60,6 +60,8 @@ pub fn card_of(app: App, side: Side) -> Card { Card.of(app.book.game, side) }
 // Returns the lines of a card, such as "Player 1: not out 4 2 1 0".
 pub fn lines_of(rows: [Row]) -> List<Text> { rows.map(row => "{row.name}: {row.cells.join(" ")}") }
 
+pub fn batting(app: App) -> List<Text> { lines_of(card_of(app, app.side).batting) }
+
 // Returns the app as it would be after quitting and starting again.
 pub fn restarted(app: App) -> App { App.new(Book.from_json(app.book.to_json())) }
 
