@@ -23,7 +23,8 @@ None.
 - Nobody can be chosen for the next ball of a closed innings. One that's over but not closed, such as a chase that's won, keeps its choice, since a correction may restart it.
 - One ball can have up to nine runs hit or run, since that's one key. A 4 or a 6 off the bat is a boundary unless it's keyed as all run, or has a wicket.
 - A no-ball is a ball faced, and a wide isn't. The columns wd and nb count runs.
-- Penalty runs that are amended to a ball get the players that an inserted ball would. If the last ball is amended to penalty runs, batters who were chosen for it face the next.
+- Penalty runs that are amended to a ball get the players that an inserted ball would.
+- If the last ball is removed or amended to penalty runs, batters who were chosen or kept for it face the next, and take any query about them along. If that ball had ended an over, they face the one that makes it up, by `f` or `i`, and otherwise change ends with the over. If a retirement after it has the batters otherwise, the retirement stays as it is and the choice is queried.
 - The next batter on the team sheet comes in unless another is chosen. One who retired not out comes back after all the rest.
 - Any change that takes a batter's runs on the card up to "Retire at" retires that batter: a new, amended or inserted ball, or `f`, `s`, `S` or `N` on an earlier one. It doesn't if the batter was already out, or already retires before the next delivery.
 - A batter who comes back still below the score retires on reaching it.

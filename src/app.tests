@@ -317,6 +317,18 @@ test "whatever is typed, settling a query never adds, loses or alters a run" (se
   })
 }
 
+// Returns whether the batters who were chosen for an earlier over's removed ball now end that over.
+fn fills_gap(before: App, after: App) -> Bool {
+  choice = before.innings().choice else return false
+  for back in 1..=choice.overs_back {
+    chosen = if back % 2 == 0 { choice.batters } else { choice.batters.swapped() }
+    over = after.innings().overs[before.innings().end().over - back]
+    if over.entries.last()?.batters == chosen { return true }
+  }
+
+  false
+}
+
 test "whatever is typed, correcting a ball doesn't change who was chosen to face" (seed: u64) {
   _ = random_session(seed, (before, after) => {
     is_correction =
@@ -326,7 +338,8 @@ test "whatever is typed, correcting a ball doesn't change who was chosen to face
         and before.cursor != before.innings().end() {
       innings = after.innings()
       next = strike.batters_at(innings, innings.end(), after.book.game.side_size(after.side))
-      was_bowled = innings.choice is none and innings.entries().last()?.batters == choice.batters
+      was_bowled = innings.choice is none
+        and (innings.entries().last()?.batters == choice.batters or fills_gap(before, after))
       expect next == choice.batters or was_bowled or after.book.game.finish(after.side) is not none
     }
   })

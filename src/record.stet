@@ -66,7 +66,19 @@ pub fn Over.is_complete(self) -> Bool { @balls() == balls_per_over or @agreed_ba
 
 // The scorer's choice of batters for the next ball, and the crease as it was then. As with an
 // entry, a correction can put it in doubt, but never changes it.
-pub data Choice { batters: Pair, in_spite_of: Crease }
+pub data Choice {
+  batters: Pair,
+  in_spite_of: Crease,
+  // If it was made for a ball that has been removed, how many overs back that ball was.
+  overs_back: Size = 0,
+}
+
+// Returns the same choice after the bowling has changed ends this many times.
+pub fn Choice.turned(self, times: Int) -> Choice {
+  if times % 2 == 0 { return self }
+  in_spite_of = Crease { ..@in_spite_of, batters: @in_spite_of.batters.swapped() }
+  Choice { ..self, batters: @batters.swapped(), in_spite_of }
+}
 
 // The last over is the one in progress, even if it has no balls yet.
 pub data Innings {
@@ -129,6 +141,16 @@ pub fn Innings.places(self) -> List<Place> {
 // Returns the place of the first ball after this one, whether or not it has been bowled.
 pub fn Innings.ball_after(self, place: Place) -> Place {
   @places().first_where(later => later > place and @takes_batters(later)) else @end()
+}
+
+// Returns who is chosen for a ball that's added here: the next, or one in place of a removed one.
+pub fn Innings.choice_at(self, place: Place) -> Choice? {
+  choice = try @choice
+  later = @overs[place.over + 1..]
+  is_next = place == @end_of(place.over)
+    and later.size <= choice.overs_back
+    and later.all(over => over.entries.all(entry => entry.batters is none))
+  if is_next { choice.turned(later.size) } else { none }
 }
 
 pub fn Innings.entries_before(self, place: Place) -> List<Entry> {

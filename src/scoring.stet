@@ -31,7 +31,14 @@ pub fn insert(edit innings: Innings, place: Place, play: Play, side_size: Size) 
 
   claim leaves_room(old innings, innings)
   claim (is_next_ball(old innings, place) and play.kind is not :penalty)
-    or settles_nothing(old innings, innings, place.over)
+    or settles_nothing(Innings { ..old innings, choice: innings.choice }, innings, place.over)
+
+  // A choice of batters is only used up by a ball that goes to them.
+  claim innings.choice == (old innings).choice
+    or (innings.choice is none
+      and (old innings).choice_at(place) is some(choice)
+      and innings.overs[place.over].entries[place.index].batters == choice.batters)
+
   claim miscount_is_queried(old innings, innings, place.over)
   claim bowlers_are_kept(old innings, innings)
 
@@ -59,7 +66,7 @@ pub fn insert(edit innings: Innings, place: Place, play: Play, side_size: Size) 
   }
 
   entry = new_entry(innings, place, play, side_size)
-  if place == innings.end() and play.kind is not :penalty { innings.choice = none }
+  if innings.choice_at(place) is not none and play.kind is not :penalty { innings.choice = none }
 
   edit over = innings.overs[place.over]
   over.entries.insert(place.index, entry)
@@ -75,7 +82,7 @@ fn new_entry(innings: Innings, place: Place, play: Play, side_size: Size) -> Ent
   var entry = Entry { batters, bowler, play }
 
   // Bowling the ball doesn't settle a query about the batters who were chosen for it.
-  if place == innings.end() and innings.choice is some(choice) {
+  if innings.choice_at(place) is some(choice) {
     entry.in_spite_of = choice.in_spite_of
   } else {
     crease = crease_at(innings, place)
@@ -111,15 +118,8 @@ pub fn amend(edit innings: Innings, place: Place, play: Play, side_size: Size) {
     }
   }
 
-  // A choice of batters can only be added, and only from a ball that was really penalty runs.
-  claim innings.choice == (old innings).choice
-    or (play.kind is :penalty
-      and (old innings).choice is none
-      and innings.choice?.batters == (old innings).overs[place.over].entries[place.index].batters)
-
   claim other_overs_are_kept(old innings, innings, place.over)
-  claim settles_nothing(Innings { ..old innings, choice: innings.choice }, innings, place.over)
-    and leaves_room(old innings, innings)
+  claim settles_nothing(old innings, innings, place.over) and leaves_room(old innings, innings)
   claim miscount_is_queried(old innings, innings, place.over)
   claim bowlers_are_kept(old innings, innings)
 
@@ -128,14 +128,6 @@ pub fn amend(edit innings: Innings, place: Place, play: Play, side_size: Size) {
     new_entry(innings, place, play, side_size)
   } else {
     Entry { ..earlier, play }
-  }
-
-  // If the last ball was really penalty runs, batters who were chosen for it have yet to face.
-  if play.kind is :penalty
-      and earlier.batters is some(batters)
-      and earlier.in_spite_of is some(crease)
-      and innings.ball_after(place) == innings.end() {
-    innings.choice = innings.choice else Choice { batters, in_spite_of: crease }
   }
 
   edit over = innings.overs[place.over]
@@ -183,10 +175,21 @@ pub fn remove_over(edit innings: Innings, over: Size) {
     }
   }
 
-  claim chosen_batters_are_kept(old innings, innings) and leaves_room(old innings, innings)
+  claim innings.openers == (old innings).openers and leaves_room(old innings, innings)
+
+  // Batters who were chosen before this over no longer change ends for it.
+  claim if (old innings).choice is some(was) and over + was.overs_back >= (old innings).overs.size {
+    innings.choice?.batters == was.batters.swapped()
+  } else {
+    innings.choice == (old innings).choice
+  }
 
   // Reopening an over takes no over from its bowler.
   claim if over == (old innings).overs.size - 1 { bowlers_are_kept(old innings, innings) }
+
+  if innings.choice is some(choice) and over + choice.overs_back >= innings.overs.size {
+    innings.choice = Choice { ..choice.turned(1), overs_back: choice.overs_back - 1 }
+  }
 
   removed = innings.overs.remove(over)
   if over == innings.overs.size {
@@ -445,10 +448,7 @@ pub fn call_over(edit innings: Innings, place: Place) {
     innings.choice == (old innings).choice
   }
 
-  if place == innings.end() and edit innings.choice is some(choice) {
-    choice.batters = choice.batters.swapped()
-    choice.in_spite_of.batters = choice.in_spite_of.batters.swapped()
-  }
+  if place == innings.end() and innings.choice is some(choice) { innings.choice = choice.turned(1) }
 
   is_in_progress = place.over == innings.overs.size - 1
   edit over = innings.overs[place.over]

@@ -101,11 +101,8 @@ pub fn batters_at(innings: Innings, place: Place, side_size: Size) -> Pair? {
 // Returns who gets a ball that's added here. That needn't be the pair on the ball that it
 // displaces.
 pub fn batters_for_insert(innings: Innings, place: Place, side_size: Size) -> Pair? {
-  if place == innings.end() {
-    batters_at(innings, place, side_size)
-  } else {
-    expected_batters(innings, place, side_size)
-  }
+  expected = try expected_batters(innings, place, side_size)
+  innings.choice_at(place)?.batters else expected
 }
 
 // Unless the scorer says otherwise, a bowler carries on from the same end.

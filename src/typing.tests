@@ -23,7 +23,8 @@ pub fn type_keys(edit app: App, keys: Str) {
   for char in keys.chars { app.press(key_for(char)) }
 }
 
-// Types the keys, and names a bowler if one is asked for. It gives up on a batter who can't be chosen.
+// Types the keys, and names a bowler if one is asked for. It gives up on a batter who can't be
+// chosen.
 pub fn key_ball(edit app: App, keys: Str) {
   type_keys(edit app, keys)
   if app.mode is :picking(picker) and picker.pick is :bowler_for(_, _) { type_keys(edit app, "j") }
