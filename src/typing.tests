@@ -31,6 +31,16 @@ pub fn key_ball(edit app: App, keys: Str) {
   if app.mode is :picking(_) { type_keys(edit app, "⎋") }
 }
 
+// Presses f at each query, and returns to play.
+pub fn fix_all(edit app: App) {
+  for _ in 0..100 {
+    if app.queries().is_empty() { return type_keys(edit app, "⎋") }
+    type_keys(edit app, "⎋gf")
+  }
+
+  panic("f doesn't settle every query")
+}
+
 pub fn app_after(keys: Str) -> App {
   var app = App.new(Book.new())
   type_keys(edit app, keys)
