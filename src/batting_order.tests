@@ -1,5 +1,11 @@
 // Who comes in at a wicket or a retirement, once the book has been corrected.
-import ./typing { batting, fix_all, league_app, limited_app, screen_of }
+import random
+import ./app { App }
+import ./ball { Player }
+import ./record { Innings }
+import ./typing {
+  app_after, batting, fix_all, key_ball, league_app, limited_app, restarted, screen_of, type_keys,
+}
 
 test "f doesn't bring back a retired batter before the rest" {
   var app = each(league_app("4j4.1xb6←←←←\r2"), limited_app("4j421xb6←←←irrs"))
@@ -26,4 +32,73 @@ test "f skips nobody if the next batter was out first ball, or only changed ends
   var app = limited_app(keyed)
   fix_all(edit app)
   expect batting(app) == batting(limited_app(rightly))
+}
+
+// Watches the pavilion gate, and returns those who went through it when it was another's turn.
+fn queue_jumpers(innings: Innings, side_size: Size) -> List<Player> {
+  var yet_to_bat = List.filled_by(side_size - 2, at => Player(at + 2)), retired = List<Player>()
+  var at_crease: List<Player> = [0, 1], jumpers = List<Player>()
+  for entry in innings.entries() {
+    pair = entry.batters else continue
+    for batter in [pair.striker, pair.non_striker] {
+      if at_crease.has(batter) { continue }
+      if (yet_to_bat.first() else retired.min()) != batter { jumpers.push(batter) }
+      yet_to_bat.retain(player => player != batter)
+      retired.retain(player => player != batter)
+      at_crease.push(batter)
+    }
+
+    gone = entry.departed() else continue
+    at_crease.retain(player => player != gone)
+    if not entry.play.is_dismissal() { retired.push(gone) }
+  }
+
+  jumpers
+}
+
+const balls: List<Text> = [
+  ".", ".", "1", "1", "4", "6", "p5", "xb", "xb", "x1rn", "xrs", "rrs", "rrn",
+]
+
+// Makes one correction to any ball, and follows on from it. Any over that it spoils is kept.
+fn correct(edit app: App, edit rng: random.Rng) {
+  type_keys(edit app, "←".repeat(1 + rng.below(app.innings().entries().size)))
+  ball = balls[rng.below(balls.size)]
+  if app.innings().entry_at(app.cursor) is not none {
+    key_ball(edit app, ["d", "\r{ball}", "i{ball}"][rng.below(3)])
+  }
+
+  for _ in app.queries() {
+    type_keys(edit app, "g")
+    if app.doubt() is some(:miscounted(_)) { type_keys(edit app, "k") }
+  }
+
+  app = restarted(app)
+  fix_all(edit app)
+}
+
+// The side has 26 players, so that it's never all out, and z is the last.
+const long_side = "t↓10↓↓↓{"+".repeat(15)}⎋"
+
+test "after any corrections and f at each query, everyone has batted in turn" (seed: u64) {
+  var rng = random.new(seed), app = app_after(long_side)
+  for _ in 0..14 {
+    key_ball(edit app, balls[rng.below(balls.size)])
+    if rng.below(8) == 0 { type_keys(edit app, "s") }
+  }
+
+  for _ in 0..3 {
+    correct(edit app, edit rng)
+    expect queue_jumpers(app.innings(), 26).is_empty()
+  }
+}
+
+test "a batter who was sent in or kept stays in through f, whatever becomes of their first ball" {
+  start = each("1jxbSg", "1jxbSgss", "1jxb.←Sg⎋←d", "1jxbSgs←\rxrsk←\rxbf") + each("14", ".4")
+  correction = each("", "←←d", "←←i1", "←←i.→d", "←←\rp5", "←←\r3", "←←s", "←←d⎋←d⎋4")
+  var app = limited_app(start + correction)
+  fix_all(edit app)
+  type_keys(edit app, "↑" + "←".repeat(6) + "\r2")
+  fix_all(edit app)
+  expect queue_jumpers(app.innings(), 11) == [6] and batting(app).size == 3
 }
