@@ -18,6 +18,7 @@ None.
 12. With "Retire at" blank, the book retires nobody. Changing that line by itself retires nobody and brings nobody back.
 13. A number that I type for the overs or the target is never scored as runs.
 14. `o` never costs a side an over that it hadn't begun.
+15. The batters whom I chose stand unless I'm asked, and the rest bat in turn.
 
 ## Other rules
 - Nobody can be chosen for the next ball of a closed innings. One that's over but not closed, such as a chase that's won, keeps its choice, since a correction may restart it.
@@ -26,6 +27,8 @@ None.
 - Penalty runs that are amended to a ball get the players that an inserted ball would.
 - If the last ball is removed or amended to penalty runs, batters who were chosen or kept for it face the next, and take any query about them along. If that ball had ended an over, they face the one that makes it up, by `f` or `i`, and otherwise change ends with the over. If a retirement after it has the batters otherwise, the retirement stays as it is and the choice is queried.
 - The next batter on the team sheet comes in unless another is chosen. One who retired not out comes back after all the rest.
+- `S`, `N` and `k` choose or keep whoever came in at that ball, and `s` chooses only the ends. That passes to the next ball if this one is removed, and to one that's inserted before it.
+- Only the first batter who is out of turn is queried, and only once the batters of every earlier ball are settled. A player who is added to the side wasn't passed over by anyone who had already come back.
 - Any change that takes a batter's runs on the card up to "Retire at" retires that batter: a new, amended or inserted ball, or `f`, `s`, `S` or `N` on an earlier one. It doesn't if the batter was already out, or already retires before the next delivery.
 - A batter who comes back still below the score retires on reaching it.
 - Once it's written, a retirement at the score is like a keyed one. No correction moves or removes it, even one that takes the runs away, but `d` does. If the partner was out on that ball, it names the partner's replacement, so that's where to choose another.
@@ -57,7 +60,7 @@ None.
 - In an abandoned match, a side that has only penalty runs hasn't batted. The scorecard gives those runs in a line, with no card.
 - A typed target's query lapses if its facts go back to what they were. `g` reaches it after the queries about balls, and `k` and `f` act on it only there.
 - The runs required per over are rounded to the nearest hundredth, with a half going up.
-- A book from an earlier program is brought up to date as it's opened, and so is its undo history. Batters who were chosen at penalty runs pass to the ball after them, and a closed innings loses its choice. No ball is trimmed. The earlier program can't open a book that has today's penalty runs, an innings that rain ended or an abandoned match, and it drops any cut overs, typed target or "Retire at".
+- A book from an earlier program is brought up to date as it's opened, and so is its undo history. Batters who were chosen at penalty runs pass to the ball after them, and a closed innings loses its choice. A new batter counts as sent in if that ball's batters were chosen, swapped or kept, or if they came in out of turn with no query. No ball is trimmed. The earlier program can't open a book that has today's penalty runs, an innings that rain ended or an abandoned match, and it drops any cut overs, typed target or "Retire at".
 - `O` is lost if it comes within 50 ms of Esc, since that's how a terminal begins a function key.
 - Names have to be typed. Pasted text is ignored.
 - The scorecard says that it's provisional while a query is open.

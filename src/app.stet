@@ -4,10 +4,9 @@ import ./ball { End, Play, Player, Wicket }
 import ./book { Book, Label }
 import ./card { Card, Target, target_change }
 import ./choosing
-import ./continuity { needs_query }
 import ./game { Ending, Game, OverLimit, RetiringScore, Side, Terms, other }
 import ./keypad { Keypad }
-import ./queries { Doubt, doubt_at, open_queries }
+import ./queries { Doubt, is_queried, queried_places, query_at }
 import ./record { Innings, Pair, Place }
 import ./retiring
 import ./revising

@@ -2,9 +2,12 @@
 import random
 import ./app { App }
 import ./ball { Player }
+import ./card { scorecard }
 import ./record { Innings }
+import ./samples { at, pair }
 import ./typing {
-  app_after, batting, fix_all, key_ball, league_app, limited_app, restarted, screen_of, type_keys,
+  app_after, batting, card_of, fix_all, key_ball, league_app, limited_app, restarted, screen_of,
+  side_of, type_keys,
 }
 
 test "f doesn't bring back a retired batter before the rest" {
@@ -101,4 +104,33 @@ test "a batter who was sent in or kept stays in through f, whatever becomes of t
   type_keys(edit app, "↑" + "←".repeat(6) + "\r2")
   fix_all(edit app)
   expect queue_jumpers(app.innings(), 11) == [6] and batting(app).size == 3
+}
+
+// Player 3's first-ball wicket never happened, which leaves Player 4 coming in first, and Player 5
+// next.
+const skipped = "4jxbxb6xb.←←←←dgk⎋g"
+
+test "the first batter whom a correction leaves out of turn is queried, even after a restart" {
+  app = limited_app(skipped)
+  expect screen_of(app).contains("Who came in? Player 4 is batting here, but Player 3 was next in.")
+  expect screen_of(app).contains("f fix: Player 3 came in  k keep")
+  expect restarted(app).queries() == [(0, at(0, 2))]
+  expect scorecard(app.book.game).contains("Provisional: 1 query")
+}
+
+test "k keeps a batter who came in out of turn, and the one who was passed over is next" {
+  (key, order) = each(("k", [0, 1, 3, 2]), ("f", [0, 1, 2, 3]))
+  var app = limited_app(skipped + key)
+  fix_all(edit app)
+  expect card_of(app, 0).batting.map(row => Int(row.player)) == order
+}
+
+test "f leaves a swap of ends alone if only the turn was wrong" {
+  var app = limited_app("xbjxbSfxrss" + each("←←d", ".←←←d"))
+  fix_all(edit app)
+  expect app.batters() == pair(2, 1)
+}
+
+test "a player who joins the side late casts no doubt on a batter who had come back" {
+  expect limited_app(side_of(3) + "rrsjxb4t↓↓↓↓+⎋").queries().is_empty()
 }

@@ -144,11 +144,18 @@ fn take_step(edit game: Game, edit ahead: List<Step>, edit behind: List<Step>) -
   step.label
 }
 
-data Saved { game: Game, to_undo: List<Step>, to_redo: List<Step> }
+data Saved {
+  game: Game,
+  to_undo: List<Step>,
+  to_redo: List<Step>,
+  // An earlier program didn't note who was sent in.
+  has_sent_in: Bool = false,
+}
+
 Saved is Json { is_saved = true }
 
 pub fn Book.to_json(self) -> Text {
-  json.encode(Saved { game: @game, to_undo: @to_undo, to_redo: @to_redo })
+  json.encode(Saved { game: @game, to_undo: @to_undo, to_redo: @to_redo, has_sent_in: true })
 }
 
 pub table Damage | message: LogLine {
@@ -161,19 +168,19 @@ pub fn Book.from_json(bytes: [u8]) -> Book {
   saved = json.decode_saved<Saved>(bytes)
   if not saved.game.knows_every_player() { fail Damage.unknown_player }
   Book {
-    game: up_to_date(saved.game),
-    to_undo: read_steps(saved.game, saved.to_undo),
-    to_redo: read_steps(saved.game, saved.to_redo),
+    game: up_to_date(saved.game, saved.has_sent_in),
+    to_undo: read_steps(saved.game, saved.to_undo, saved.has_sent_in),
+    to_redo: read_steps(saved.game, saved.to_redo, saved.has_sent_in),
   }
 }
 
 // Returns steps that lead through the same matches, each brought up to date.
-fn read_steps(take start: Game, saved: [Step]) -> List<Step> {
-  var from = up_to_date(start), reached = start, steps = List<Step>()
+fn read_steps(take start: Game, saved: [Step], has_sent_in: Bool) -> List<Step> {
+  var from = up_to_date(start, has_sent_in), reached = start, steps = List<Step>()
   for step in reverse saved {
     reached = patched(reached, step.patch) else fail Damage.broken_history
     if not reached.knows_every_player() { fail Damage.unknown_player }
-    to = up_to_date(reached)
+    to = up_to_date(reached, has_sent_in)
     steps.push(Step { label: step.label, patch: Patch.between(from, to) })
     from = to
   }

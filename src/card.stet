@@ -4,7 +4,7 @@ import extra/tui
 import ./ball { Player }
 import ./figures { Batting, Exit, Extras, balls_bowled, maidens }
 import ./game { Game, Side, other }
-import ./queries { open_queries }
+import ./queries { queried_places }
 import ./record { overs_text }
 
 // `noun` names the figure in a list of changes.
@@ -212,7 +212,7 @@ pub fn scorecard(game: Game) -> Text {
       text.add("\n{game.team_name(side)} didn't bat, but had {runs}\n")
     }
 
-    unsettled = open_queries(game.innings[side]).size
+    unsettled = queried_places(game, side).size
     if unsettled > 0 {
       text.add("\nProvisional: {unsettled.with_noun("query", "queries")} to settle\n")
     }

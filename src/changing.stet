@@ -12,14 +12,11 @@ fn App.selected_batters(edit self) -> Pair? {
   none
 }
 
-fn App.set_batters(edit self, batters: Pair, what: Str) {
-  place = @cursor
-  @edit_innings(what, innings => scoring.set_batters(edit innings, place, batters))
-}
-
 fn App.swap_ends(edit self) {
   pair = @selected_batters() else return
-  @set_batters(pair.swapped(), "Swapped ends in over {@cursor.over + 1}")
+  place = @cursor
+  what = "Swapped ends in over {place.over + 1}"
+  @edit_innings(what, innings => scoring.set_batters(edit innings, place, pair.swapped()))
 }
 
 fn App.ask_for_batter(edit self, end: End) {
@@ -29,7 +26,9 @@ fn App.ask_for_batter(edit self, end: End) {
 
 fn App.put_batter(edit self, pair: Pair, end: End, player: Player) {
   batters = if pair.has(player) { pair.swapped() } else { pair.replacing(pair.at(end), player) }
-  @set_batters(batters, "Put in {@book.game.player_name(@side, player)}")
+  place = @cursor
+  what = "Put in {@book.game.player_name(@side, player)}"
+  @edit_innings(what, innings => choosing.send_in(edit innings, place, batters))
 }
 
 fn App.put_bowler(edit self, from: Place, player: Player) {

@@ -1,35 +1,90 @@
-// Keeping the scorer's choice of batters, where that takes more than the one ball.
-import ./record { Choice, Entry, Innings, Place }
-import ./untouched { each_ball, over_notes_are_kept }
+// Keeping track of whom the scorer has chosen to bat, so that everyone else can bat in turn.
+import ./ball { Player }
+import ./record { Choice, Innings, Pair, Place }
+import ./scoring
+import ./strike { crease_at, missed_turn, sent_in_for }
+import ./untouched { players_are_kept }
 
-// Comes just before a ball is removed, or made into penalty runs. If it was the last to be bowled,
-// batters who were chosen for it have yet to face, unless the scorer has chosen again since.
+fn note_sent_in(edit innings: Innings, place: Place, batter: Player?) {
+  require innings.takes_batters(place)
+
+  claim players_are_kept(old innings, innings)
+
+  if place != innings.end() {
+    innings.overs[place.over].entries[place.index].sent_in = batter
+  } else if edit innings.choice is some(choice) {
+    choice.sent_in = batter
+  }
+}
+
+// Takes the scorer's word for whoever the book has coming in at this place.
+pub fn keep_newcomer(edit innings: Innings, place: Place) {
+  claim players_are_kept(old innings, innings)
+
+  batters = innings.named_at(place) else return
+  note_sent_in(edit innings, place, crease_at(innings, place).newcomer(batters))
+}
+
+// Says who is batting at one place, and so who came in there, which a swap of ends doesn't.
+pub fn send_in(edit innings: Innings, place: Place, batters: Pair) {
+  scoring.set_batters(edit innings, place, batters)
+  keep_newcomer(edit innings, place)
+}
+
+// A player who has only now joined the side wasn't passed over by batters who came back earlier.
+pub fn note_late_arrival(edit innings: Innings, player: Player) {
+  claim players_are_kept(old innings, innings)
+
+  for place in innings.places() {
+    if missed_turn(innings, place, player + 1)?.due == player { keep_newcomer(edit innings, place) }
+  }
+}
+
+// Comes just before a ball is removed, or made into penalty runs, so that what the scorer chose for
+// it isn't lost with it.
 pub fn pass_on(edit innings: Innings, place: Place) {
   require innings.entry_at(place) is not none
 
   // No ball gets other players, and no choice is replaced.
-  claim each_ball(
+  claim players_are_kept(
     old innings,
-    innings,
-    (_, was, now) => now == Entry { ..was, in_spite_of: now.in_spite_of },
+    if (old innings).choice is none { Innings { ..innings, choice: none } } else { innings },
   )
-  claim over_notes_are_kept(old innings, innings) and innings.openers == (old innings).openers
-  claim (old innings).choice is none or innings.choice == (old innings).choice
 
-  gone = innings.overs[place.over].entries[place.index]
-  (some(batters), some(in_spite_of)) = (gone.batters, gone.in_spite_of) else return
+  choice = choice_for(innings, place) else return
+  next = innings.ball_after(place)
+  if sent_in_for(innings, place) is some(batter) {
+    is_still_in = innings.named_at(next) is some(pair) and pair.has(batter)
+    if is_still_in or innings.sent_in_at(next) is none { note_sent_in(edit innings, next, batter) }
+  }
+
+  // If it was the last ball, the pair have yet to face, unless the scorer has chosen again since.
   later = innings.entries().split_off(innings.entries_before(place).size + 1)
   is_overtaken = later.any(entry => entry.play.kind.is_delivery or entry.in_spite_of is not none)
   if is_overtaken or innings.choice is not none { return }
 
   // A retirement that names the same batters takes the choice, as it would have at play.
-  choice = Choice { batters, in_spite_of }
-  next = innings.ball_after(place)
   there = choice.turned(next.over - place.over)
   if innings.entry_at(next)?.batters == there.batters {
     innings.overs[next.over].entries[next.index].in_spite_of = there.in_spite_of
   } else {
     overs_back = innings.end().over - place.over
     innings.choice = Choice { ..choice.turned(overs_back), overs_back }
+  }
+}
+
+// Returns what the scorer chose for the ball at this place: the pair, or else just who came in.
+fn choice_for(innings: Innings, place: Place) -> Choice? {
+  entry = try innings.entry_at(place)
+  if entry.in_spite_of is some(in_spite_of) {
+    return Choice { batters: try entry.batters, in_spite_of, sent_in: entry.sent_in }
+  }
+
+  sent_in = try sent_in_for(innings, place)
+  crease = crease_at(innings, place)
+  Choice {
+    batters: crease.batters.replacing(try crease.departed, sent_in),
+    in_spite_of: crease,
+    sent_in,
   }
 }

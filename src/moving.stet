@@ -28,7 +28,7 @@ fn App.is_stop(self, place: Place) -> Bool {
   @innings().entry_at(place) is not none
     or place.index == 0
     or place == @innings().end()
-    or doubt_at(@innings(), place) is not none
+    or query_at(@book.game, @side, place) is not none
 }
 
 fn App.step_back(edit self) {

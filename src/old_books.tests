@@ -51,7 +51,13 @@ fn old_game(keys: Str) -> Game {
   game
 }
 
-fn opened(game: Game) -> App { App.new(Book.from_json(Book.new(game).to_json())) }
+// Opens the match as it was saved before the book noted who was sent in.
+fn opened(game: Game) -> App {
+  var saved = Book.new(game).to_json().replace(`,"has_sent_in":true`, "")
+  for player in 0..11 { saved = saved.replace(`,"sent_in":` + "{player}", "") }
+  expect not saved.contains("sent_in")
+  App.new(Book.from_json(saved))
+}
 
 test "the batters who were chosen around old penalty runs stay chosen, with no new query" {
   keys = each(".jScNd4", "ScNd.j4", "1js.4", "1j.s4", "1js..", "1j.s", "xbjSg.", "xbjSg.s.1")
@@ -70,4 +76,16 @@ test "an old book's closed innings has no batters chosen" {
   var game = copy app_after("4jxbSg").book.game
   game.endings[0] = :called_off
   expect opened(game).book.game == app_after("4jxbSged").book.game
+}
+
+test "in an old book, f leaves a batter who was sent in, and brings the rest in in turn" {
+  (choice, batter) = each(("", 2), ("Sf", 5))
+  var app = opened(app_after("4jxb.xb{choice}6").book.game)
+  type_keys(edit app, "←←←←\r.ff⎋")
+  expect app.batters() == pair(batter, 1) and app.queries().is_empty()
+}
+
+test "an old book with a batter out of turn opens with no new query" {
+  app = opened(app_after("4jxbxb6←←d").book.game)
+  expect app.queries().is_empty() and app.batters() == pair(3, 1)
 }

@@ -40,7 +40,7 @@ fn ball_cell(app: App, place: Place) -> Run {
   is_selected = place == app.cursor
   entry = app.innings().entry_at(place)
   mark = entry?.play.mark() else ""
-  if doubt_at(app.innings(), place) is not none {
+  if query_at(app.book.game, app.side, place) is not none {
     return run(" {mark}? ", Style { ..queried, reverse: is_selected })
   }
 

@@ -3,13 +3,15 @@ import ./ball { Player }
 import ./continuity {
   crease_before, is_ball, comes_back_out, is_in, is_out_before, is_place, needs_query,
 }
+import ./game { Game, Side }
 import ./laws
 import ./record { Crease, Innings, Pair, Place }
-import ./strike { crease_at, follows_from, is_out }
+import ./strike { Turn, crease_at, follows_from, is_out, missed_turn }
 
 pub type Doubt =
   | wrong_batters  // They aren't where the ball before left them.
   | already_out(Player)
+  | out_of_turn(Turn)
   | miscounted(Size)  // The over ended after this many legal balls.
 
 pub data Query { place: Place, doubt: Doubt }
@@ -41,6 +43,7 @@ fn was_out(innings: Innings, place: Place, batter: Player) -> Bool {
   is_out(batter, innings.entries_before(place))
 }
 
+// Goes by the innings alone. `query_at` adds the doubts that take the rest of the match.
 pub fn doubt_at(innings: Innings, place: Place) -> Doubt? {
   require innings.has(place)
 
@@ -89,6 +92,40 @@ pub fn open_queries(innings: Innings) -> List<Query> {
 
   innings.places()
     .filter_map(place => doubt_at(innings, place).map(doubt => Query { place, doubt }))
+}
+
+// Whose turn it was depends on who had batted, so that has to be settled first.
+fn turn_in_doubt(innings: Innings, place: Place, side_size: Size) -> Turn? {
+  turn = try missed_turn(innings, place, side_size)
+  for earlier in innings.places() {
+    if earlier >= place or not innings.takes_batters(earlier) { continue }
+    if doubt_at(innings, earlier) is not none { return none }
+    if missed_turn(innings, earlier, side_size) is not none { return none }
+  }
+
+  turn
+}
+
+// Returns what the scorer is asked at this place, which is one thing at a time.
+pub fn query_at(game: Game, side: Side, place: Place) -> Doubt? {
+  innings = game.innings[side]
+  if doubt_at(innings, place) is some(doubt) { return doubt }
+  :out_of_turn(try turn_in_doubt(innings, place, game.side_size(side)))
+}
+
+pub spec fn is_queried(game: Game, side: Side, place: Place) -> Bool {
+  innings = game.innings[side]
+  needs_query(innings, place)
+    or (is_place(innings, place)
+      and turn_in_doubt(innings, place, game.side_size(side)) is not none)
+}
+
+// Returns them in the order of play.
+pub fn queried_places(game: Game, side: Side) -> List<Place> {
+  // None is left out, and none is made up.
+  claim every place: Place { result.has(place) == is_queried(game, side, place) }
+
+  game.innings[side].places().filter(place => query_at(game, side, place) is not none)
 }
 
 // With no query open, nobody bats after being out, whatever the scorer has kept.

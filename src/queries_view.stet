@@ -20,6 +20,10 @@ fn doubt_text(app: App, doubt: Doubt) -> Text {
     :miscounted(balls) =>
       "Over {app.cursor.over + 1} has {balls.with_noun("legal ball", "legal balls")}."
     :already_out(batter) => "{batter_name(app, batter)} is batting here, but was already out."
+    :out_of_turn(turn) => {
+      (batter, due) = (batter_name(app, turn.taken_by), batter_name(app, turn.due))
+      "Who came in? {batter} is batting here, but {due} was next in."
+    }
     :wrong_batters => {
       pair = expected_pair(app) else return "The side was all out before this ball."
       (striker, partner) = (batter_name(app, pair.striker), batter_name(app, pair.non_striker))
@@ -48,7 +52,9 @@ fn settling_hints(app: App, doubt: Doubt) -> List<Hint> {
     return hints
   }
 
-  if app.cursor == app.innings().end() {
+  if doubt is :out_of_turn(turn) {
+    hints.push(hint("f", "fix: {batter_name(app, turn.due)} came in"))
+  } else if app.cursor == app.innings().end() {
     outcome = expected_pair(app).map(pair => "{batter_name(app, pair.striker)} faces")
     hints.push(hint("f", "fix: {outcome else "the side is all out"}"))
   } else if expected_pair(app) is some(pair) {
@@ -57,7 +63,7 @@ fn settling_hints(app: App, doubt: Doubt) -> List<Hint> {
     hints.push(hint("f", "fix: {batter_name(app, pair.striker)} faced, and follow on{caution}"))
   }
 
-  if doubt is :wrong_batters { hints.push(hint("k", "keep: the book is right")) }
+  if doubt is not :already_out(_) { hints.push(hint("k", "keep: the book is right")) }
   hints
 }
 

@@ -29,6 +29,12 @@ pub fn Pair.replacing(self, leaving: Player, newcomer: Player) -> Pair {
 // Where one ball leaves the batters for the next. One of them may have to be replaced.
 pub data Crease { batters: Pair, departed: Player? = none }
 
+// Returns which of these batters has just come in. If both have, it's the one at the vacant end.
+pub fn Crease.newcomer(self, batters: Pair) -> Player? {
+  pair = if @departed == @batters.non_striker { batters.swapped() } else { batters }
+  [pair.striker, pair.non_striker].first_where(batter => not @batters.has(batter))
+}
+
 // Penalty runs are the side's alone, so their entry names no players. It may in an old book,
 // until old_books.stet has taken them off.
 pub data Entry {
@@ -38,6 +44,8 @@ pub data Entry {
   // Set if the scorer said that `batters` is right, when the ball before had left them like this.
   // That holds even if they followed from it, as a batter who is sent in for a wicket does.
   in_spite_of: Crease? = none,
+  // Who came in, if the scorer chose or kept them. Anyone else has to wait for their turn.
+  sent_in: Player? = none,
 }
   where play.kind is :penalty or (batters is not none and bowler is not none),
     "needs its batters and bowler"
@@ -69,6 +77,7 @@ pub fn Over.is_complete(self) -> Bool { @balls() == balls_per_over or @agreed_ba
 pub data Choice {
   batters: Pair,
   in_spite_of: Crease,
+  sent_in: Player? = none,
   // If it was made for a ball that has been removed, how many overs back that ball was.
   overs_back: Size = 0,
 }
@@ -105,6 +114,15 @@ pub fn Innings.entry_at(self, place: Place) -> Entry? {
 // gap.
 pub fn Innings.takes_batters(self, place: Place) -> Bool {
   @entry_at(place)?.batters is not none or place == @end()
+}
+
+// Returns the batters who are recorded for this ball, or were chosen if it's the next.
+pub fn Innings.named_at(self, place: Place) -> Pair? {
+  if place == @end() { @choice?.batters } else { @entry_at(place)?.batters }
+}
+
+pub fn Innings.sent_in_at(self, place: Place) -> Player? {
+  if place == @end() { @choice?.sent_in } else { @entry_at(place)?.sent_in }
 }
 
 pub fn Innings.end_of(self, over: Size) -> Place {

@@ -108,6 +108,7 @@ fn retirement_at(game: Game, side: Side, place: Place, batter: Player) -> Entry?
     batters,
     bowler: earlier.last()?.bowler,
     play: Play { kind: :stoppage, wicket: Wicket { how: :retired, end } },
+    sent_in: strike.sent_in_for(innings, place),
   }
 }
 

@@ -9,7 +9,10 @@ import ./untouched {
   over_notes_are_kept, scores_alike, scores_are_kept,
 }
 import ./queries { doubt_at }
-import ./strike { batters_for_insert, bowler_at, crease_at, expected_batters, follows_from }
+import ./strike {
+  batters_for_insert, bowler_at, crease_at, expected_batters, follows_from, missed_turn,
+  sent_in_for,
+}
 
 pub type Refusal = no_batter | no_bowler
 
@@ -84,7 +87,9 @@ fn new_entry(innings: Innings, place: Place, play: Play, side_size: Size) -> Ent
   // Bowling the ball doesn't settle a query about the batters who were chosen for it.
   if innings.choice_at(place) is some(choice) {
     entry.in_spite_of = choice.in_spite_of
+    entry.sent_in = choice.sent_in
   } else {
+    entry.sent_in = sent_in_for(innings, place)
     crease = crease_at(innings, place)
     if not follows_from(batters, crease) { entry.in_spite_of = crease }
   }
@@ -267,14 +272,21 @@ pub fn follow_on(edit innings: Innings, from: Place, side_size: Size) -> Int {
     if entry.batters is none { continue }
     is_by_hand = entry.in_spite_of is not none
     was_watched = entry.play.wicket is not none or is_by_hand
-    if doubt_at(innings, place) is none or (was_watched and place != from) { break }
+    if was_watched and place != from { break }
 
-    batters = expected_batters(innings, place, side_size) else break
+    batters = corrected_batters(innings, place, side_size) else break
     put_batters(edit innings, place, batters, is_by_hand)
     changed += 1
   }
 
   changed
+}
+
+// Returns who should have been there instead, if the batters at this place are wrong.
+fn corrected_batters(innings: Innings, place: Place, side_size: Size) -> Pair? {
+  if doubt_at(innings, place) is not none { return expected_batters(innings, place, side_size) }
+  turn = try missed_turn(innings, place, side_size)
+  (try innings.named_at(place)).replacing(turn.taken_by, turn.due)
 }
 
 spec fn may_follow_on(from: Place, place: Place, entry: Entry) -> Bool {
@@ -287,9 +299,9 @@ pub fn fix_choice(edit innings: Innings, side_size: Size) {
   claim innings.overs == (old innings).overs and innings.openers == (old innings).openers
 
   crease = crease_at(innings, innings.end())
-  expected = expected_batters(innings, innings.end(), side_size)
-  innings.choice = if crease.departed is not none and expected is some(batters) {
-    Choice { batters, in_spite_of: crease }
+  corrected = corrected_batters(innings, innings.end(), side_size)
+  innings.choice = if crease.departed is not none and corrected is some(batters) {
+    Choice { batters, in_spite_of: crease, sent_in: sent_in_for(innings, innings.end()) }
   } else {
     none
   }
@@ -348,7 +360,8 @@ pub fn set_batters(edit innings: Innings, place: Place, batters: Pair) {
   }
 
   if place == innings.end() {
-    innings.choice = Choice { batters, in_spite_of: crease_at(innings, place) }
+    sent_in = innings.choice?.sent_in
+    innings.choice = Choice { batters, in_spite_of: crease_at(innings, place), sent_in }
   } else {
     put_batters(edit innings, place, batters, is_by_hand: true)
   }
@@ -367,6 +380,10 @@ fn move_batters(edit entry: Entry, batters: Pair) {
       end: End = if batters.striker == gone { :striker } else { :non_striker }
       entry.play = Play { ..entry.play, wicket: Wicket { ..wicket, end } }
     }
+  }
+
+  if entry.sent_in is some(batter) and entry.batters is some(was) {
+    if was.has(batter) and not batters.has(batter) { entry.sent_in = none }
   }
 
   entry.batters = batters

@@ -1,13 +1,13 @@
 // Pointing the scorer at queries, and settling them.
 part of app
 
-pub fn App.doubt(self) -> Doubt? { doubt_at(@innings(), @cursor) }
+pub fn App.doubt(self) -> Doubt? { query_at(@book.game, @side, @cursor) }
 
 // Returns the queries about both innings' balls, in the order of play.
 pub fn App.queries(self) -> List<(Side, Place)> {
   claim every side: Side {
     every place: Place {
-      result.has((side, place)) == needs_query(@book.game.innings[side], place)
+      result.has((side, place)) == is_queried(@book.game, side, place)
     }
   }
 
@@ -15,7 +15,7 @@ pub fn App.queries(self) -> List<(Side, Place)> {
 }
 
 fn App.queries_of(self, side: Side) -> List<(Side, Place)> {
-  open_queries(@book.game.innings[side]).map(query => (side, query.place))
+  queried_places(@book.game, side).map(place => (side, place))
 }
 
 // A query about the target comes after all the others.
@@ -52,12 +52,12 @@ fn App.settle_target(edit self, key: Key) {
 // A correction can only cast doubt on its own ball and those after it.
 fn App.point_at_doubt(edit self) {
   claim every place: Place {
-    if place >= old @cursor and needs_query(@innings(), place) { needs_query(@innings(), @cursor) }
+    if place >= old @cursor and is_queried(@book.game, @side, place) {
+      is_queried(@book.game, @side, @cursor)
+    }
   }
 
-  all = open_queries(@innings())
-  query = all.first_where(open => open.place >= @cursor) else return
-  @cursor = query.place
+  @cursor = queried_places(@book.game, @side).first_where(place => place >= @cursor) else return
 }
 
 fn App.keep(edit self) {
@@ -65,11 +65,14 @@ fn App.keep(edit self) {
   what: Text = match @doubt() {
     none => return @warn("There's no query here.")
     some(:already_out(_)) => return @warn("A batter who is out can't bat again.")
-    some(:wrong_batters) => "Kept the batters in over {place.over + 1}"
+    some(:wrong_batters | :out_of_turn(_)) => "Kept the batters in over {place.over + 1}"
     some(:miscounted(balls)) => "Kept over {place.over + 1} at {balls.with_noun("ball", "balls")}"
   }
 
-  @edit_innings(what, innings => scoring.keep(edit innings, place))
+  @edit_innings(what, innings => {
+    scoring.keep(edit innings, place)
+    choosing.keep_newcomer(edit innings, place)
+  })
 }
 
 // An over can be reopened only if nothing has been bowled since.

@@ -64,21 +64,39 @@ pub fn waiting_batters(at_crease: Pair, earlier: [Entry], side_size: Size) -> Li
     .sorted_by(player => has_batted(player, earlier))
 }
 
-// Returns who should be batting, or none if the side is all out. A vacancy goes to one of the pair
-// that's recorded or chosen next if it can, and otherwise to the next on the team sheet.
+// Returns whom the scorer has chosen or kept for a vacancy at this place.
+pub fn sent_in_for(innings: Innings, place: Place) -> Player? {
+  crease = crease_at(innings, place)
+  if crease.departed is none { return none }
+  ball = if innings.takes_batters(place) { place } else { innings.ball_after(place) }
+  batter = try innings.sent_in_at(ball)
+  if crease.batters.has(batter) { none } else { batter }
+}
+
+// Returns who should be batting, or none if the side is all out. A vacancy goes to whoever was sent
+// in for it, and otherwise to the next in turn.
 pub fn expected_batters(innings: Innings, place: Place, side_size: Size) -> Pair? {
   crease = crease_at(innings, place)
   gone = crease.departed else return crease.batters
   earlier = innings.entries_before(place)
   waiting = waiting_batters(crease.batters, earlier, side_size)
-  later = innings.entries().split_off(earlier.size)
-  recorded = later.first_where(it => it.batters is not none)?.batters else innings.choice?.batters
-  newcomer =
-    waiting.first_where(player => recorded is some(pair) and pair.has(player)) else waiting.first()
+  sent_in = sent_in_for(innings, place)
+  newcomer = waiting.first_where(player => sent_in == player) else waiting.first()
   if newcomer is some(player) { return crease.batters.replacing(gone, player) }
 
   // With nobody else left, a batter who has just retired may carry on.
   if is_out(gone, earlier) { none } else { crease.batters }
+}
+
+pub data Turn { taken_by: Player, due: Player }
+
+// Returns whose turn it was here, if the book has someone else coming in.
+pub fn missed_turn(innings: Innings, place: Place, side_size: Size) -> Turn? {
+  batters = try innings.named_at(place)
+  crease = crease_at(innings, place)
+  taken_by = try crease.newcomer(batters)
+  due = try crease.newcomer(try expected_batters(innings, place, side_size))
+  if batters.has(due) { none } else { Turn { taken_by, due } }
 }
 
 // Returns who is recorded at this place, or who would be if a ball were added there.

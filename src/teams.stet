@@ -133,6 +133,7 @@ fn App.swap_sides(edit self) {
 
 fn App.add_player(edit self, side: Side) {
   var game = copy @book.game
+  choosing.note_late_arrival(edit game.innings[side], game.side_size(side))
   game.terms.teams[side].players.push("")
   @commit(game, "Added a player")
 }

@@ -59,6 +59,20 @@ pub spec fn chosen_batters_are_kept(was: Innings, now: Innings) -> Bool {
   now.openers == was.openers and now.choice == was.choice
 }
 
+// They differ at most in the notes of what the scorer has vouched for.
+pub spec fn players_are_kept(was: Innings, now: Innings) -> Bool {
+  each_ball(
+    was,
+    now,
+    (_, before, after) => after.play == before.play
+      and after.batters == before.batters
+      and after.bowler == before.bowler,
+  )
+    and over_notes_are_kept(was, now)
+    and now.openers == was.openers
+    and now.choice?.batters == was.choice?.batters
+}
+
 // Whoever was down to finish an over still is.
 pub spec fn keeps_bowler(was: Over, now: Over) -> Bool {
   was.bowler is none or now.bowler == was.bowler
