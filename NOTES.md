@@ -31,7 +31,8 @@ None.
 - Only the first batter who is out of turn is queried, and only once the batters of every earlier ball are settled. A player who is added to the side wasn't passed over by anyone who had already come back.
 - Any change that takes a batter's runs on the card up to "Retire at" retires that batter: a new, amended or inserted ball, or `f`, `s`, `S` or `N` on an earlier one. It doesn't if the batter was already out, or already retires before the next delivery.
 - A batter who comes back still below the score retires on reaching it.
-- Once it's written, a retirement at the score is like a keyed one. No correction moves or removes it, even one that takes the runs away, but `d` does. If the partner was out on that ball, it names the partner's replacement, so that's where to choose another.
+- Once it's written, a retirement at the score is like a keyed one. No correction moves or removes it, even one that takes the runs away, but `d` does.
+- A new batter who is replaced before a delivery is taken off whatever has named them only as the partner since: a retirement, a timing out or a run out backing up. That goes for an opener too, and for `S` or `N` on that delivery afterwards. If the replacement is the one who retired, the retirement names the other batter instead.
 - A batter who reached the score and didn't retire stays in, even if a later change takes away the reason, such as by restarting the innings.
 - For retiring, a ball ended the innings if it completed the last over, or was the last of an innings that was closed as all out or with its overs up. It ended the match if it had the winning run. Nobody retires after such a ball either. A declaration, a draw, rain, abandoning and a moved target aren't a ball's doing.
 - A batter who is run out is taken to have crossed on the run that failed. The fielder isn't recorded.

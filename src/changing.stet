@@ -25,10 +25,9 @@ fn App.ask_for_batter(edit self, end: End) {
 }
 
 fn App.put_batter(edit self, pair: Pair, end: End, player: Player) {
-  batters = if pair.has(player) { pair.swapped() } else { pair.replacing(pair.at(end), player) }
   place = @cursor
   what = "Put in {@book.game.player_name(@side, player)}"
-  @edit_innings(what, innings => choosing.send_in(edit innings, place, batters))
+  @edit_innings(what, innings => choosing.send_in(edit innings, place, pair, end, player))
 }
 
 fn App.put_bowler(edit self, from: Place, player: Player) {

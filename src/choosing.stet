@@ -1,9 +1,12 @@
 // Keeping track of whom the scorer has chosen to bat, so that everyone else can bat in turn.
-import ./ball { Player }
+import ./ball { End, Player }
+import ./queries { doubt_at }
 import ./record { Choice, Innings, Pair, Place }
 import ./scoring
 import ./strike { crease_at, missed_turn, sent_in_for }
-import ./untouched { players_are_kept }
+import ./untouched {
+  differ_in_partner, each_ball, over_notes_are_kept, players_are_kept, scores_are_kept,
+}
 
 fn note_sent_in(edit innings: Innings, place: Place, batter: Player?) {
   require innings.takes_batters(place)
@@ -25,10 +28,61 @@ pub fn keep_newcomer(edit innings: Innings, place: Place) {
   note_sent_in(edit innings, place, crease_at(innings, place).newcomer(batters))
 }
 
-// Says who is batting at one place, and so who came in there, which a swap of ends doesn't.
-pub fn send_in(edit innings: Innings, place: Place, batters: Pair) {
+// Puts a player at one end of `pair`, who are batting at this place. Unlike a swap of ends, that
+// says who came in.
+pub fn send_in(edit innings: Innings, place: Place, pair: Pair, end: End, player: Player) {
+  require innings.takes_batters(place)
+
+  claim scores_are_kept(old innings, innings) and over_notes_are_kept(old innings, innings)
+  claim each_ball(
+    old innings,
+    innings,
+    (at, was, now) => at == place or differ_in_partner(was, now),
+  )
+
+  replaced = pair.at(end)
+  batters = if pair.has(player) { pair.swapped() } else { pair.replacing(replaced, player) }
+  if not batters.has(replaced) {
+    withdraw(edit innings, place, replaced, [player, pair.swapped().at(end)])
+  }
+
   scoring.set_batters(edit innings, place, batters)
   keep_newcomer(edit innings, place)
+}
+
+// A new batter who is replaced before a delivery never went in, so wasn't the partner at any
+// retirement. That was the first of `others`, unless that's who retired.
+fn withdraw(edit innings: Innings, before: Place, batter: Player, others: [Player; 2]) {
+  claim over_notes_are_kept(old innings, innings)
+  claim each_ball(old innings, innings, (_, was, now) => differ_in_partner(was, now))
+
+  places = partnered_since_coming_in(innings, before, batter)
+  queried = places.filter(place => doubt_at(innings, place) is not none)
+  for place in places {
+    pair = innings.named_at(place) else panic("a retirement names its batters")
+    batters = pair.replacing(batter, if pair.has(others[0]) { others[1] } else { others[0] })
+    innings.overs[place.over].entries[place.index].batters = batters
+
+    // That neither raises a query nor settles one.
+    if not queried.has(place) { scoring.set_batters(edit innings, place, batters) }
+    keep_newcomer(edit innings, place)
+  }
+}
+
+// Returns where the batter has seen a partner leave, if that's all that they've done since coming
+// in.
+fn partnered_since_coming_in(innings: Innings, before: Place, batter: Player) -> List<Place> {
+  var places = List<Place>()
+  for place in reverse innings.places() {
+    if place >= before { continue }
+    entry = innings.entry_at(place) else continue
+    pair = entry.batters else continue
+    if not pair.has(batter) or entry.departed() == batter { break }
+    if entry.play.kind.is_delivery { return [] }
+    places.insert(0, place)
+  }
+
+  places
 }
 
 // A player who has only now joined the side wasn't passed over by batters who came back earlier.

@@ -14,7 +14,8 @@ test "a new batter who is replaced after a retirement leaves the card, and keeps
 }
 
 test "so does one who is replaced on looking back at the next delivery" {
-  expect league_app("4j4x2rn.←Se").book.game == league_app("4j4x2rnSe.").book.game
+  app = league_app("4j4x2rn.←Se")
+  expect app.book.game == league_app("4j4x2rnSe.").book.game and batting(app).size == 4
 }
 
 test "an opener is new until the first delivery" {

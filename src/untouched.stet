@@ -1,6 +1,6 @@
 // What a change to an innings has to leave alone, for the claims in scoring.stet.
 import ./ball { Play, Player }
-import ./continuity { is_ball, needs_query }
+import ./continuity { is_ball, leaver, needs_query }
 import ./laws
 import ./record { Entry, Innings, Over, Place }
 
@@ -35,6 +35,12 @@ pub spec fn scores_alike(was: Entry, now: Entry) -> Bool {
     and now.play.is_all_run == was.play.is_all_run
     and now.play.wicket?.how == was.play.wicket?.how
     and now.play.wicket?.fielder == was.play.wicket?.fielder
+}
+
+// They're the same, except that a batter who left between deliveries may have another partner.
+pub spec fn differ_in_partner(was: Entry, now: Entry) -> Bool {
+  now == was
+    or (was.play.kind is :stoppage and scores_alike(was, now) and leaver(now) == leaver(was))
 }
 
 pub spec fn scores_are_kept(was: Innings, now: Innings) -> Bool {
