@@ -1,0 +1,84 @@
+// A chase that a correction leaves running on past its end.
+import ./card { scorecard }
+import ./samples { at }
+import ./typing { app_after, card_of, limited_app, restarted, screen_of, the_21, type_keys }
+
+// The first side make 8 in their one over, and after the match that turns out to have been 4.
+fn corrected(chase: Str) -> Text { "t1⎋4j4....e{chase}\t←←←←←←\r." }
+
+const by_ten_wickets = "Second side won by 10 wickets"
+
+test "the first delivery after the winning run is queried, and no ball changes" {
+  app = app_after(corrected("4j1111"))
+  expect app.queries() == [(1, at(0, 2))] and scorecard(app.book.game).contains("Provisional")
+  expect card_of(app, 1).score == "8-0" and app.book.game.result() == by_ten_wickets
+  expect screen_of(app).contains("Changed: Player 1 runs 8→4")
+  expect screen_of(app).contains("1 query to settle, from over 1 of Second side's innings.")
+}
+
+test "k lets the later balls count, or they can be removed" {
+  (keys, score) = each(("gk", "8-0 (overs 0.5)"), ("gddd", "5-0 (overs 0.2)"))
+  app = restarted(app_after(corrected("4j1111") + keys))
+  expect scorecard(app.book.game).contains("Second side {score}")
+  expect app.queries().is_empty() and app.book.game.result() == by_ten_wickets
+}
+
+test "a no-ball whose one run won the match is queried if it has anything more" {
+  var app = app_after(corrected("4jn4"))
+  expect app.queries() == [(1, at(0, 1))] and card_of(app, 1).score == "9-0"
+  expect app.book.game.result() == by_ten_wickets
+  type_keys(edit app, "g\rn.")
+  expect app.queries().is_empty() and card_of(app, 1).score == "5-0"
+  expect app.book.game.result() == by_ten_wickets
+}
+
+test "the query is marked and explained, and f changes nothing" {
+  (chase, mark, words) = each(
+    ("4j1111", "4  1  1?  1", "The match was won before this ball."),
+    ("4jn4", "nb+4?", "The call won the match, but this ball has more on it."),
+  )
+  app = app_after(corrected(chase) + "gf")
+  expect screen_of(app).contains(mark) and screen_of(app).contains(words)
+  expect app.notice.is_warning and app.book == app_after(corrected(chase)).book
+}
+
+test "k lapses for good if the target or the winning ball changes" {
+  (change, index) = each(
+    ("\t↑\r2", 4),
+    ("\t↑\r2\r.", 2),
+    ("←\r3", 2),
+    ("←\r3\r1", 2),
+    ("←dk", 2),
+    ("←←\r6", 1),
+    ("←i2", 2),
+  )
+  expect app_after(corrected("4j1111") + "gk" + change).queries() == [(1, at(0, index))]
+}
+
+test "k outlasts a correction that leaves the same winning ball and target" {
+  change = each("←i.", "←←i.d", "i.", "\r3", "→→d", "←←\rl4", "←Ca", "\t↑→\rl4", "←\r3u")
+  expect app_after(corrected("4j1111") + "gk" + change).queries().is_empty()
+}
+
+test "balls from before the target was moved aren't queried, but later ones are" {
+  expect limited_app(the_21 + "6j61.T5\r").queries().is_empty()
+  expect app_after(corrected("4j1111") + "T3\r").queries().is_empty()
+  expect limited_app(the_21 + "6j61.O3\r..\t↑↑↑↑\r.").queries() == [(1, at(0, 4))]
+}
+
+test "a chase that rain ended, or that was abandoned, has no such query" {
+  expect limited_app(the_21 + "6j66..." + each("er", "en") + "\t↑↑↑↑\r.").queries().is_empty()
+}
+
+test "a chase that was all out before its winning run has its result in doubt" {
+  var app = app_after("t↓↓↓↓→{"-".repeat(9)}⎋4aed.j6←←\rxb")
+  expect screen_of(app).contains("Result in doubt") and app.queries() == [(1, at(0, 1))]
+  expect scorecard(app.book.game).lines()[1] == "Result in doubt"
+  type_keys(edit app, "d")
+  expect app.book.game.result() == "First side won by 4 runs"
+}
+
+test "so does one with more wickets than that, or a revised target" {
+  app = limited_app("t↓↓↓↓→{"-".repeat(9)}⎋4aedT3\r.j.6←←←\rxb" + each("", "\rxb"))
+  expect app.book.game.result() == "Result in doubt"
+}
