@@ -1,7 +1,13 @@
 // A chase that a correction leaves running on past its end.
+import random
+import ./app { App }
 import ./card { scorecard }
+import ./record { Place }
 import ./samples { at }
-import ./typing { app_after, card_of, limited_app, restarted, screen_of, the_21, type_keys }
+import ./typing {
+  app_after, card_of, key_ball, limited_app, random_session, restarted, screen_of, the_21,
+  type_keys,
+}
 
 // The first side make 8 in their one over, and after the match that turns out to have been 4.
 fn corrected(chase: Str) -> Text { "t1⎋4j4....e{chase}\t←←←←←←\r." }
@@ -81,4 +87,42 @@ test "a chase that was all out before its winning run has its result in doubt" {
 test "so does one with more wickets than that, or a revised target" {
   app = limited_app("t↓↓↓↓→{"-".repeat(9)}⎋4aedT3\r.j.6←←←\rxb" + each("", "\rxb"))
   expect app.book.game.result() == "Result in doubt"
+}
+
+// None of these changes the ends or the batters, so no other query can arise.
+const balls: List<Text> = [".", "2", "4", "b2", "w.", "w2", "n.", "n4", "nl2", "p1", "p5"]
+
+// Keys the chase, and returns where the program first refuses a ball or cuts one short.
+fn key_chase(edit app: App, chase: [Text]) -> Place? {
+  for keys in chase {
+    place = app.cursor
+    key_ball(edit app, keys)
+    if app.notice.is_warning or app.notice.text.contains("didn't count") { return place }
+  }
+
+  none
+}
+
+test "a corrected chase is queried just where play would have stopped it" (seed: u64) {
+  var rng = random.new(seed), chase = List<Text>()
+  for _ in 0..=rng.below(7) { chase.push(balls[rng.below(balls.size)]) }
+  for runs in 1..=9 {
+    var rightly = app_after("p{runs}ed"), late = app_after("p{runs}p9p9p9p9ed")
+    expect key_chase(edit late, chase) is none
+    type_keys(edit late, "\t←d←d←d←d")
+    stop = key_chase(edit rightly, chase)
+    expect late.queries().first().map(query => query.1) == stop and late.queries().size <= 1
+  }
+}
+
+test "whatever is typed, and however many wickets turn up, nobody wins by 0 wickets or fewer" (
+  seed: u64,
+) {
+  var app = random_session(seed, (_, _) => {})
+  type_keys(edit app, "⎋⌫⎋")
+  for _ in 0..6 {
+    key_ball(edit app, "⎋" + "↑".repeat(9) + "←".repeat(20) + "ixb")
+    result = app.book.game.result() else ""
+    expect not result.contains("by 0") and not result.contains("by -")
+  }
 }
