@@ -49,6 +49,9 @@ None.
 - The next ball is refused once a side is all out, its overs are up or the target is reached. `i` still inserts one if there's anyone to face it. Penalty runs are never refused.
 - Penalty runs after a second innings that was ended as "nobody else can bat" win as they do after all out. After one that was ended as a draw, they win by wickets, and after one that rain ended, by runs.
 - A win by wickets counts those in hand at the winning run. But if that run came before `O`, `T` or `f` last moved the target, it counts those in hand when the target moved, and a batter who had walked in stays on the card. Both go by the book as it's been corrected since.
+- The query about a chase that runs on doesn't take the cursor from the first innings, where the changed figures are, or from play. `g` goes there. If that ball's batters are in doubt too, they're asked about first.
+- `k` on that query lapses for good once the target moves, another ball has the winning run, or the winning ball is amended or removed. Giving that ball to another batter or bowler doesn't count.
+- "Result in doubt" never has "(revised target)" after it.
 - If `O` or `T` leaves a chase at its target when it's all out, it wins by runs.
 - If corrections take every ball out of a first innings that rain ended, the worked target is the first side's total plus one.
 - A second innings that's ended early is a draw, unless the scorer says that nobody else can bat, that rain ended it or that the match is abandoned.
@@ -61,7 +64,7 @@ None.
 - In an abandoned match, a side that has only penalty runs hasn't batted. The scorecard gives those runs in a line, with no card.
 - A typed target's query lapses if its facts go back to what they were. `g` reaches it after the queries about balls, and `k` and `f` act on it only there.
 - The runs required per over are rounded to the nearest hundredth, with a half going up.
-- A book from an earlier program is brought up to date as it's opened, and so is its undo history. Batters who were chosen at penalty runs pass to the ball after them, and a closed innings loses its choice. A new batter counts as sent in if that ball's batters were chosen, swapped or kept, or if they came in out of turn with no query. No ball is trimmed. The earlier program can't open a book that has today's penalty runs, an innings that rain ended or an abandoned match, and it drops any cut overs, typed target or "Retire at".
+- A book from an earlier program is brought up to date as it's opened, and so is its undo history. Batters who were chosen at penalty runs pass to the ball after them, and a closed innings loses its choice. A new batter counts as sent in if that ball's batters were chosen, swapped or kept, or if they came in out of turn with no query. No ball is trimmed. The earlier program can't open a book that has today's penalty runs, an innings that rain ended or an abandoned match, and it drops any cut overs, typed target, "Retire at" or `k` on a chase that ran on.
 - `O` is lost if it comes within 50 ms of Esc, since that's how a terminal begins a function key.
 - Names have to be typed. Pasted text is ignored.
 - The scorecard says that it's provisional while a query is open.

@@ -1,5 +1,5 @@
 import ./record { Crease, Entry }
-import ./typing { app_after, league_session, marks, random_session, type_keys }
+import ./typing { app_after, league_session, marks, random_session, runs_on, type_keys }
 
 test "the first ball of each opening over asks for its bowler" {
   expect app_after("4").mode is :picking(_) and marks(app_after("4")) == ""
@@ -283,7 +283,12 @@ test "whatever is typed, anything odd in the record has a query" (seed: u64) {
 test "whatever is typed, a change that raises a query leaves the cursor on one" (seed: u64) {
   _ = random_session(seed, (before, after) => {
     if after.queries().size > before.queries().size and not is_retracing(after) {
-      expect after.doubt() is not none
+      // A query about the chase's end doesn't take the scorer from the first innings, or from play.
+      may_wait = (after.side == 0 or after.is_at_play())
+        and after.queries().size == before.queries().size + 1
+        and runs_on(after)
+        and not runs_on(before)
+      expect after.doubt() is not none or may_wait
     }
   })
 }
@@ -356,7 +361,8 @@ test "whatever is typed, f settles the query that it's pressed on, or says why n
         // The over is in progress again, and its next ball may have a query of its own.
         expect fixed.innings().end() == after.cursor
       } else {
-        expect not fixed.queries().has((after.side, after.cursor))
+        // That the ball came after the winning run is a separate question.
+        expect query_at(fixed.book.game, after.side, after.cursor) is none | some(:after_the_win(_))
       }
     }
   })

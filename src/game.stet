@@ -29,12 +29,17 @@ pub data Revised {
   earlier_entries: Size = 0,
 }
 
+// The entry of the chase that reached the target, and how many came before it.
+pub data Win { target: i128, play: Play, position: Size }
+
 pub data Terms {
   teams: [Team; 2] = [Team {}, Team {}],
   over_limit: OverLimit? = none,
   // Once this is set, `over_limit` can't be changed.
   revised: Revised? = none,
   retire_at: RetiringScore? = none,
+  // Set if the scorer has let everything after this win count.
+  played_on: Win? = none,
 }
 
 // An innings that's called off is declared if it's the first, and drawn if it's the second.
@@ -228,15 +233,21 @@ fn Game.end_of_play(self, side: Side) -> Finish? {
 
 pub fn Game.can_first_side_bat(self) -> Bool { @end_of_play(0) is none }
 
-// Returns the entries of the chase from the one that reached the target.
-fn Game.from_winning_run(self) -> List<Entry> {
-  var entries = @innings[1].entries(), needed = @target()
-  for at in 0..entries.size {
-    needed -= entries[at].play.credit().total()
-    if needed <= 0 { return entries.split_off(at) }
+pub fn Game.win(self) -> Win? {
+  target = @target()
+  var needed = target
+  for position, entry in @innings[1].entries() {
+    needed -= entry.play.credit().total()
+    if needed <= 0 { return Win { target, play: entry.play, position } }
   }
 
-  []
+  none
+}
+
+// Returns the entries of the chase from the one that reached the target.
+fn Game.from_winning_run(self) -> List<Entry> {
+  win = @win() else return []
+  @innings[1].entries().split_off(win.position)
 }
 
 // Returns the chase as it stood when the scorer last moved the target.
@@ -281,10 +292,12 @@ pub fn Game.result(self) -> Text? {
   if @batting_side() == 0 { return none }
   finish = try @finish(1)
   if finish is :closed and @endings[1] == :called_off { return "Match drawn" }
-  @win_or_tie() + if @is_target_revised() { " (revised target)" } else { "" }
+  outcome = @win_or_tie() else return "Result in doubt"
+  outcome + if @is_target_revised() { " (revised target)" } else { "" }
 }
 
-fn Game.win_or_tie(self) -> Text {
+// Returns none if the book has the chase all out before its winning run.
+fn Game.win_or_tie(self) -> Text? {
   chase = @figures(1)
   target = @target()
   margin = chase.total - (target - 1)
@@ -304,7 +317,8 @@ fn Game.win_or_tie(self) -> Text {
   }
 
   // Whatever happens after the winning run is no part of the match.
-  @win_by_wickets(wickets - chase.falls.count(fall => fall.total < target))
+  in_hand = wickets - chase.falls.count(fall => fall.total < target)
+  if in_hand > 0 { @win_by_wickets(in_hand) } else { none }
 }
 
 fn Game.win_by_wickets(self, margin: Int) -> Text {

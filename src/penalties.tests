@@ -2,7 +2,7 @@
 import random
 import ./app { App }
 import ./samples { at }
-import ./typing { app_after, card_of, lines_of, marks, random_session, type_keys }
+import ./typing { app_after, card_of, lines_of, marks, random_session, runs_on, type_keys }
 
 test "penalty runs before the openers are chosen ask for no bowler, and add no batter" {
   var app = app_after("p5")
@@ -27,10 +27,15 @@ test "a side that's all out can be given penalty runs after its last wicket" {
   expect app.book.game.target() - app.book.game.figures(1).total == 9
 }
 
+// Penalty runs can move the winning run, and so raise or settle the query about that.
+fn other_queries(app: App) -> Int {
+  app.queries().size - if runs_on(app) { 1 } else { 0 }
+}
+
 fn expect_same_players(app: App, other: App) {
   (card, other_card) = (card_of(app, app.side), card_of(other, app.side))
   expect card.batting == other_card.batting and card.bowling == other_card.bowling
-  expect card.overs == other_card.overs and app.queries().size == other.queries().size
+  expect card.overs == other_card.overs and other_queries(app) == other_queries(other)
 }
 
 test "whatever is typed, penalty runs can be inserted anywhere, and touch no player" (seed: u64) {

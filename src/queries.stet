@@ -6,12 +6,14 @@ import ./continuity {
 import ./game { Game, Side }
 import ./laws
 import ./record { Crease, Innings, Pair, Place }
+import ./running_on { Surplus, first_surplus }
 import ./strike { Turn, crease_at, follows_from, is_out, missed_turn }
 
 pub type Doubt =
   | wrong_batters  // They aren't where the ball before left them.
   | already_out(Player)
   | out_of_turn(Turn)
+  | after_the_win(Surplus)
   | miscounted(Size)  // The over ended after this many legal balls.
 
 pub data Query { place: Place, doubt: Doubt }
@@ -106,11 +108,18 @@ fn turn_in_doubt(innings: Innings, place: Place, side_size: Size) -> Turn? {
   turn
 }
 
-// Returns what the scorer is asked at this place, which is one thing at a time.
-pub fn query_at(game: Game, side: Side, place: Place) -> Doubt? {
+fn doubt_within_innings(game: Game, side: Side, place: Place) -> Doubt? {
   innings = game.innings[side]
   if doubt_at(innings, place) is some(doubt) { return doubt }
   :out_of_turn(try turn_in_doubt(innings, place, game.side_size(side)))
+}
+
+// Returns what the scorer is asked at this place, which is one thing at a time.
+pub fn query_at(game: Game, side: Side, place: Place) -> Doubt? {
+  if doubt_within_innings(game, side, place) is some(doubt) { return doubt }
+  if side == 0 { return none }
+  surplus = try first_surplus(game)
+  if surplus.place == place { :after_the_win(surplus) } else { none }
 }
 
 pub spec fn is_queried(game: Game, side: Side, place: Place) -> Bool {
@@ -118,6 +127,7 @@ pub spec fn is_queried(game: Game, side: Side, place: Place) -> Bool {
   needs_query(innings, place)
     or (is_place(innings, place)
       and turn_in_doubt(innings, place, game.side_size(side)) is not none)
+    or (is_place(innings, place) and side == 1 and first_surplus(game)?.place == place)
 }
 
 // Returns them in the order of play.
@@ -125,7 +135,9 @@ pub fn queried_places(game: Game, side: Side) -> List<Place> {
   // None is left out, and none is made up.
   claim every place: Place { result.has(place) == is_queried(game, side, place) }
 
-  game.innings[side].places().filter(place => query_at(game, side, place) is not none)
+  surplus = if side == 1 { first_surplus(game) } else { none }
+  game.innings[side].places()
+    .filter(place => surplus?.place == place or doubt_within_innings(game, side, place) is not none)
 }
 
 // With no query open, nobody bats after being out, whatever the scorer has kept.

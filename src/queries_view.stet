@@ -20,6 +20,8 @@ fn doubt_text(app: App, doubt: Doubt) -> Text {
     :miscounted(balls) =>
       "Over {app.cursor.over + 1} has {balls.with_noun("legal ball", "legal balls")}."
     :already_out(batter) => "{batter_name(app, batter)} is batting here, but was already out."
+    :after_the_win(surplus) if surplus.is_whole_ball => "The match was won before this ball."
+    :after_the_win(_) => "The call won the match, but this ball has more on it."
     :out_of_turn(turn) => {
       (batter, due) = (batter_name(app, turn.taken_by), batter_name(app, turn.due))
       "Who came in? {batter} is batting here, but {due} was next in."
@@ -43,6 +45,10 @@ fn expected_pair(app: App) -> Pair? {
 }
 
 fn settling_hints(app: App, doubt: Doubt) -> List<Hint> {
+  if doubt is :after_the_win(_) {
+    return [hint("k", "keep: let everything after the winning run count")]
+  }
+
   var hints = List<Hint>()
   if doubt is :miscounted(balls) {
     is_short = balls < balls_per_over

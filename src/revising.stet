@@ -1,5 +1,5 @@
 // The changes that rain makes to the terms of a match.
-import ./game { Game, OverLimit, Revised, Side }
+import ./game { Game, OverLimit, Revised, Side, Win }
 import ./rain_rules { keeps_overs, keeps_record }
 import ./record { Place }
 import ./target { TypedRuns, TypedTarget }
@@ -125,14 +125,16 @@ fn revise(edit game: Game, take revised: Revised) {
   }
 }
 
-// These two keep that note at the same point in the play, and come just before the change.
+// These two keep that note, and any of a win that was played on from, at the same point in the
+// play. They come just before the change.
 pub fn note_insertion(edit game: Game, side: Side, place: Place) {
   claim keeps_record(old game, game) and keeps_overs(old game, game)
   claim rain_rules.typed(game) == rain_rules.typed(old game)
 
   if side == 0 { return }
-  revised = game.terms.revised else return
   at = game.innings[1].entries_before(place).size
+  if edit game.terms.played_on is some(win) and at <= win.position { win.position += 1 }
+  revised = game.terms.revised else return
 
   // Once the match was won there, a ball that's added can only be one that was missed.
   if at < revised.earlier_entries or (at == revised.earlier_entries and game.was_already_there()) {
@@ -145,8 +147,17 @@ pub fn note_removal(edit game: Game, side: Side, place: Place) {
   claim rain_rules.typed(game) == rain_rules.typed(old game)
 
   if side == 0 { return }
+  at = game.innings[1].entries_before(place).size
+  if game.terms.played_on is some(win) and at <= win.position {
+    game.terms.played_on = if at == win.position {
+      none
+    } else {
+      Win { ..win, position: win.position - 1 }
+    }
+  }
+
   revised = game.terms.revised else return
-  if game.innings[1].entries_before(place).size < revised.earlier_entries {
+  if at < revised.earlier_entries {
     game.terms.revised = Revised { ..revised, earlier_entries: revised.earlier_entries - 1 }
   }
 }

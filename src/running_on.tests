@@ -62,7 +62,7 @@ test "k lapses for good if the target or the winning ball changes" {
 }
 
 test "k outlasts a correction that leaves the same winning ball and target" {
-  change = each("←i.", "←←i.d", "i.", "\r3", "→→d", "←←\rl4", "←Ca", "\t↑→\rl4", "←\r3u")
+  change = each("←i.", "d←←i.d", "i.", "\r3", "→→d", "←←\rl4", "←Ca", "\t↑→\rl4", "←\r3u")
   expect app_after(corrected("4j1111") + "gk" + change).queries().is_empty()
 }
 

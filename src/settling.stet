@@ -65,6 +65,7 @@ fn App.keep(edit self) {
   what: Text = match @doubt() {
     none => return @warn("There's no query here.")
     some(:already_out(_)) => return @warn("A batter who is out can't bat again.")
+    some(:after_the_win(_)) => return @keep_surplus()
     some(:wrong_batters | :out_of_turn(_)) => "Kept the batters in over {place.over + 1}"
     some(:miscounted(balls)) => "Kept over {place.over + 1} at {balls.with_noun("ball", "balls")}"
   }
@@ -73,6 +74,12 @@ fn App.keep(edit self) {
     scoring.keep(edit innings, place)
     choosing.keep_newcomer(edit innings, place)
   })
+}
+
+fn App.keep_surplus(edit self) {
+  var game = copy @book.game
+  running_on.keep(edit game)
+  @commit(game, "Kept everything after the winning run")
 }
 
 // An over can be reopened only if nothing has been bowled since.
@@ -84,6 +91,10 @@ pub fn App.can_reopen_over(self) -> Bool {
 fn App.fix(edit self) {
   place = @cursor
   doubt = @doubt() else return @warn("There's no query here.")
+  if doubt is :after_the_win(_) {
+    return @warn("Amend or remove what came after the winning run, or keep it all.")
+  }
+
   if doubt is :miscounted(_) {
     if not @can_reopen_over() {
       return @warn("Insert or remove a ball, or keep the over as it is.")

@@ -5,6 +5,7 @@ import ./app { App }
 import ./book { Book }
 import ./card { Card, Row }
 import ./game { Game, Side, Team }
+import ./queries { query_at }
 import ./view
 
 pub table key_for(char: Char) -> Key {
@@ -79,6 +80,12 @@ pub fn card_of(app: App, side: Side) -> Card { Card.of(app.book.game, side) }
 pub fn lines_of(rows: [Row]) -> List<Text> { rows.map(row => "{row.name}: {row.cells.join(" ")}") }
 
 pub fn batting(app: App) -> List<Text> { lines_of(card_of(app, app.side).batting) }
+
+// Returns whether the chase is queried for running on past its winning run.
+pub fn runs_on(app: App) -> Bool {
+  app.queries()
+    .any(((side, place)) => query_at(app.book.game, side, place) is some(:after_the_win(_)))
+}
 
 // Returns the app as it would be after quitting and starting again.
 pub fn restarted(app: App) -> App { App.new(Book.from_json(app.book.to_json())) }
