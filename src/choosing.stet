@@ -1,5 +1,6 @@
 // Keeping track of whom the scorer has chosen to bat, so that everyone else can bat in turn.
 import ./ball { End, Player }
+import ./continuity { is_ball }
 import ./queries { doubt_at }
 import ./record { Choice, Innings, Pair, Place }
 import ./scoring
@@ -59,26 +60,50 @@ fn withdraw(edit innings: Innings, before: Place, batter: Player, others: [Playe
   places = partnered_since_coming_in(innings, before, batter)
   queried = places.filter(place => doubt_at(innings, place) is not none)
   for place in places {
-    pair = innings.named_at(place) else panic("a retirement names its batters")
-    batters = pair.replacing(batter, if pair.has(others[0]) { others[1] } else { others[0] })
-    innings.overs[place.over].entries[place.index].batters = batters
+    invariant each_ball(old innings, innings, (_, was, now) => differ_in_partner(was, now))
 
-    // That neither raises a query nor settles one.
-    if not queried.has(place) { scoring.set_batters(edit innings, place, batters) }
-    keep_newcomer(edit innings, place)
+    pair = innings.named_at(place) else panic("a retirement names its batters")
+    partner = if pair.has(others[0]) { others[1] } else { others[0] }
+    put_partner(edit innings, place, partner, queried.has(place))
   }
+}
+
+// This neither raises a query at the retirement nor settles one.
+fn put_partner(edit innings: Innings, place: Place, partner: Player, is_queried: Bool) {
+  proved require is_stoppage(innings, place)
+
+  claim over_notes_are_kept(old innings, innings)
+  claim each_ball(old innings, innings, (_, was, now) => differ_in_partner(was, now))
+
+  edit entry = innings.overs[place.over].entries[place.index]
+  (some(pair), some(wicket)) =
+    (entry.batters, entry.play.wicket) else panic("a stoppage has a batter leaving")
+  batters = pair.replacing(pair.swapped().at(wicket.end), partner)
+  if is_queried {
+    entry.batters = batters
+  } else {
+    scoring.set_batters(edit innings, place, batters)
+  }
+
+  keep_newcomer(edit innings, place)
+}
+
+spec fn is_stoppage(innings: Innings, place: Place) -> Bool {
+  is_ball(innings, place) and innings.overs[place.over].entries[place.index].play.kind is :stoppage
 }
 
 // Returns where the batter has seen a partner leave, if that's all that they've done since coming
 // in.
 fn partnered_since_coming_in(innings: Innings, before: Place, batter: Player) -> List<Place> {
+  claim every place in result { is_stoppage(innings, place) }
+
   var places = List<Place>()
   for place in reverse innings.places() {
     if place >= before { continue }
     entry = innings.entry_at(place) else continue
     pair = entry.batters else continue
     if not pair.has(batter) or entry.departed() == batter { break }
-    if entry.play.kind.is_delivery { return [] }
+    if entry.play.kind is not :stoppage { return [] }
     places.insert(0, place)
   }
 
