@@ -46,6 +46,7 @@ fn App.call_over(edit self) {
     return @warn("An over already ends here.")
   }
 
+  // allow(slow-guard): it looks through one over.
   @edit_innings("Ended over {place.over + 1}", innings => scoring.call_over(edit innings, place))
 }
 

@@ -21,8 +21,9 @@ fn over_line(app: App, over: Size, width: Size) -> Line {
   bowler = bowler_name(app, strike.bowler_at(innings, Place { over, index: 0 }))
   label = " Over {"{over + 1}".pad_end(3)}{fit(bowler, bowler_width)}{"{runs}".pad_start(3)} │"
 
-  var cells: Line = []
-  for index in 0..=entries.size { cells.push(ball_cell(app, Place { over, index })) }
+  places = List.filled_by(entries.size + 1, index => Place { over, index })
+  in_doubt = queried_among(app.book.game, app.side, places)
+  cells = places.map(place => ball_cell(app, place, in_doubt.has(place)))
 
   // An over that's too long for the screen scrolls sideways to the cursor.
   var first = 0
@@ -36,11 +37,11 @@ fn over_line(app: App, over: Size, width: Size) -> Line {
   [run(label, style), run(if first > 0 { "…" } else { "" })] + cells[first..]
 }
 
-fn ball_cell(app: App, place: Place) -> Run {
+fn ball_cell(app: App, place: Place, is_queried: Bool) -> Run {
   is_selected = place == app.cursor
   entry = app.innings().entry_at(place)
   mark = entry?.play.mark() else ""
-  if query_at(app.book.game, app.side, place) is not none {
+  if is_queried {
     return run(" {mark}? ", Style { ..queried, reverse: is_selected })
   }
 

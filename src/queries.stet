@@ -135,9 +135,14 @@ pub fn queried_places(game: Game, side: Side) -> List<Place> {
   // None is left out, and none is made up.
   claim every place: Place { result.has(place) == is_queried(game, side, place) }
 
+  queried_among(game, side, game.innings[side].places())
+}
+
+pub fn queried_among(game: Game, side: Side, places: [Place]) -> List<Place> {
   surplus = if side == 1 { first_surplus(game) } else { none }
-  game.innings[side].places()
-    .filter(place => surplus?.place == place or doubt_within_innings(game, side, place) is not none)
+  places.filter(
+    place => surplus?.place == place or doubt_within_innings(game, side, place) is not none
+  )
 }
 
 // With no query open, nobody bats after being out, whatever the scorer has kept.

@@ -93,6 +93,11 @@ pub data Turn { taken_by: Player, due: Player }
 // Returns whose turn it was here, if the book has someone else coming in.
 pub fn missed_turn(innings: Innings, place: Place, side_size: Size) -> Turn? {
   batters = try innings.named_at(place)
+
+  // This is asked of every ball for every screen, and most follow one that left no vacancy.
+  previous = innings.overs[place.over].entries.get(place.index - 1)
+  if previous?.batters is not none and previous?.play.wicket is none { return none }
+
   crease = crease_at(innings, place)
   taken_by = try crease.newcomer(batters)
   due = try crease.newcomer(try expected_batters(innings, place, side_size))

@@ -5,7 +5,7 @@ import ./ball { Play, Player }
 import ./card { Card, Column, Row, batting_columns, bowling_columns, changes, fit, target_doubt }
 import ./game { Side, other }
 import ./keypad { Hint, Keypad, hint }
-import ./queries { Doubt, query_at }
+import ./queries { Doubt, queried_among }
 import ./record { Pair, Place, balls_per_over }
 import ./strike
 
