@@ -57,19 +57,23 @@ fn withdraw(edit innings: Innings, before: Place, batter: Player, others: [Playe
   claim over_notes_are_kept(old innings, innings)
   claim each_ball(old innings, innings, (_, was, now) => differ_in_partner(was, now))
 
-  places = partnered_since_coming_in(innings, before, batter)
+  places = stoppages_since_coming_in(innings, before, batter)
   queried = places.filter(place => doubt_at(innings, place) is not none)
   for place in places {
     invariant each_ball(old innings, innings, (_, was, now) => differ_in_partner(was, now))
 
-    pair = innings.named_at(place) else panic("a retirement names its batters")
-    partner = if pair.has(others[0]) { others[1] } else { others[0] }
-    put_partner(edit innings, place, partner, queried.has(place))
+    replace_partner(edit innings, place, batter, others, queried.has(place))
   }
 }
 
-// This neither raises a query at the retirement nor settles one.
-fn put_partner(edit innings: Innings, place: Place, partner: Player, is_queried: Bool) {
+// The retirement gains no query, even if an earlier one has just been given another partner.
+fn replace_partner(
+  edit innings: Innings,
+  place: Place,
+  batter: Player,
+  others: [Player; 2],
+  is_queried: Bool,
+) {
   proved require is_stoppage(innings, place)
 
   claim over_notes_are_kept(old innings, innings)
@@ -78,7 +82,13 @@ fn put_partner(edit innings: Innings, place: Place, partner: Player, is_queried:
   edit entry = innings.overs[place.over].entries[place.index]
   (some(pair), some(wicket)) =
     (entry.batters, entry.play.wicket) else panic("a stoppage has a batter leaving")
-  batters = pair.replacing(pair.swapped().at(wicket.end), partner)
+  partner = if pair.has(others[0]) { others[1] } else { others[0] }
+  batters = if pair.swapped().at(wicket.end) == batter {
+    pair.replacing(batter, partner)
+  } else {
+    pair
+  }
+
   if is_queried {
     entry.batters = batters
   } else {
@@ -92,22 +102,26 @@ spec fn is_stoppage(innings: Innings, place: Place) -> Bool {
   is_ball(innings, place) and innings.overs[place.over].entries[place.index].play.kind is :stoppage
 }
 
-// Returns where the batter has seen a partner leave, if that's all that they've done since coming
-// in.
-fn partnered_since_coming_in(innings: Innings, before: Place, batter: Player) -> List<Place> {
+// Returns the stoppages since the batter came in, unless there has been a delivery too.
+fn stoppages_since_coming_in(innings: Innings, before: Place, batter: Player) -> List<Place> {
   claim every place in result { is_stoppage(innings, place) }
 
-  var places = List<Place>()
+  var places = List<Place>(), since_named = 0
   for place in reverse innings.places() {
     if place >= before { continue }
     entry = innings.entry_at(place) else continue
     pair = entry.batters else continue
-    if not pair.has(batter) or entry.departed() == batter { break }
-    if entry.play.kind is not :stoppage { return [] }
+    if entry.departed() == batter { break }
+    if entry.play.kind is not :stoppage {
+      if pair.has(batter) { return [] }
+      break
+    }
+
     places.insert(0, place)
+    if pair.has(batter) { since_named = places.size }
   }
 
-  places
+  places.last_items(since_named)
 }
 
 // A player who has only now joined the side wasn't passed over by batters who came back earlier.

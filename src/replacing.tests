@@ -23,6 +23,11 @@ test "an opener is new until the first delivery" {
   expect card_of(app, 0).batting.map(row => row.player) == [0, 4, 2] and app.queries().is_empty()
 }
 
+test "a new batter leaves the card even if both who retired are sent back in" {
+  app = league_app("4j4x2rnrrnNfSaNd")
+  expect card_of(app, 0).batting.map(row => row.player) == [0, 1, 3] and app.queries().is_empty()
+}
+
 test "a batter who was there for a delivery stays on the card, and at the retirement" {
   app = limited_app("xbj.rrsNe")
   expect app.innings().entries() == limited_app("xbj.rrs").innings().entries()
