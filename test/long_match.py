@@ -70,11 +70,15 @@ try:
     scorer.press("1", "Second side won by 10 wickets")
     print(f"the last ball took {time.monotonic() - started:.3f} s")
 
-    # Without that ball, and with 102 overs a side, the chase is ahead of the rate. The arrow keeps
-    # Esc and O apart, since together they're how a terminal begins a function key.
+    # If the match began with a dot, the chase has run on past its winning run.
+    scorer.press(TAB + UP * 100 + ENTER + ".", "Provisional: 1 query to settle")
+    scorer.press("u", "First side 1400-0 dec")
+
+    # Without its last ball, and with 102 overs a side, the chase is ahead of the rate. The arrow
+    # keeps Esc and O apart, since together they're how a terminal begins a function key.
     scorer.press("ut102" + ENTER + ESC + UP + "O101" + ENTER, "Target 1387, worked out")
     scorer.press("uer", "Second side won by 28 runs (revised target)")
-    scorer.press("T999" + ENTER, "Second side won by 402 runs (revised target)")
+    scorer.press("T1000" + ENTER + "999" + ENTER, "Second side won by 402 runs (revised target)")
     scorer.press(TAB + "p5i", "First side's total has gone from 1400 to 1405")
     scorer.kill()
 
