@@ -1,7 +1,8 @@
 # Notes
 
 ## Open questions
-None.
+- Does swapping the ends with `s` count as choosing who came in? This assumes not, so after a correction `f` may give that batter's balls to whoever was next in turn. `S`, `N` and `k` do count.
+- Once `k` has let a chase's later balls count, do their wickets reduce the margin? This assumes not: they're on the card, but the win is still by the wickets in hand at the winning run.
 
 ## Rules that must always hold
 1. A ball that I've seen recorded is never lost, even if the battery dies.

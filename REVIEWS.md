@@ -1,5 +1,7 @@
 # Reviews
 
+Every bug below has since been fixed, except that the bowler is accepted for a stumping. So have the questions about "won by 0 wickets" and a wicket that's taken away. The owner has left the other findings as they are.
+
 ## 2027-01-06, at 5143275
 Tried on the built program, in a terminal:
 - Retiring at the score together with corrections, run outs, chosen batters and the end of an innings. Also the rain keys, the largest limit of overs, odd and long names, and the 200-over match, which took 10 s.
