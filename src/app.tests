@@ -1,5 +1,7 @@
 import ./record { Crease, Entry }
-import ./typing { app_after, league_session, marks, random_session, runs_on, type_keys }
+import ./typing {
+  app_after, league_session, limited_app, marks, random_session, runs_on, screen_of, type_keys,
+}
 
 test "the first ball of each opening over asks for its bowler" {
   expect app_after("4").mode is :picking(_) and marks(app_after("4")) == ""
@@ -16,6 +18,30 @@ test "a catch asks for the fielder, who needn't be known" {
 test "Esc abandons a ball that's half keyed, and a stray key doesn't" {
   expect marks(app_after(".jw⎋1")) == "• 1"
   expect marks(app_after(".jwz1")) == "• wd+1"
+}
+
+test "Enter stands for no more runs, but not for no byes" {
+  var app = limited_app("w\r↑\r")
+  expect marks(app) == "wd" and app.innings().entries()[0].bowler == 10
+  type_keys(edit app, "n\rb\r")
+  expect marks(app) == "wd nb" and screen_of(app).contains("How many byes?")
+  type_keys(edit app, "2")
+  expect screen_of(app).contains("4-0   overs 0.1")
+  expect screen_of(app).contains("Extras 4 (b 2, wd 1, nb 1)")
+}
+
+test "a key that has nothing to act on says so, and changes nothing" {
+  (key, warning) = each(
+    ("g", "There's nothing to settle."),
+    ("k", "There's no query here."),
+    ("f", "There's no query here."),
+    ("d", "Move back to a ball to remove it."),
+    ("\r", "Move back to a ball to amend it."),
+    ("\t", "The second innings hasn't begun."),
+    ("U", "There's nothing to redo."),
+  )
+  app = limited_app("4j" + key)
+  expect screen_of(app).contains(warning) and app.book == limited_app("4j").book
 }
 
 test "a ball can be undone and redone" {
@@ -56,6 +82,17 @@ test "the arrows go from ball to ball, and stop at the ends" {
   expect app_after(start + "←←").cursor == Place { over: 0, index: 5 }
   expect app_after(start + "↑↑←←←").cursor == Place { over: 0, index: 0 }
   expect app_after(start + "↑→→→↓→").is_at_play()
+}
+
+test "PgUp and PgDn go five overs at a time, and Delete removes a ball" {
+  var app = app_after(".j......k....." + "......".repeat(5))
+  for (key, over) in [("⇞", 3), ("⇞", 1), ("⇟", 6)] {
+    type_keys(edit app, key)
+    expect screen_of(app).contains("Over {over}, ball 1:")
+  }
+
+  type_keys(edit app, "⌦")
+  expect screen_of(app).contains("Over 6 has 5 legal balls.")
 }
 
 test "a correction that casts doubt takes the cursor there" {

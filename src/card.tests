@@ -2,7 +2,7 @@ import ./ball { Play, Wicket }
 import ./record { Entry, Innings }
 import ./samples { at, hit, hits, innings_of, out }
 import ./scoring
-import ./typing { random_session }
+import ./typing { limited_app, lines_of, random_session }
 
 fn game_of(plays: [Play]) -> Game {
   var played = Game { innings: [innings_of(plays), Innings {}] }
@@ -36,6 +36,25 @@ test "the scorecard" {
     Zoë         0.2   0    0   1   0   0
 
     """
+}
+
+test "the scorecard says how each batter was out" {
+  played = limited_app(".jxcjxsaxhxtxc\rxonkrtsros").book.game
+  card = Card.of(played, 0)
+  expect card.score == "0-8" and card.overs == "1.1"
+  expect lines_of(card.bowling)[0] == "Player 10: 1 1 0 4 0 0"
+
+  (batter, how) = each(
+    (1, "c & b Player 10"),
+    (2, "timed out"),
+    (3, "st Player 1 b Player 10"),
+    (4, "hit wicket b Player 10"),
+    (5, "hit the ball twice"),
+    (6, "c ? b Player 10"),
+    (7, "obstructing the field"),
+    (9, "retired out"),
+  )
+  expect scorecard(played).contains("Player {batter}   {how}  ")
 }
 
 test "a four that was really leg byes changes the batter, the bowler and the extras" {

@@ -2,7 +2,7 @@ import ./app { App }
 import ./ball { Play }
 import ./book { Book }
 import ./samples { at, hit, pair }
-import ./typing { app_after, type_keys }
+import ./typing { app_after, batting, limited_app, screen_of, type_keys }
 
 // The earlier program saved this after the keys xbjSgp5.
 const sent_in_then_penalty: List<Text> = [
@@ -88,4 +88,17 @@ test "in an old book, f leaves a batter who was sent in, and brings the rest in 
 test "an old book with a batter out of turn opens with no new query" {
   app = opened(app_after("4jxbxb6←←d").book.game)
   expect app.queries().is_empty() and app.batters() == pair(3, 1)
+}
+
+// The program saved this before it was tidied, in a match of four overs, after the keys
+// 4j...xbSe.←d.
+const sixth_ball_removed: [u8] = embed "sixth_ball_removed.json"
+
+test "a saved choice of batters still waits for the ball that makes up its over" {
+  var app = App.new(Book.from_json(sixth_ball_removed))
+  expect app.book == limited_app("4j...xbSe.←d").book and app.queries().size == 1
+  expect app.book.to_json().bytes == sixth_ball_removed.trim()
+  type_keys(edit app, "gf1")
+  expect screen_of(app).contains("5-1   overs 1 of 4") and app.queries().is_empty()
+  expect batting(app)[1..] == ["Player 2: not out 0 0 0 0", "Player 5: not out 1 1 0 0"]
 }

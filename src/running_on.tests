@@ -5,8 +5,8 @@ import ./card { scorecard }
 import ./record { Place }
 import ./samples { at }
 import ./typing {
-  app_after, card_of, key_ball, limited_app, random_session, restarted, screen_of, the_21,
-  type_keys,
+  app_after, batting, card_of, key_ball, limited_app, marks, random_session, restarted, screen_of,
+  the_21, type_keys,
 }
 
 // The first side make 8 in their one over, and after the match that turns out to have been 4.
@@ -72,6 +72,26 @@ test "balls from before the target was moved aren't queried, but later ones are"
   expect limited_app(the_21 + "6j61.O3\r..\t↑↑↑↑\r.").queries() == [(1, at(0, 4))]
 }
 
+test "k outlasts removing a ball from before the target was moved, but not a new winning ball" {
+  var app = limited_app(the_21 + "6j6.O3\r22\t↑↑↑↑\r.gk")
+  expect card_of(app, 1).score == "16-0" and app.book.game.target() == 13
+  expect app.queries().is_empty()
+  type_keys(edit app, "←←d")
+  expect marks(app) == "6 6 2 2" and app.queries().is_empty()
+  type_keys(edit app, "iw.")
+  expect marks(app) == "6 6 wd 2 2" and card_of(app, 1).score == "17-0"
+  expect app.queries() == [(1, at(0, 3))]
+  expect screen_of(app).contains("The match was won before this ball.")
+}
+
+test "k outlasts a retirement at the score that's written before the winning ball" {
+  app = app_after("t1↓4⎋b4jb4....eb4jb2b2b2\t←←←←←←\r.gk←←\r4f")
+  expect marks(app) == "4 (ret) 2b 2b 2b" and app.queries().is_empty()
+  expect batting(app)[0] == "Player 1: retired not out 4 1 1 0"
+  expect batting(app)[2] == "Player 3: not out 0 3 0 0"
+  expect app.book.game.result() == by_ten_wickets
+}
+
 test "a chase that rain ended, or that was abandoned, has no such query" {
   expect limited_app(the_21 + "6j66..." + each("er", "en") + "\t↑↑↑↑\r.").queries().is_empty()
 }
@@ -87,6 +107,15 @@ test "a chase that was all out before its winning run has its result in doubt" {
 test "so does one with more wickets than that, or a revised target" {
   app = limited_app("t↓↓↓↓→{"-".repeat(9)}⎋4aedT3\r.j.6←←←\rxb" + each("", "\rxb"))
   expect app.book.game.result() == "Result in doubt"
+}
+
+test "neither f nor k settles the query about its last ball" {
+  (key, warning) = each(
+    ("f", "There's nobody left to bat. Amend a wicket, or remove this ball."),
+    ("k", "A batter who is out can't bat again."),
+  )
+  screen = screen_of(app_after("t↓↓↓↓→{"-".repeat(9)}⎋4aed.j6←←\rxb" + key))
+  expect screen.contains(warning) and screen.contains("6-1") and screen.contains("Result in doubt")
 }
 
 // None of these changes the ends or the batters, so no other query can arise.

@@ -17,6 +17,9 @@ pub table key_for(char: Char) -> Key {
   '→'  => :right
   '↑'  => :up
   '↓'  => :down
+  '⇞'  => :page_up
+  '⇟'  => :page_down
+  '⌦'  => :delete
   else => :char(char)
 }
 
