@@ -2,31 +2,20 @@
 import ./ball { End, Player }
 import ./continuity { is_ball }
 import ./queries { doubt_at }
-import ./record { Choice, Innings, Pair, Place }
+import ./record { Choice, Innings, Lineup, Pair, Place }
 import ./scoring
 import ./strike { crease_at, missed_turn, sent_in_for }
 import ./untouched {
   differ_in_partner, each_ball, over_notes_are_kept, players_are_kept, scores_are_kept,
 }
 
-fn note_sent_in(edit innings: Innings, place: Place, batter: Player?) {
-  require innings.takes_batters(place)
-
-  claim players_are_kept(old innings, innings)
-
-  if place != innings.end() {
-    innings.overs[place.over].entries[place.index].sent_in = batter
-  } else if edit innings.choice is some(choice) {
-    choice.sent_in = batter
-  }
-}
-
 // Takes the scorer's word for whoever the book has coming in at this place.
 pub fn keep_newcomer(edit innings: Innings, place: Place) {
   claim players_are_kept(old innings, innings)
 
-  batters = innings.named_at(place) else return
-  note_sent_in(edit innings, place, crease_at(innings, place).newcomer(batters))
+  lineup = innings.lineup_at(place) else return
+  sent_in = crease_at(innings, place).newcomer(lineup.batters)
+  innings.set_lineup(place, Lineup { ..lineup, sent_in })
 }
 
 // Puts a player at one end of `pair`, who are batting at this place. Unlike a swap of ends, that
@@ -146,9 +135,10 @@ pub fn pass_on(edit innings: Innings, place: Place) {
 
   choice = choice_for(innings, place) else return
   next = innings.ball_after(place)
-  if sent_in_for(innings, place) is some(batter) {
-    is_still_in = innings.named_at(next) is some(pair) and pair.has(batter)
-    if is_still_in or innings.sent_in_at(next) is none { note_sent_in(edit innings, next, batter) }
+  if sent_in_for(innings, place) is some(batter) and innings.lineup_at(next) is some(lineup) {
+    if lineup.batters.has(batter) or lineup.sent_in is none {
+      innings.set_lineup(next, Lineup { ..lineup, sent_in: batter })
+    }
   }
 
   // If it was the last ball, the pair have yet to face, unless the scorer has chosen again since.

@@ -4,7 +4,7 @@
 import ./choosing
 import ./game { Game }
 import ./queries { doubt_at }
-import ./record { Choice, Entry, Innings, Place }
+import ./record { Entry, Innings, Lineup, Place }
 import ./scoring
 import ./strike
 
@@ -33,34 +33,26 @@ fn drop_players(edit innings: Innings, place: Place, side_size: Size) {
   next = innings.ball_after(place)
   batters = strike.batters_at(innings, next, side_size) else panic("penalty runs take no wicket")
   was_settled = doubt_at(innings, place) is none and doubt_at(innings, next) is none
-  innings.overs[place.over].entries[place.index] = Entry { play: was.play, sent_in: none }
+  innings.overs[place.over].entries[place.index] = Entry { play: was.play }
 
   if was_settled {
     if was.in_spite_of is not none or doubt_at(innings, next) is not none {
       scoring.set_batters(edit innings, next, batters)
     }
   } else if was.in_spite_of is some(crease) {
-    if next == innings.end() {
-      innings.choice = innings.choice else Choice { batters, in_spite_of: crease }
-    } else {
-      edit ball = innings.overs[next.over].entries[next.index]
-      ball.in_spite_of = ball.in_spite_of else crease
-    }
+    lineup = innings.lineup_at(next) else Lineup { batters }
+    innings.set_lineup(next, Lineup { ..lineup, in_spite_of: lineup.in_spite_of else crease })
   }
 }
 
 // A new batter counts as sent in if the scorer chose or kept that ball's batters, or if they came
 // in out of turn with no query.
 fn work_out_sent_in(edit innings: Innings, side_size: Size) {
-  if edit innings.choice is some(choice) {
-    choice.sent_in = choice.in_spite_of.newcomer(choice.batters)
-  }
-
   var is_vacancy = false
   for place in innings.places() {
-    batters = innings.named_at(place) else continue
-    if innings.entry_at(place)?.in_spite_of is some(crease) {
-      innings.overs[place.over].entries[place.index].sent_in = crease.newcomer(batters)
+    lineup = innings.lineup_at(place) else continue
+    if lineup.in_spite_of is some(crease) {
+      innings.set_lineup(place, Lineup { ..lineup, sent_in: crease.newcomer(lineup.batters) })
     }
 
     is_out_of_turn = is_vacancy and strike.missed_turn(innings, place, side_size) is not none

@@ -5,7 +5,7 @@ import ./continuity {
 }
 import ./game { Game, Side }
 import ./laws
-import ./record { Crease, Innings, Pair, Place }
+import ./record { Innings, Lineup, Pair, Place }
 import ./running_on { Surplus, first_surplus }
 import ./strike { Turn, crease_at, follows_from, is_out, missed_turn }
 
@@ -59,28 +59,26 @@ pub fn doubt_at(innings: Innings, place: Place) -> Doubt? {
     (result is none) == (balls == 6 or (over.agreed_balls is some(agreed) and agreed == balls))
   }
 
-  entry = innings.entry_at(place) else {
-    if place == innings.end() {
-      choice = try innings.choice
-      return doubt_about(innings, place, choice.batters, choice.in_spite_of)
-    }
+  if innings.lineup_at(place) is some(lineup) { return doubt_about(innings, place, lineup) }
 
-    over = innings.overs[place.over]
-    return if over.is_complete() { none } else { :miscounted(over.balls()) }
-  }
-
-  doubt_about(innings, place, try entry.batters, entry.in_spite_of)
+  over = innings.overs[place.over]
+  is_finished_over = place.index == over.entries.size and place != innings.end()
+  if is_finished_over and not over.is_complete() { :miscounted(over.balls()) } else { none }
 }
 
-fn doubt_about(innings: Innings, place: Place, batters: Pair, in_spite_of: Crease?) -> Doubt? {
+fn doubt_about(innings: Innings, place: Place, lineup: Lineup) -> Doubt? {
   proved require is_place(innings, place)
 
-  if returning_after_dismissal(innings, place, batters) is some(batter) {
+  if returning_after_dismissal(innings, place, lineup.batters) is some(batter) {
     return :already_out(batter)
   }
 
   crease = crease_at(innings, place)
-  if follows_from(batters, crease) or in_spite_of == crease { none } else { :wrong_batters }
+  if follows_from(lineup.batters, crease) or lineup.in_spite_of == crease {
+    none
+  } else {
+    :wrong_batters
+  }
 }
 
 // Returns the queries in the order of play.

@@ -1,7 +1,7 @@
 // The record of an innings. It holds only what the scorer saw, and every figure is worked out from
 // it. Each ball names its own batters and bowler, so correcting one can't silently change another.
-import ./ball { End, Play, Player }
-import ./continuity
+import ./ball { End, Play, Player, Wicket }
+import ./continuity { is_in, leaver }
 import ./laws
 
 pub const balls_per_over = 6
@@ -35,16 +35,25 @@ pub fn Crease.newcomer(self, batters: Pair) -> Player? {
   [pair.striker, pair.non_striker].first_where(batter => not @batters.has(batter))
 }
 
+// Who is batting for one ball, and the scorer's word on them. An `Entry` has these fields for a
+// ball that has been bowled and a `Choice` for the next, since that's how book.json has them.
+// `Innings.lineup_at` and `Innings.set_lineup` serve for both.
+pub data Lineup {
+  batters: Pair,
+  // Set if the scorer said that `batters` is right, when the ball before had left them like this.
+  // That holds even if they followed from it, as a batter who is sent in for a wicket does.
+  in_spite_of: Crease? = none,
+  // Who came in, if the scorer chose or kept them. Anyone else has to wait for their turn.
+  sent_in: Player? = none,
+}
+
 // Penalty runs are the side's alone, so their entry names no players. It may in an old book,
 // until old_books.stet has taken them off.
 pub data Entry {
   batters: Pair? = none,
   bowler: Player? = none,
   play: Play,
-  // Set if the scorer said that `batters` is right, when the ball before had left them like this.
-  // That holds even if they followed from it, as a batter who is sent in for a wicket does.
   in_spite_of: Crease? = none,
-  // Who came in, if the scorer chose or kept them. Anyone else has to wait for their turn.
   sent_in: Player? = none,
 }
   where play.kind is :penalty or (batters is not none and bowler is not none),
@@ -52,6 +61,24 @@ pub data Entry {
 
 // Returns the batter who was dismissed or retired.
 pub fn Entry.departed(self) -> Player? { (try @batters).at((try @play.wicket).end) }
+
+// The scorer saw who was run out or retired, so that stays with the batter and not with the end.
+fn move_batters(edit entry: Entry, batters: Pair) {
+  claim if (old entry).play.wicket?.how is some(:run_out | :retired | :retired_out)
+      and leaver(old entry) is some(gone)
+      and is_in(gone, batters) {
+    leaver(entry) == gone
+  }
+
+  if entry.play.wicket is some(wicket) and wicket.how.can_be_either_batter {
+    if entry.departed() is some(gone) and batters.has(gone) {
+      end: End = if batters.striker == gone { :striker } else { :non_striker }
+      entry.play = Play { ..entry.play, wicket: Wicket { ..wicket, end } }
+    }
+  }
+
+  entry.batters = batters
+}
 
 pub data Over {
   entries: List<Entry> = [],
@@ -117,12 +144,36 @@ pub fn Innings.takes_batters(self, place: Place) -> Bool {
 }
 
 // Returns the batters who are recorded for this ball, or were chosen if it's the next.
-pub fn Innings.named_at(self, place: Place) -> Pair? {
-  if place == @end() { @choice?.batters } else { @entry_at(place)?.batters }
+pub fn Innings.lineup_at(self, place: Place) -> Lineup? {
+  if place == @end() {
+    choice = try @choice
+    return Lineup {
+      batters: choice.batters,
+      in_spite_of: choice.in_spite_of,
+      sent_in: choice.sent_in,
+    }
+  }
+
+  entry = try @entry_at(place)
+  Lineup { batters: try entry.batters, in_spite_of: entry.in_spite_of, sent_in: entry.sent_in }
 }
 
-pub fn Innings.sent_in_at(self, place: Place) -> Player? {
-  if place == @end() { @choice?.sent_in } else { @entry_at(place)?.sent_in }
+pub fn Innings.set_lineup(edit self, place: Place, lineup: Lineup) {
+  require @takes_batters(place)
+
+  Lineup { batters, in_spite_of, sent_in } = lineup
+  if place == @end() {
+    // The next ball has batters only on the scorer's word. Other batters make it a new choice.
+    overs_back = if @choice is some(was) and was.batters == batters { was.overs_back } else { 0 }
+    @choice =
+      in_spite_of.map(crease => Choice { batters, in_spite_of: crease, sent_in, overs_back })
+    return
+  }
+
+  edit entry = @overs[place.over].entries[place.index]
+  move_batters(edit entry, batters)
+  entry.in_spite_of = in_spite_of
+  entry.sent_in = sent_in
 }
 
 pub fn Innings.end_of(self, over: Size) -> Place {

@@ -1,7 +1,7 @@
 // The changes that the scorer can make to an innings.
-import ./ball { End, Play, Player, Wicket }
-import ./record { Choice, Crease, Entry, Innings, Over, Pair, Place, balls_per_over, begin_an_over }
-import ./continuity { crease_before, follows, is_ball, is_in, is_next_ball, leaver, needs_query }
+import ./ball { Play, Player }
+import ./record { Choice, Entry, Innings, Lineup, Over, Pair, Place, balls_per_over, begin_an_over }
+import ./continuity { is_ball, is_next_ball, needs_query }
 import ./laws
 import ./untouched {
   bowlers_are_kept, leaves_room, settles_nothing, chosen_batters_are_kept, each_ball,
@@ -219,7 +219,7 @@ pub fn keep(edit innings: Innings, place: Place) {
     and innings.choice?.batters == (old innings).choice?.batters
   claim is_next_ball(old innings, place) or innings.choice == (old innings).choice
 
-  claim if is_ball(innings, place) {
+  claim if innings.entry_at(place)?.batters is not none {
     is_vouched_for(innings.overs[place.over].entries[place.index])
   }
 
@@ -232,16 +232,10 @@ pub fn keep(edit innings: Innings, place: Place) {
     over_notes_are_kept(old innings, innings)
   }
 
-  crease = crease_at(innings, place)
-  if place == innings.end() {
-    if edit innings.choice is some(choice) { choice.in_spite_of = crease }
-    return
-  }
-
-  edit over = innings.overs[place.over]
-  if place.index < over.entries.size {
-    over.entries[place.index].in_spite_of = crease
-  } else {
+  if innings.lineup_at(place) is some(lineup) {
+    innings.set_lineup(place, Lineup { ..lineup, in_spite_of: crease_at(innings, place) })
+  } else if innings.entry_at(place) is none and place != innings.end() {
+    edit over = innings.overs[place.over]
     over.agreed_balls = over.balls()
   }
 }
@@ -286,7 +280,7 @@ pub fn follow_on(edit innings: Innings, from: Place, side_size: Size) -> Int {
 fn corrected_batters(innings: Innings, place: Place, side_size: Size) -> Pair? {
   if doubt_at(innings, place) is not none { return expected_batters(innings, place, side_size) }
   turn = try missed_turn(innings, place, side_size)
-  (try innings.named_at(place)).replacing(turn.taken_by, turn.due)
+  (try innings.lineup_at(place)).batters.replacing(turn.taken_by, turn.due)
 }
 
 spec fn may_follow_on(from: Place, place: Place, entry: Entry) -> Bool {
@@ -314,12 +308,17 @@ fn put_batters(edit innings: Innings, place: Place, batters: Pair, is_by_hand: B
     now == was
   })
 
-  claim over_notes_are_kept(old innings, innings) and chosen_batters_are_kept(old innings, innings)
+  claim over_notes_are_kept(old innings, innings) and innings.openers == (old innings).openers
+  claim is_next_ball(old innings, place) or innings.choice == (old innings).choice
+
+  var lineup = innings.lineup_at(place) else Lineup { batters }
+  if lineup.sent_in is some(batter) and lineup.batters.has(batter) and not batters.has(batter) {
+    lineup.sent_in = none
+  }
 
   crease = crease_at(innings, place)
-  edit entry = innings.overs[place.over].entries[place.index]
-  move_batters(edit entry, batters)
-  if is_by_hand or not follows_from(batters, crease) { entry.in_spite_of = crease }
+  if is_by_hand or not follows_from(batters, crease) { lineup.in_spite_of = crease }
+  innings.set_lineup(place, Lineup { ..lineup, batters })
 }
 
 fn close_full_over(edit innings: Innings) {
@@ -359,34 +358,7 @@ pub fn set_batters(edit innings: Innings, place: Place, batters: Pair) {
     innings.openers = batters
   }
 
-  if place == innings.end() {
-    sent_in = innings.choice?.sent_in
-    innings.choice = Choice { batters, in_spite_of: crease_at(innings, place), sent_in }
-  } else {
-    put_batters(edit innings, place, batters, is_by_hand: true)
-  }
-}
-
-// The scorer saw who was run out or retired, so that stays with the batter and not with the end.
-fn move_batters(edit entry: Entry, batters: Pair) {
-  claim if (old entry).play.wicket?.how is some(:run_out | :retired | :retired_out)
-      and leaver(old entry) is some(gone)
-      and is_in(gone, batters) {
-    leaver(entry) == gone
-  }
-
-  if entry.play.wicket is some(wicket) and wicket.how.can_be_either_batter {
-    if entry.departed() is some(gone) and batters.has(gone) {
-      end: End = if batters.striker == gone { :striker } else { :non_striker }
-      entry.play = Play { ..entry.play, wicket: Wicket { ..wicket, end } }
-    }
-  }
-
-  if entry.sent_in is some(batter) and entry.batters is some(was) {
-    if was.has(batter) and not batters.has(batter) { entry.sent_in = none }
-  }
-
-  entry.batters = batters
+  put_batters(edit innings, place, batters, is_by_hand: true)
 }
 
 // Says who bowled from `place` to the end of its over.

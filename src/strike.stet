@@ -69,7 +69,7 @@ pub fn sent_in_for(innings: Innings, place: Place) -> Player? {
   crease = crease_at(innings, place)
   if crease.departed is none { return none }
   ball = if innings.takes_batters(place) { place } else { innings.ball_after(place) }
-  batter = try innings.sent_in_at(ball)
+  batter = try innings.lineup_at(ball)?.sent_in
   if crease.batters.has(batter) { none } else { batter }
 }
 
@@ -92,7 +92,7 @@ pub data Turn { taken_by: Player, due: Player }
 
 // Returns whose turn it was here, if the book has someone else coming in.
 pub fn missed_turn(innings: Innings, place: Place, side_size: Size) -> Turn? {
-  batters = try innings.named_at(place)
+  batters = try innings.lineup_at(place)?.batters
 
   // This is asked of every ball for every screen, and most follow one that left no vacancy.
   previous = innings.overs[place.over].entries.get(place.index - 1)
