@@ -232,7 +232,6 @@ fn App.amend(edit self, take game: Game, play: Play) {
   place = @cursor
   was = @innings().entry_at(place) else panic("no ball is selected to amend")
   what = "Amended {was.play.mark()} to {play.mark()} in over {place.over + 1}"
-  if play.kind is :penalty { choosing.pass_on(edit game.innings[@side], place) }
   scoring.amend(edit game.innings[@side], place, play, game.side_size(@side))
   @commit(game, what)
 }
@@ -242,7 +241,6 @@ fn App.remove(edit self) {
   if @innings().entry_at(place) is some(entry) {
     var game = copy @book.game
     revising.note_removal(edit game, @side, place)
-    choosing.pass_on(edit game.innings[@side], place)
     scoring.remove(edit game.innings[@side], place)
     @commit(game, "Removed {entry.play.mark()} from over {place.over + 1}")
   } else if scoring.can_remove_over(@innings(), place.over) {

@@ -16,7 +16,7 @@ fn App.swap_ends(edit self) {
   pair = @selected_batters() else return
   place = @cursor
   what = "Swapped ends in over {place.over + 1}"
-  @edit_innings(what, innings => scoring.set_batters(edit innings, place, pair.swapped()))
+  @edit_innings(what, innings => choosing.set_batters(edit innings, place, pair.swapped()))
 }
 
 fn App.ask_for_batter(edit self, end: End) {

@@ -1,12 +1,152 @@
-// Keeping track of whom the scorer has chosen to bat, so that everyone else can bat in turn.
+// The changes to who was batting. They note what the scorer has chosen or kept, so that everyone
+// else can bat in turn.
 import ./ball { End, Player }
-import ./continuity { is_ball }
+import ./continuity { is_ball, is_next_ball }
 import ./queries { doubt_at }
-import ./record { Choice, Innings, Lineup, Pair, Place }
-import ./scoring
-import ./strike { crease_at, missed_turn, sent_in_for }
+import ./record { Choice, Entry, Innings, Lineup, Pair, Place }
+import ./strike { crease_at, expected_batters, follows_from, missed_turn, sent_in_for }
 import ./untouched {
-  differ_in_partner, each_ball, over_notes_are_kept, players_are_kept, scores_are_kept,
+  chosen_batters_are_kept, differ_in_partner, each_ball, is_vouched_for, over_notes_are_kept,
+  players_are_kept, scores_alike, scores_are_kept,
+}
+
+// Says who is batting at one place. No other ball changes.
+pub fn set_batters(edit innings: Innings, place: Place, batters: Pair) {
+  require innings.takes_batters(place)
+
+  claim scores_are_kept(old innings, innings) and over_notes_are_kept(old innings, innings)
+  claim each_ball(old innings, innings, (at, was, now) => if at == place {
+    now.batters == batters and is_vouched_for(now)
+  } else {
+    now == was
+  })
+
+  claim {
+    is_first = place.over == 0
+      and every at in 0..place.index { (old innings).overs[0].entries[at].batters is none }
+    innings.openers == if is_first { batters } else { (old innings).openers }
+  }
+
+  claim if is_next_ball(old innings, place) {
+    innings.choice?.batters == batters
+  } else {
+    innings.choice == (old innings).choice
+  }
+
+  if place.over == 0 and innings.overs[0].entries[..place.index].all(it => it.batters is none) {
+    innings.openers = batters
+  }
+
+  put_batters(edit innings, place, batters, is_by_hand: true)
+}
+
+fn put_batters(edit innings: Innings, place: Place, batters: Pair, is_by_hand: Bool) {
+  claim each_ball(old innings, innings, (at, was, now) => if at == place {
+    now.batters == batters and scores_alike(was, now) and (is_vouched_for(now) or not is_by_hand)
+  } else {
+    now == was
+  })
+
+  claim over_notes_are_kept(old innings, innings) and innings.openers == (old innings).openers
+  claim is_next_ball(old innings, place) or innings.choice == (old innings).choice
+
+  var lineup = innings.lineup_at(place) else Lineup { batters }
+  if lineup.sent_in is some(batter) and lineup.batters.has(batter) and not batters.has(batter) {
+    lineup.sent_in = none
+  }
+
+  crease = crease_at(innings, place)
+  if is_by_hand or not follows_from(batters, crease) { lineup.in_spite_of = crease }
+  innings.set_lineup(place, Lineup { ..lineup, batters })
+}
+
+// Settles a query by saying that these batters are right, and so is whoever came in. That can't
+// excuse a batter who is out.
+pub fn keep_batters(edit innings: Innings, place: Place) {
+  require innings.has(place)
+
+  // Every ball stays as it was, and so does whoever is to face the next.
+  claim scores_are_kept(old innings, innings) and players_are_kept(old innings, innings)
+  claim each_ball(old innings, innings, (at, was, now) => if at == place {
+    now == Entry { ..was, in_spite_of: now.in_spite_of, sent_in: now.sent_in }
+      and is_vouched_for(now)
+  } else {
+    now == was
+  })
+
+  claim is_next_ball(old innings, place) or innings.choice == (old innings).choice
+
+  // It settles this query, unless that's about a batter who is out.
+  claim doubt_at(innings, place) is none | some(:already_out(_))
+
+  lineup = innings.lineup_at(place) else panic("only batters who are named can be kept")
+  crease = crease_at(innings, place)
+  innings.set_lineup(place, Lineup {
+    ..lineup,
+    in_spite_of: crease,
+    sent_in: crease.newcomer(lineup.batters),
+  })
+}
+
+// Settles a query by giving the ball to the batters who should have been there, and so on for the
+// balls after it. It stops short of any that the scorer must have watched closely: a wicket, or one
+// whose batters were set by hand. Returns the number of balls that it changed.
+pub fn follow_on(edit innings: Innings, from: Place, side_size: Size) -> Int {
+  require innings.entry_at(from) is not none
+
+  claim scores_are_kept(old innings, innings)
+  claim each_ball(
+    old innings,
+    innings,
+    (at, was, now) => now == was or may_follow_on(from, at, was),
+  )
+  claim each_ball(
+    old innings,
+    innings,
+    (_, was, now) => is_vouched_for(now) or not is_vouched_for(was),
+  )
+  claim over_notes_are_kept(old innings, innings) and chosen_batters_are_kept(old innings, innings)
+
+  var changed = 0
+  for place in innings.places() {
+    if place < from { continue }
+    entry = innings.entry_at(place) else continue
+    if entry.batters is none { continue }
+    is_by_hand = entry.in_spite_of is not none
+    was_watched = entry.play.wicket is not none or is_by_hand
+    if was_watched and place != from { break }
+
+    batters = corrected_batters(innings, place, side_size) else break
+    put_batters(edit innings, place, batters, is_by_hand)
+    changed += 1
+  }
+
+  changed
+}
+
+// Returns who should have been there instead, if the batters at this place are wrong.
+fn corrected_batters(innings: Innings, place: Place, side_size: Size) -> Pair? {
+  if doubt_at(innings, place) is not none { return expected_batters(innings, place, side_size) }
+  turn = try missed_turn(innings, place, side_size)
+  (try innings.lineup_at(place)).batters.replacing(turn.taken_by, turn.due)
+}
+
+spec fn may_follow_on(from: Place, place: Place, entry: Entry) -> Bool {
+  place == from or (place > from and entry.play.wicket is none and not is_vouched_for(entry))
+}
+
+// Settles a query about the next ball by putting the batters where the last one left them. One who
+// was sent in still fills a vacancy, if there is one.
+pub fn fix_choice(edit innings: Innings, side_size: Size) {
+  claim innings.overs == (old innings).overs and innings.openers == (old innings).openers
+
+  crease = crease_at(innings, innings.end())
+  corrected = corrected_batters(innings, innings.end(), side_size)
+  innings.choice = if crease.departed is not none and corrected is some(batters) {
+    Choice { batters, in_spite_of: crease, sent_in: sent_in_for(innings, innings.end()) }
+  } else {
+    none
+  }
 }
 
 // Takes the scorer's word for whoever the book has coming in at this place.
@@ -36,7 +176,7 @@ pub fn send_in(edit innings: Innings, place: Place, pair: Pair, end: End, player
     withdraw(edit innings, place, replaced, [player, pair.swapped().at(end)])
   }
 
-  scoring.set_batters(edit innings, place, batters)
+  set_batters(edit innings, place, batters)
   keep_newcomer(edit innings, place)
 }
 
@@ -78,11 +218,7 @@ fn replace_partner(
     pair
   }
 
-  if is_queried {
-    entry.batters = batters
-  } else {
-    scoring.set_batters(edit innings, place, batters)
-  }
+  if is_queried { entry.batters = batters } else { set_batters(edit innings, place, batters) }
 
   keep_newcomer(edit innings, place)
 }
@@ -122,8 +258,8 @@ pub fn note_late_arrival(edit innings: Innings, player: Player) {
   }
 }
 
-// Comes just before a ball is removed, or made into penalty runs, so that what the scorer chose for
-// it isn't lost with it.
+// `scoring.remove` and `scoring.amend` call this before a ball is removed or made into penalty
+// runs, so that what the scorer chose for it isn't lost with it.
 pub fn pass_on(edit innings: Innings, place: Place) {
   require innings.entry_at(place) is not none
 

@@ -5,7 +5,6 @@ import ./choosing
 import ./game { Game }
 import ./queries { doubt_at }
 import ./record { Entry, Innings, Lineup, Place }
-import ./scoring
 import ./strike
 
 // A match that this program saved comes back as it is.
@@ -37,7 +36,7 @@ fn drop_players(edit innings: Innings, place: Place, side_size: Size) {
 
   if was_settled {
     if was.in_spite_of is not none or doubt_at(innings, next) is not none {
-      scoring.set_batters(edit innings, next, batters)
+      choosing.set_batters(edit innings, next, batters)
     }
   } else if was.in_spite_of is some(crease) {
     lineup = innings.lineup_at(next) else Lineup { batters }

@@ -1,6 +1,7 @@
 import ./ball { Play }
+import ./choosing { follow_on, keep_batters, set_batters }
 import ./samples { at, bowl, hit, hits, innings_of, out, pair, strikers }
-import ./scoring { amend, follow_on, insert, keep, remove, remove_over, set_batters }
+import ./scoring { amend, insert, keep_miscount, remove, remove_over }
 
 fn batters_query(over: Size, index: Size) -> Query {
   Query { place: at(over, index), doubt: :wrong_batters }
@@ -25,7 +26,7 @@ test "a single that was really two casts doubt on the next ball, and changes non
   expect strikers(innings) == [0, 1, 1, 1, 1, 1, 0]
 
   if each(true, false) {
-    keep(edit innings, at(0, 1))
+    keep_batters(edit innings, at(0, 1))
     expect strikers(innings) == [0, 1, 1, 1, 1, 1, 0]
   } else {
     expect follow_on(edit innings, at(0, 1), 11) == 6
@@ -65,7 +66,7 @@ test "the same batter is still run out when the ends are put right" {
 test "a batter who turns out to have been dismissed has to be replaced" {
   var innings = innings_of(hits([0, 4, 4]))
   amend(edit innings, at(0, 0), out(:bowled), 11)
-  keep(edit innings, at(0, 1))
+  keep_batters(edit innings, at(0, 1))
   expect open_queries(innings) == [Query { place: at(0, 1), doubt: :already_out(0) }]
   expect follow_on(edit innings, at(0, 1), 11) == 2
   expect strikers(innings) == [0, 2, 2] and open_queries(innings).is_empty()
@@ -82,7 +83,7 @@ test "a ball that was really a wide leaves its over short" {
   amend(edit innings, at(0, 2), Play { kind: :wide }, 11)
   expect open_queries(innings) == [Query { place: at(0, 6), doubt: :miscounted(5) }]
   if each(true, false) {
-    keep(edit innings, at(0, 6))
+    keep_miscount(edit innings, 0)
   } else {
     insert(edit innings, at(0, 6), hit(0), 11)
   }
@@ -93,7 +94,7 @@ test "a ball that was really a wide leaves its over short" {
 test "agreeing to five balls doesn't excuse four" {
   var innings = innings_of(List.filled(8, hit(0)))
   remove(edit innings, at(0, 0))
-  keep(edit innings, at(0, 5))
+  keep_miscount(edit innings, 0)
   remove(edit innings, at(0, 0))
   expect open_queries(innings) == [Query { place: at(0, 4), doubt: :miscounted(4) }]
 }

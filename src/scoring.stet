@@ -1,18 +1,16 @@
-// The changes that the scorer can make to an innings.
+// The changes that the scorer can make to an innings' balls, overs and bowlers. Those to who was
+// batting are in choosing.stet.
 import ./ball { Play, Player }
-import ./record { Choice, Entry, Innings, Lineup, Over, Pair, Place, balls_per_over, begin_an_over }
-import ./continuity { is_ball, is_next_ball, needs_query }
+import ./choosing
+import ./record { Choice, Entry, Innings, Over, Place, balls_per_over, begin_an_over }
+import ./continuity { is_next_ball, needs_query }
 import ./laws
 import ./untouched {
   bowlers_are_kept, leaves_room, settles_nothing, chosen_batters_are_kept, each_ball,
   is_vouched_for, has_bowler, keeps_bowler, miscount_is_queried, other_overs_are_kept,
-  over_notes_are_kept, scores_alike, scores_are_kept,
 }
 import ./queries { doubt_at }
-import ./strike {
-  batters_for_insert, bowler_at, crease_at, expected_batters, follows_from, missed_turn,
-  sent_in_for,
-}
+import ./strike { batters_for_insert, bowler_at, crease_at, follows_from, sent_in_for }
 
 pub type Refusal = no_batter | no_bowler
 
@@ -102,6 +100,13 @@ fn new_entry(innings: Innings, place: Place, play: Play, side_size: Size) -> Ent
 pub fn amend(edit innings: Innings, place: Place, play: Play, side_size: Size) {
   require innings.entry_at(place) is not none
 
+  if play.kind is :penalty { choosing.pass_on(edit innings, place) }
+  replace_play(edit innings, place, play, side_size)
+}
+
+fn replace_play(edit innings: Innings, place: Place, play: Play, side_size: Size) {
+  require innings.entry_at(place) is not none
+
   claim if fails {
     innings == old innings
       and play.kind is not :penalty
@@ -142,7 +147,15 @@ pub fn amend(edit innings: Innings, place: Place, play: Play, side_size: Size) {
   close_full_over(edit innings)
 }
 
+// Whatever the scorer chose for the ball passes to the next.
 pub fn remove(edit innings: Innings, place: Place) {
+  require innings.entry_at(place) is not none
+
+  choosing.pass_on(edit innings, place)
+  remove_entry(edit innings, place)
+}
+
+fn remove_entry(edit innings: Innings, place: Place) {
   require innings.entry_at(place) is not none
 
   claim {
@@ -203,122 +216,19 @@ pub fn remove_over(edit innings: Innings, over: Size) {
   }
 }
 
-// Settles a query by saying that the record is right. That can't excuse a batter who is out.
-pub fn keep(edit innings: Innings, place: Place) {
-  require innings.has(place)
+// Settles a query about a finished over by saying that the umpire miscounted.
+pub fn keep_miscount(edit innings: Innings, over: Size) {
+  require over < innings.overs.size - 1
 
   // Every ball stays as it was, and so does whoever is to face the next.
-  claim scores_are_kept(old innings, innings)
-  claim each_ball(
-    old innings,
-    innings,
-    (at, was, now) => now
-      == if at == place { Entry { ..was, in_spite_of: now.in_spite_of } } else { was },
-  )
-  claim innings.openers == (old innings).openers
-    and innings.choice?.batters == (old innings).choice?.batters
-  claim is_next_ball(old innings, place) or innings.choice == (old innings).choice
+  claim each_ball(old innings, innings, (_, was, now) => now == was)
+  claim chosen_batters_are_kept(old innings, innings)
 
-  claim if innings.entry_at(place)?.batters is not none {
-    is_vouched_for(innings.overs[place.over].entries[place.index])
-  }
+  // It settles this query, and agrees to no other miscount.
+  claim doubt_at(innings, innings.end_of(over)) is none
+  claim other_overs_are_kept(old innings, innings, over)
 
-  // It settles this query, unless that's about a batter who is out.
-  claim doubt_at(innings, place) is none | some(:already_out(_))
-
-  // It agrees to no miscount but the one at this place.
-  claim other_overs_are_kept(old innings, innings, place.over)
-  claim if is_ball(old innings, place) or is_next_ball(old innings, place) {
-    over_notes_are_kept(old innings, innings)
-  }
-
-  if innings.lineup_at(place) is some(lineup) {
-    innings.set_lineup(place, Lineup { ..lineup, in_spite_of: crease_at(innings, place) })
-  } else if innings.entry_at(place) is none and place != innings.end() {
-    edit over = innings.overs[place.over]
-    over.agreed_balls = over.balls()
-  }
-}
-
-// Settles a query by giving the ball to the batters who should have been there, and so on for the
-// balls after it. It stops short of any that the scorer must have watched closely: a wicket, or one
-// whose batters were set by hand. Returns the number of balls that it changed.
-pub fn follow_on(edit innings: Innings, from: Place, side_size: Size) -> Int {
-  require innings.entry_at(from) is not none
-
-  claim scores_are_kept(old innings, innings)
-  claim each_ball(
-    old innings,
-    innings,
-    (at, was, now) => now == was or may_follow_on(from, at, was),
-  )
-  claim each_ball(
-    old innings,
-    innings,
-    (_, was, now) => is_vouched_for(now) or not is_vouched_for(was),
-  )
-  claim over_notes_are_kept(old innings, innings) and chosen_batters_are_kept(old innings, innings)
-
-  var changed = 0
-  for place in innings.places() {
-    if place < from { continue }
-    entry = innings.entry_at(place) else continue
-    if entry.batters is none { continue }
-    is_by_hand = entry.in_spite_of is not none
-    was_watched = entry.play.wicket is not none or is_by_hand
-    if was_watched and place != from { break }
-
-    batters = corrected_batters(innings, place, side_size) else break
-    put_batters(edit innings, place, batters, is_by_hand)
-    changed += 1
-  }
-
-  changed
-}
-
-// Returns who should have been there instead, if the batters at this place are wrong.
-fn corrected_batters(innings: Innings, place: Place, side_size: Size) -> Pair? {
-  if doubt_at(innings, place) is not none { return expected_batters(innings, place, side_size) }
-  turn = try missed_turn(innings, place, side_size)
-  (try innings.lineup_at(place)).batters.replacing(turn.taken_by, turn.due)
-}
-
-spec fn may_follow_on(from: Place, place: Place, entry: Entry) -> Bool {
-  place == from or (place > from and entry.play.wicket is none and not is_vouched_for(entry))
-}
-
-// Settles a query about the next ball by putting the batters where the last one left them. One who
-// was sent in still fills a vacancy, if there is one.
-pub fn fix_choice(edit innings: Innings, side_size: Size) {
-  claim innings.overs == (old innings).overs and innings.openers == (old innings).openers
-
-  crease = crease_at(innings, innings.end())
-  corrected = corrected_batters(innings, innings.end(), side_size)
-  innings.choice = if crease.departed is not none and corrected is some(batters) {
-    Choice { batters, in_spite_of: crease, sent_in: sent_in_for(innings, innings.end()) }
-  } else {
-    none
-  }
-}
-
-fn put_batters(edit innings: Innings, place: Place, batters: Pair, is_by_hand: Bool) {
-  claim each_ball(old innings, innings, (at, was, now) => if at == place {
-    now.batters == batters and scores_alike(was, now) and (is_vouched_for(now) or not is_by_hand)
-  } else {
-    now == was
-  })
-
-  claim over_notes_are_kept(old innings, innings) and innings.openers == (old innings).openers
-  claim is_next_ball(old innings, place) or innings.choice == (old innings).choice
-
-  var lineup = innings.lineup_at(place) else Lineup { batters }
-  if lineup.sent_in is some(batter) and lineup.batters.has(batter) and not batters.has(batter) {
-    lineup.sent_in = none
-  }
-
-  crease = crease_at(innings, place)
-  if is_by_hand or not follows_from(batters, crease) { lineup.in_spite_of = crease }
-  innings.set_lineup(place, Lineup { ..lineup, batters })
+  innings.overs[over].agreed_balls = innings.overs[over].balls()
 }
 
 fn close_full_over(edit innings: Innings) {
@@ -329,36 +239,6 @@ fn close_full_over(edit innings: Innings) {
 
 fn take_first(edit bowlers: List<Player?>) -> Player? {
   if bowlers.is_empty() { none } else { bowlers.remove(0) }
-}
-
-// Says who is batting at one place. No other ball changes.
-pub fn set_batters(edit innings: Innings, place: Place, batters: Pair) {
-  require innings.takes_batters(place)
-
-  claim scores_are_kept(old innings, innings) and over_notes_are_kept(old innings, innings)
-  claim each_ball(old innings, innings, (at, was, now) => if at == place {
-    now.batters == batters and is_vouched_for(now)
-  } else {
-    now == was
-  })
-
-  claim {
-    is_first = place.over == 0
-      and every at in 0..place.index { (old innings).overs[0].entries[at].batters is none }
-    innings.openers == if is_first { batters } else { (old innings).openers }
-  }
-
-  claim if is_next_ball(old innings, place) {
-    innings.choice?.batters == batters
-  } else {
-    innings.choice == (old innings).choice
-  }
-
-  if place.over == 0 and innings.overs[0].entries[..place.index].all(it => it.batters is none) {
-    innings.openers = batters
-  }
-
-  put_batters(edit innings, place, batters, is_by_hand: true)
 }
 
 // Says who bowled from `place` to the end of its over.

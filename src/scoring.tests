@@ -1,3 +1,5 @@
+import ./choosing { set_batters }
+import ./record { Pair }
 import ./samples { at, bowl, hit, hits, innings_of, out, pair, strikers }
 import ./strike { batters_at }
 

@@ -62,18 +62,19 @@ fn App.point_at_doubt(edit self) {
 
 fn App.keep(edit self) {
   place = @cursor
-  what: Text = match @doubt() {
-    none => return @warn("There's no query here.")
-    some(:already_out(_)) => return @warn("A batter who is out can't bat again.")
-    some(:after_the_win(_)) => return @keep_surplus()
-    some(:wrong_batters | :out_of_turn(_)) => "Kept the batters in over {place.over + 1}"
-    some(:miscounted(balls)) => "Kept over {place.over + 1} at {balls.with_noun("ball", "balls")}"
+  match @doubt() {
+    none => @warn("There's no query here.")
+    some(:already_out(_)) => @warn("A batter who is out can't bat again.")
+    some(:after_the_win(_)) => @keep_surplus()
+    some(:wrong_batters | :out_of_turn(_)) => {
+      what = "Kept the batters in over {place.over + 1}"
+      @edit_innings(what, innings => choosing.keep_batters(edit innings, place))
+    }
+    some(:miscounted(balls)) => {
+      what = "Kept over {place.over + 1} at {balls.with_noun("ball", "balls")}"
+      @edit_innings(what, innings => scoring.keep_miscount(edit innings, place.over))
+    }
   }
-
-  @edit_innings(what, innings => {
-    scoring.keep(edit innings, place)
-    choosing.keep_newcomer(edit innings, place)
-  })
 }
 
 fn App.keep_surplus(edit self) {
@@ -109,11 +110,11 @@ fn App.fix(edit self) {
   if place == @innings().end() {
     side_size = @book.game.side_size(@side)
     what = "Changed the batters for the next ball"
-    return @edit_innings(what, innings => scoring.fix_choice(edit innings, side_size))
+    return @edit_innings(what, innings => choosing.fix_choice(edit innings, side_size))
   }
 
   var game = copy @book.game
-  changed = scoring.follow_on(edit game.innings[@side], place, game.side_size(@side))
+  changed = choosing.follow_on(edit game.innings[@side], place, game.side_size(@side))
   if changed == 0 {
     return @warn("There's nobody left to bat. Amend a wicket, or remove this ball.")
   }
