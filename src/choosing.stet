@@ -173,25 +173,42 @@ pub fn send_in(edit innings: Innings, place: Place, pair: Pair, end: End, player
   replaced = pair.at(end)
   batters = if pair.has(player) { pair.swapped() } else { pair.replacing(replaced, player) }
   if not batters.has(replaced) {
-    withdraw(edit innings, place, replaced, [player, pair.swapped().at(end)])
+    replacement = Replacement {
+      outgoing: replaced,
+      incoming: player,
+      staying: pair.swapped().at(end),
+    }
+
+    withdraw(edit innings, place, replacement)
   }
 
   set_batters(edit innings, place, batters)
   keep_newcomer(edit innings, place)
 }
 
+// One batter takes another's place, and the third is at the other end.
+data Replacement { outgoing: Player, incoming: Player, staying: Player }
+
+// Returns who was really there when the batter at `leaving` retired.
+fn Replacement.pair_at_retirement(self, recorded: Pair, leaving: End) -> Pair {
+  if recorded.swapped().at(leaving) != @outgoing { return recorded }
+
+  // The incoming batter may be the one who retired, and can't have been their own partner.
+  recorded.replacing(@outgoing, if recorded.has(@incoming) { @staying } else { @incoming })
+}
+
 // A new batter who is replaced before a delivery never went in, so wasn't the partner at any
-// retirement. That was the first of `others`, unless that's who retired.
-fn withdraw(edit innings: Innings, before: Place, batter: Player, others: [Player; 2]) {
+// retirement.
+fn withdraw(edit innings: Innings, before: Place, replacement: Replacement) {
   claim over_notes_are_kept(old innings, innings)
   claim each_ball(old innings, innings, (_, was, now) => differ_in_partner(was, now))
 
-  places = stoppages_since_coming_in(innings, before, batter)
+  places = stoppages_since_coming_in(innings, before, replacement.outgoing)
   queried = places.filter(place => doubt_at(innings, place) is not none)
   for place in places {
     invariant each_ball(old innings, innings, (_, was, now) => differ_in_partner(was, now))
 
-    replace_partner(edit innings, place, batter, others, queried.has(place))
+    replace_partner(edit innings, place, replacement, queried.has(place))
   }
 }
 
@@ -199,8 +216,7 @@ fn withdraw(edit innings: Innings, before: Place, batter: Player, others: [Playe
 fn replace_partner(
   edit innings: Innings,
   place: Place,
-  batter: Player,
-  others: [Player; 2],
+  replacement: Replacement,
   is_queried: Bool,
 ) {
   proved require is_stoppage(innings, place)
@@ -211,13 +227,7 @@ fn replace_partner(
   edit entry = innings.overs[place.over].entries[place.index]
   (some(pair), some(wicket)) =
     (entry.batters, entry.play.wicket) else panic("a stoppage has a batter leaving")
-  partner = if pair.has(others[0]) { others[1] } else { others[0] }
-  batters = if pair.swapped().at(wicket.end) == batter {
-    pair.replacing(batter, partner)
-  } else {
-    pair
-  }
-
+  batters = replacement.pair_at_retirement(pair, wicket.end)
   if is_queried { entry.batters = batters } else { set_batters(edit innings, place, batters) }
 
   keep_newcomer(edit innings, place)
@@ -227,11 +237,12 @@ spec fn is_stoppage(innings: Innings, place: Place) -> Bool {
   is_ball(innings, place) and innings.overs[place.over].entries[place.index].play.kind is :stoppage
 }
 
-// Returns the stoppages since the batter came in, unless there has been a delivery too.
+// Returns the stoppages since the batter came in, in the order of play. There are none if the
+// batter has been there for a delivery.
 fn stoppages_since_coming_in(innings: Innings, before: Place, batter: Player) -> List<Place> {
   claim every place in result { is_stoppage(innings, place) }
 
-  var places = List<Place>(), since_named = 0
+  var places = List<Place>()
   for place in reverse innings.places() {
     if place >= before { continue }
     entry = innings.entry_at(place) else continue
@@ -243,10 +254,13 @@ fn stoppages_since_coming_in(innings: Innings, before: Place, batter: Player) ->
     }
 
     places.insert(0, place)
-    if pair.has(batter) { since_named = places.size }
   }
 
-  places.last_items(since_named)
+  // The earliest of those may be from before the batter came in.
+  came_in = places.find_where(
+    place => innings.lineup_at(place) is some(lineup) and lineup.batters.has(batter)
+  )
+  places.split_off(came_in else places.size)
 }
 
 // A player who has only now joined the side wasn't passed over by batters who came back earlier.
