@@ -4,7 +4,7 @@ import ./ball { End, Play, Player, Wicket }
 import ./book { Book, Label }
 import ./card { Card, Target, target_change }
 import ./choosing
-import ./game { Ending, Game, OverLimit, RetiringScore, Side, Terms, other }
+import ./game { Ending, Game, OverLimit, RetiringScore, Side, Terms, TypedRuns, other }
 import ./keypad { Keypad }
 import ./queries { Doubt, is_queried, queried_places, query_at }
 import ./record { Innings, Pair, Place }
@@ -13,7 +13,6 @@ import ./revising
 import ./running_on
 import ./scoring
 import ./strike
-import ./target { TypedRuns }
 
 part changing, moving, picking, rain, settling, teams
 

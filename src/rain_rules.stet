@@ -1,9 +1,8 @@
 // How the target follows from the book, for the claims. Like laws.stet, it's written apart from the
 // code that it checks, and uses none of its functions.
-import ./game { Game, Side }
+import ./game { Facts, Game, Side, TypedTarget }
 import ./laws
 import ./record { Innings }
-import ./target { Facts, TypedTarget }
 
 pub spec fn total(game: Game, side: Side) -> Int {
   laws.sum_over(game.innings[side], entry => laws.runs_scored(entry.play))

@@ -1,8 +1,7 @@
 // The changes that rain makes to the terms of a match.
-import ./game { Game, OverLimit, Revised, Side, Win }
+import ./game { Game, OverLimit, Revised, Side, TypedRuns, TypedTarget, Win }
 import ./rain_rules { keeps_overs, keeps_record }
 import ./record { Place }
-import ./target { TypedRuns, TypedTarget }
 
 pub type Refusal =
   | no_limit
