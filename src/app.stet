@@ -10,7 +10,6 @@ import ./queries { Doubt, is_queried, queried_places, query_at }
 import ./record { Innings, Pair, Place }
 import ./retiring
 import ./revising
-import ./running_on
 import ./scoring
 import ./strike
 
@@ -266,7 +265,7 @@ fn App.commit(edit self, take game: Game, what: Str) {
   }
 
   retirements = retiring.retire_at_score(edit game, @side, @innings())
-  running_on.drop_lapsed(edit game)
+  game.drop_lapsed_play_on()
   game.drop_closed_choices()
   if game == @book.game { return }
   label = Label { what, side: @side, place: if @is_at_play() { none } else { @cursor } }

@@ -428,7 +428,7 @@ fn runs_on_card(game: Game, side: Side, batter: Player) -> Int {
 fn has_stopped(game: Game, side: Side, place: Place, total: Int) -> Bool {
   innings = game.innings[side]
   number = innings.entries_before(place).size + 1
-  is_moved = game.endings[1] == :rain or number <= (game.terms.revised?.earlier_entries else 0)
+  is_moved = game.endings[1] == :rain or number <= (game.terms.revised?.moved_at else 0)
   if side == 1 and total >= game.target() and not is_moved { return true }
 
   next = innings.places()

@@ -1,4 +1,4 @@
-// Where the chase reached its target.
+// Where the chase reached its target, and what to make of anything after that.
 part of game
 
 // The entry of the chase that reached the target, and how many came before it.
@@ -25,16 +25,24 @@ pub fn Game.what_counts(self, play: Play) -> Play {
   Play { kind: if play.kind is :wide { :wide } else { :no_ball } }
 }
 
-pub fn Game.win(self) -> Win? {
+// Returns the win, and how many runs were still needed off its entry. Whatever else asks where the
+// chase ended goes by this.
+fn Game.winning_run(self) -> (Win, i128)? {
   target = @target()
-  var needed = target
-  for position, entry in @innings[1].entries() {
-    needed -= entry.play.credit().total()
-    if needed <= 0 { return Win { target, play: entry.play, position } }
+  var needed = target, position = 0
+  for over in @innings[1].overs {
+    for entry in over.entries {
+      runs = entry.play.credit().total()
+      if runs >= needed { return (Win { target, play: entry.play, position }, needed) }
+      needed -= runs
+      position += 1
+    }
   }
 
   none
 }
+
+fn Game.win(self) -> Win? { (try @winning_run()).0 }
 
 // Returns the entries of the chase from the one that reached the target.
 fn Game.from_winning_run(self) -> List<Entry> {
@@ -42,21 +50,44 @@ fn Game.from_winning_run(self) -> List<Entry> {
   @innings[1].entries().split_off(win.position)
 }
 
-// Returns the chase as it stood when the scorer last moved the target.
-fn Game.earlier_entries(self) -> List<Entry> {
-  revised = @terms.revised else return []
-  @innings[1].entries().first_items(revised.earlier_entries)
-}
+// Returns how many of the chase's entries came before the scorer last moved the target.
+fn Game.moved_at(self) -> Size { @terms.revised?.moved_at else 0 }
 
 // Returns whether moving the target won the match, rather than a ball.
 pub fn Game.was_already_there(self) -> Bool {
-  @earlier_entries().sum(entry => entry.play.credit().total()) >= @target()
+  @moved_at() > 0 and @win() is some(win) and win.position < @moved_at()
 }
 
-// Returns whether the match was over after these first entries of the chase. It wasn't if they only
-// reach a target that was moved afterwards, by the scorer or by rain.
-pub fn Game.was_won_by(self, entries: [Entry]) -> Bool {
+// Returns whether the match was over by this place in the chase. It wasn't if the runs only reach a
+// target that was moved afterwards, by the scorer or by rain.
+pub fn Game.was_won_before(self, place: Place) -> Bool {
+  position = @innings[1].position_of(place)
   @endings[1] != :rain
-    and entries.size > @earlier_entries().size
-    and entries.sum(entry => entry.play.credit().total()) >= @target()
+    and position > @moved_at()
+    and @win() is some(win)
+    and win.position < position
+}
+
+// What a correction has left after the winning run. It's either a whole ball, or what came after
+// the call of a wide or a no-ball that won the match.
+pub data Surplus { place: Place, is_whole_ball: Bool }
+
+// Returns the first delivery that play would have refused or cut short, unless they all count.
+pub fn Game.first_surplus(self) -> Surplus? {
+  if @endings[1] is some(:rain | :abandoned) or @terms.played_on is not none { return none }
+  (win, needed) = try @winning_run()
+  has_more_than_call =
+    not win.play.kind.is_legal and (win.play.runs > 0 or win.play.wicket is not none)
+  first_too_late = if needed == 1 and has_more_than_call { win.position } else { win.position + 1 }
+
+  place = try @innings[1].first_delivery_from(max(first_too_late, @moved_at()))
+  Surplus { place, is_whole_ball: @innings[1].position_of(place) > win.position }
+}
+
+// Lets every ball count, for as long as the target and the winning ball stay as they are.
+pub fn Game.play_on(edit self) { @terms.played_on = @win() }
+
+// Comes after every change.
+pub fn Game.drop_lapsed_play_on(edit self) {
+  if @terms.played_on is some(kept) and @win() != kept { @terms.played_on = none }
 }

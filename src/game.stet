@@ -1,9 +1,10 @@
 // A whole match: its terms, its two innings, and whether each can go on.
+import json { Json }
 import ./ball { Play, Player }
 import ./figures { Figures, conceded_by, runs_of, wickets_of }
 import ./laws
 import ./rain_rules
-import ./record { Entry, Innings, Pair, balls_per_over }
+import ./record { Entry, Innings, Pair, Place, balls_per_over }
 import ./strike
 
 part chase, result, sides, target

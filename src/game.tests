@@ -108,7 +108,7 @@ fn outcome_by_hand(game: Game, to_beat: Int) -> Text? {
     by_runs = "{game.team_name(1)} won by {(runs - to_beat).with_noun("run", "runs")}"
     if game.endings[1] == :rain { return by_runs }
 
-    moved_at = game.terms.revised?.earlier_entries else 0
+    moved_at = game.terms.revised?.moved_at else 0
     is_after_play = moved_at < winning
       and (is_played_out or game.endings[1] == :finished)
       and game.innings[1].entries()[winning - 1..].all(entry => entry.play.kind is :penalty)

@@ -3,10 +3,9 @@ import ./ball { Player }
 import ./continuity {
   crease_before, is_ball, comes_back_out, is_in, is_out_before, is_place, needs_query,
 }
-import ./game { Game, Side }
+import ./game { Game, Side, Surplus }
 import ./laws
 import ./record { Innings, Lineup, Pair, Place }
-import ./running_on { Surplus, first_surplus }
 import ./strike { Turn, crease_at, follows_from, is_out, missed_turn }
 
 pub type Doubt =
@@ -116,7 +115,7 @@ fn doubt_within_innings(game: Game, side: Side, place: Place) -> Doubt? {
 pub fn query_at(game: Game, side: Side, place: Place) -> Doubt? {
   if doubt_within_innings(game, side, place) is some(doubt) { return doubt }
   if side == 0 { return none }
-  surplus = try first_surplus(game)
+  surplus = try game.first_surplus()
   if surplus.place == place { :after_the_win(surplus) } else { none }
 }
 
@@ -125,7 +124,7 @@ pub spec fn is_queried(game: Game, side: Side, place: Place) -> Bool {
   needs_query(innings, place)
     or (is_place(innings, place)
       and turn_in_doubt(innings, place, game.side_size(side)) is not none)
-    or (is_place(innings, place) and side == 1 and first_surplus(game)?.place == place)
+    or (is_place(innings, place) and side == 1 and game.first_surplus()?.place == place)
 }
 
 // Returns them in the order of play.
@@ -137,7 +136,7 @@ pub fn queried_places(game: Game, side: Side) -> List<Place> {
 }
 
 pub fn queried_among(game: Game, side: Side, places: [Place]) -> List<Place> {
-  surplus = if side == 1 { first_surplus(game) } else { none }
+  surplus = if side == 1 { game.first_surplus() } else { none }
   places.filter(
     place => surplus?.place == place or doubt_within_innings(game, side, place) is not none
   )

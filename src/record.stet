@@ -222,6 +222,25 @@ pub fn Innings.choice_at(self, place: Place) -> Choice? {
   if is_next { choice.turned(later.size) } else { none }
 }
 
+// Returns how many entries come before this place.
+pub fn Innings.position_of(self, place: Place) -> Size {
+  @overs[..place.over].sum(over => over.entries.size) + place.index
+}
+
+// Returns the place of the first delivery that has at least this many entries before it.
+pub fn Innings.first_delivery_from(self, position: Int) -> Place? {
+  var to_skip = position
+  for number, over in @overs {
+    for index in max(to_skip, 0)..over.entries.size {
+      if over.entries[index].play.kind.is_delivery { return Place { over: number, index } }
+    }
+
+    to_skip -= over.entries.size
+  }
+
+  none
+}
+
 pub fn Innings.entries_before(self, place: Place) -> List<Entry> {
   @overs[..place.over].flat_map(over => over.entries) + @overs[place.over].entries[..place.index]
 }

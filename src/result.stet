@@ -12,16 +12,12 @@ pub fn Game.result(self) -> Text? {
 
 // Returns none if the book has the chase all out before its winning run.
 fn Game.win_or_tie(self) -> Text? {
-  chase = @figures(1)
-  target = @target()
-  margin = chase.total - (target - 1)
-  if margin == 0 { return "Match tied" }
-  if margin < 0 { return @win_by_runs(0, -margin) }
+  margin = @total(1) - (@target() - 1)
+  win = @win() else return if margin == 0 { "Match tied" } else { @win_by_runs(0, -margin) }
   if @endings[1] == :rain { return @win_by_runs(1, margin) }
 
-  wickets = @side_size(1) - 1
   if @was_already_there() {
-    left = wickets - @earlier_entries().count(entry => entry.play.is_dismissal())
+    left = @wickets_in_hand(@moved_at())
     return if left > 0 { @win_by_wickets(left) } else { @win_by_runs(1, margin) }
   }
 
@@ -31,8 +27,14 @@ fn Game.win_or_tie(self) -> Text? {
   }
 
   // Whatever happens after the winning run is no part of the match.
-  in_hand = wickets - chase.falls.count(fall => fall.total < target)
+  in_hand = @wickets_in_hand(win.position)
   if in_hand > 0 { @win_by_wickets(in_hand) } else { none }
+}
+
+// Returns the wickets that the chase had left after this many entries.
+fn Game.wickets_in_hand(self, position: Size) -> Int {
+  fallen = @innings[1].entries().first_items(position).count(entry => entry.play.is_dismissal())
+  @side_size(1) - 1 - fallen
 }
 
 fn Game.win_by_wickets(self, margin: Int) -> Text {

@@ -116,9 +116,9 @@ fn retirement_at(game: Game, side: Side, place: Place, batter: Player) -> Entry?
 // last wicket.
 fn had_ended(game: Game, side: Side, place: Place) -> Bool {
   innings = game.innings[side]
-  earlier = innings.entries_before(place)
-  if side == 1 and game.was_won_by(earlier) { return true }
-  if game.endings[side] == :finished and not has_delivery(innings.entries()[earlier.size..]) {
+  if side == 1 and game.was_won_before(place) { return true }
+  if game.endings[side] == :finished
+      and innings.first_delivery_from(innings.position_of(place)) is none {
     return true
   }
 

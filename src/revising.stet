@@ -119,7 +119,7 @@ fn revise(edit game: Game, take revised: Revised) {
   was = game.target()
   game.terms.revised = revised
   if game.target() != was {
-    revised.earlier_entries = game.innings[1].entries().size
+    revised.moved_at = game.innings[1].entries().size
     game.terms.revised = revised
   }
 }
@@ -136,8 +136,8 @@ pub fn note_insertion(edit game: Game, side: Side, place: Place) {
   revised = game.terms.revised else return
 
   // Once the match was won there, a ball that's added can only be one that was missed.
-  if at < revised.earlier_entries or (at == revised.earlier_entries and game.was_already_there()) {
-    game.terms.revised = Revised { ..revised, earlier_entries: revised.earlier_entries + 1 }
+  if at < revised.moved_at or (at == revised.moved_at and game.was_already_there()) {
+    game.terms.revised = Revised { ..revised, moved_at: revised.moved_at + 1 }
   }
 }
 
@@ -156,7 +156,7 @@ pub fn note_removal(edit game: Game, side: Side, place: Place) {
   }
 
   revised = game.terms.revised else return
-  if at < revised.earlier_entries {
-    game.terms.revised = Revised { ..revised, earlier_entries: revised.earlier_entries - 1 }
+  if at < revised.moved_at {
+    game.terms.revised = Revised { ..revised, moved_at: revised.moved_at - 1 }
   }
 }

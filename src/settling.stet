@@ -79,7 +79,7 @@ fn App.keep(edit self) {
 
 fn App.keep_surplus(edit self) {
   var game = copy @book.game
-  running_on.keep(edit game)
+  game.play_on()
   @commit(game, "Kept everything after the winning run")
 }
 

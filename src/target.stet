@@ -26,8 +26,10 @@ pub data Revised {
   typed_target: TypedTarget? = none,
   // How many of the chase's entries came before the scorer last moved the target. They all count,
   // even if they take it past that target.
-  earlier_entries: Size = 0,
+  moved_at: Size = 0,
 }
+
+pub Revised is Json { moved_at as "earlier_entries" }
 
 // Returns the balls that a side counts as having had. Only rain excuses those that it didn't use.
 fn Game.balls_for(self, side: Side) -> i128? {
