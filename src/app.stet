@@ -184,7 +184,7 @@ fn App.enter_ball(edit self, purpose: Purpose, play: Play, bowler: Player? = non
   if purpose is :insert(place) { @cursor = place }
   var game = copy @book.game
   if bowler is some(chosen) {
-    scoring.set_bowler(edit game.innings[@side], @cursor, chosen)
+    game.edit_innings(@side, @cursor, innings => scoring.set_bowler(edit innings, @cursor, chosen))
   }
 
   {
@@ -215,9 +215,8 @@ fn App.record(edit self, take game: Game, keyed: Play) {
 }
 
 fn App.insert(edit self, take game: Game, play: Play) {
-  place = @cursor
-  revising.note_insertion(edit game, @side, place)
-  scoring.insert(edit game.innings[@side], place, play, game.side_size(@side))
+  (place, side_size) = (@cursor, game.side_size(@side))
+  game.edit_innings(@side, place, innings => scoring.insert(edit innings, place, play, side_size))
 
   verb = if @is_at_play() { "Recorded" } else { "Inserted" }
   @commit(game, "{verb} {play.mark()} in over {place.over + 1}")
@@ -227,20 +226,18 @@ fn App.insert(edit self, take game: Game, play: Play) {
 }
 
 fn App.amend(edit self, take game: Game, play: Play) {
-  place = @cursor
+  (place, side_size) = (@cursor, game.side_size(@side))
   was = @innings().entry_at(place) else panic("no ball is selected to amend")
   what = "Amended {was.play.mark()} to {play.mark()} in over {place.over + 1}"
-  scoring.amend(edit game.innings[@side], place, play, game.side_size(@side))
+  game.edit_innings(@side, place, innings => scoring.amend(edit innings, place, play, side_size))
   @commit(game, what)
 }
 
 fn App.remove(edit self) {
   place = @cursor
   if @innings().entry_at(place) is some(entry) {
-    var game = copy @book.game
-    revising.note_removal(edit game, @side, place)
-    scoring.remove(edit game.innings[@side], place)
-    @commit(game, "Removed {entry.play.mark()} from over {place.over + 1}")
+    what = "Removed {entry.play.mark()} from over {place.over + 1}"
+    @edit_innings(what, innings => scoring.remove(edit innings, place))
   } else if scoring.can_remove_over(@innings(), place.over) {
     what = "Removed over {place.over + 1}"
 
@@ -253,7 +250,7 @@ fn App.remove(edit self) {
 
 fn App.edit_innings(edit self, what: Str, change: fn(edit Innings)) {
   var game = copy @book.game
-  change(edit game.innings[@side])
+  game.edit_innings(@side, @cursor, change)
   @commit(game, what)
 }
 

@@ -1,4 +1,7 @@
 // Where the chase reached its target, and what to make of anything after that.
+//
+// The terms have two marks that point into the chase by counting its entries: `moved_at`, and the
+// win in `played_on`. They're set here, and kept in step with the entries.
 part of game
 
 // The entry of the chase that reached the target, and how many came before it.
@@ -54,7 +57,7 @@ fn Game.from_winning_run(self) -> List<Entry> {
 fn Game.moved_at(self) -> Size { @terms.revised?.moved_at else 0 }
 
 // Returns whether moving the target won the match, rather than a ball.
-pub fn Game.was_already_there(self) -> Bool {
+fn Game.was_already_there(self) -> Bool {
   @moved_at() > 0 and @win() is some(win) and win.position < @moved_at()
 }
 
@@ -90,4 +93,41 @@ pub fn Game.play_on(edit self) { @terms.played_on = @win() }
 // Comes after every change.
 pub fn Game.drop_lapsed_play_on(edit self) {
   if @terms.played_on is some(kept) and @win() != kept { @terms.played_on = none }
+}
+
+// Takes new terms. If that moves the target, it marks how far the chase had got.
+pub fn Game.revise(edit self, take revised: Revised) {
+  was = @target()
+  @terms.revised = revised
+  if @target() != was {
+    revised.moved_at = @innings[1].entry_count()
+    @terms.revised = revised
+  }
+}
+
+// Makes a change to a side's innings. If that adds or removes an entry, which has to be at `place`,
+// the marks stay at the same point in the play.
+pub fn Game.edit_innings<E>(edit self, side: Side, place: Place, change: fn(edit Innings) fails E) {
+  if side == 0 { return change(edit @innings[0]) }
+  (position, count) = (@innings[1].position_of(place), @innings[1].entry_count())
+
+  // Once the match was won by moving the target, a ball that's added there can only be one that was
+  // missed before it.
+  is_missed = position == @moved_at() and @was_already_there()
+
+  change(edit @innings[1])
+  added = @innings[1].entry_count() - count
+  @shift_marks(position, added, position < @moved_at() or (added > 0 and is_missed))
+}
+
+// `added` is 1 if an entry was added at this position, -1 if one was removed, and otherwise 0.
+fn Game.shift_marks(edit self, position: Size, added: Int, is_before_move: Bool) {
+  claim rain_rules.keeps_record(old self, self) and rain_rules.keeps_overs(old self, self)
+  claim rain_rules.typed(self) == rain_rules.typed(old self)
+
+  if is_before_move and edit @terms.revised is some(revised) { revised.moved_at += added }
+  if @terms.played_on is some(win) and position <= win.position {
+    is_removed = added < 0 and position == win.position
+    @terms.played_on = if is_removed { none } else { Win { ..win, position: win.position + added } }
+  }
 }

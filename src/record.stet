@@ -227,6 +227,8 @@ pub fn Innings.position_of(self, place: Place) -> Size {
   @overs[..place.over].sum(over => over.entries.size) + place.index
 }
 
+pub fn Innings.entry_count(self) -> Size { @position_of(@end()) }
+
 // Returns the place of the first delivery that has at least this many entries before it.
 pub fn Innings.first_delivery_from(self, position: Int) -> Place? {
   var to_skip = position

@@ -7,7 +7,6 @@ import ./retiring_rules {
   costs_nothing, has_just_reached, is_retirement, keeps_balls, keeps_score, keeps_the_rest,
   runs_before, runs_in,
 }
-import ./revising
 import ./strike
 
 pub data Retirement { batter: Player, runs: Int }
@@ -39,8 +38,7 @@ pub fn retire_at_score(edit game: Game, side: Side, was: Innings) -> List<Retire
     place = place_on_reaching(game.innings[side], batter, score)
     entry = retirement_at(game, side, place, batter) else continue
     runs = runs_by(batter, game.innings[side].entries_before(place))
-    revising.note_insertion(edit game, side, place)
-    write(edit game.innings[side], place, entry)
+    game.edit_innings(side, place, innings => write(edit innings, place, entry))
     retirements.push(Retirement { batter, runs })
   }
 

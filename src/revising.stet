@@ -1,7 +1,6 @@
 // The changes that rain makes to the terms of a match.
-import ./game { Game, OverLimit, Revised, Side, TypedRuns, TypedTarget, Win }
+import ./game { Game, OverLimit, Revised, Side, TypedRuns, TypedTarget }
 import ./rain_rules { keeps_overs, keeps_record }
-import ./record { Place }
 
 pub type Refusal =
   | no_limit
@@ -58,7 +57,7 @@ pub fn set_overs(edit game: Game, number: Int) {
   var revised = revised_terms(game)
   revised.overs[side] = overs
   revised.overs[1] = overs
-  revise(edit game, revised)
+  game.revise(revised)
 }
 
 // After a first innings, the chase gets as many overs as were finished.
@@ -111,52 +110,5 @@ pub fn set_target(edit game: Game, typed: TypedRuns?) {
   facts = game.facts() else fail Refusal.no_limit
   var revised = revised_terms(game)
   revised.typed_target = typed.map(runs => TypedTarget { runs, facts })
-  revise(edit game, revised)
-}
-
-// If this moves the target, it notes how far the chase had got.
-fn revise(edit game: Game, take revised: Revised) {
-  was = game.target()
-  game.terms.revised = revised
-  if game.target() != was {
-    revised.moved_at = game.innings[1].entries().size
-    game.terms.revised = revised
-  }
-}
-
-// These two keep that note, and any of a win that was played on from, at the same point in the
-// play. They come just before the change.
-pub fn note_insertion(edit game: Game, side: Side, place: Place) {
-  claim keeps_record(old game, game) and keeps_overs(old game, game)
-  claim rain_rules.typed(game) == rain_rules.typed(old game)
-
-  if side == 0 { return }
-  at = game.innings[1].entries_before(place).size
-  if edit game.terms.played_on is some(win) and at <= win.position { win.position += 1 }
-  revised = game.terms.revised else return
-
-  // Once the match was won there, a ball that's added can only be one that was missed.
-  if at < revised.moved_at or (at == revised.moved_at and game.was_already_there()) {
-    game.terms.revised = Revised { ..revised, moved_at: revised.moved_at + 1 }
-  }
-}
-
-pub fn note_removal(edit game: Game, side: Side, place: Place) {
-  claim keeps_record(old game, game) and keeps_overs(old game, game)
-  claim rain_rules.typed(game) == rain_rules.typed(old game)
-
-  if side == 0 { return }
-  at = game.innings[1].entries_before(place).size
-  if game.terms.played_on is some(win) and at <= win.position {
-    game.terms.played_on = if at == win.position {
-      none
-    } else {
-      Win { ..win, position: win.position - 1 }
-    }
-  }
-
-  revised = game.terms.revised else return
-  if at < revised.moved_at {
-    game.terms.revised = Revised { ..revised, moved_at: revised.moved_at - 1 }
-  }
+  game.revise(revised)
 }
