@@ -2,7 +2,7 @@
 // else can bat in turn.
 import ./ball { End, Player }
 import ./continuity { is_ball, is_next_ball }
-import ./queries { doubt_at }
+import ./queries { doubt_in_record }
 import ./record { Choice, Entry, Innings, Lineup, Pair, Place }
 import ./strike { crease_at, expected_batters, follows_from, missed_turn, sent_in_for }
 import ./untouched {
@@ -77,7 +77,7 @@ pub fn keep_batters(edit innings: Innings, place: Place) {
   claim is_next_ball(old innings, place) or innings.choice == (old innings).choice
 
   // It settles this query, unless that's about a batter who is out.
-  claim doubt_at(innings, place) is none | some(:already_out(_))
+  claim doubt_in_record(innings, place) is none | some(:already_out(_))
 
   lineup = innings.lineup_at(place) else panic("only batters who are named can be kept")
   crease = crease_at(innings, place)
@@ -126,7 +126,10 @@ pub fn follow_on(edit innings: Innings, from: Place, side_size: Size) -> Int {
 
 // Returns who should have been there instead, if the batters at this place are wrong.
 fn corrected_batters(innings: Innings, place: Place, side_size: Size) -> Pair? {
-  if doubt_at(innings, place) is not none { return expected_batters(innings, place, side_size) }
+  if doubt_in_record(innings, place) is not none {
+    return expected_batters(innings, place, side_size)
+  }
+
   turn = try missed_turn(innings, place, side_size)
   (try innings.lineup_at(place)).batters.replacing(turn.taken_by, turn.due)
 }
@@ -204,7 +207,7 @@ fn withdraw(edit innings: Innings, before: Place, replacement: Replacement) {
   claim each_ball(old innings, innings, (_, was, now) => differ_in_partner(was, now))
 
   places = stoppages_since_coming_in(innings, before, replacement.outgoing)
-  queried = places.filter(place => doubt_at(innings, place) is not none)
+  queried = places.filter(place => doubt_in_record(innings, place) is not none)
   for place in places {
     invariant each_ball(old innings, innings, (_, was, now) => differ_in_partner(was, now))
 

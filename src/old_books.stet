@@ -3,7 +3,7 @@
 // said who had been sent in.
 import ./choosing
 import ./game { Game }
-import ./queries { doubt_at }
+import ./queries { doubt_in_record }
 import ./record { Entry, Innings, Lineup, Place }
 import ./strike
 
@@ -31,11 +31,11 @@ fn drop_players(edit innings: Innings, place: Place, side_size: Size) {
   was = innings.overs[place.over].entries[place.index]
   next = innings.ball_after(place)
   batters = strike.batters_at(innings, next, side_size) else panic("penalty runs take no wicket")
-  was_settled = doubt_at(innings, place) is none and doubt_at(innings, next) is none
+  was_settled = doubt_in_record(innings, place) is none and doubt_in_record(innings, next) is none
   innings.overs[place.over].entries[place.index] = Entry { play: was.play }
 
   if was_settled {
-    if was.in_spite_of is not none or doubt_at(innings, next) is not none {
+    if was.in_spite_of is not none or doubt_in_record(innings, next) is not none {
       choosing.set_batters(edit innings, next, batters)
     }
   } else if was.in_spite_of is some(crease) {
@@ -55,7 +55,7 @@ fn work_out_sent_in(edit innings: Innings, side_size: Size) {
     }
 
     is_out_of_turn = is_vacancy and strike.missed_turn(innings, place, side_size) is not none
-    if is_out_of_turn and doubt_at(innings, place) is none {
+    if is_out_of_turn and doubt_in_record(innings, place) is none {
       choosing.keep_newcomer(edit innings, place)
     }
 

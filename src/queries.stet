@@ -1,8 +1,6 @@
 // The places where the record doesn't add up, which only the scorer can settle.
 import ./ball { Player }
-import ./continuity {
-  crease_before, is_ball, comes_back_out, is_in, is_out_before, is_place, needs_query,
-}
+import ./continuity { comes_back_out, is_ball, is_in, is_out_before, is_place, needs_query }
 import ./game { Game, Side, Surplus }
 import ./laws
 import ./record { Innings, Lineup, Pair, Place }
@@ -14,8 +12,6 @@ pub type Doubt =
   | out_of_turn(Turn)
   | after_the_win(Surplus)
   | miscounted(Size)  // The over ended after this many legal balls.
-
-pub data Query { place: Place, doubt: Doubt }
 
 // A batter who carries on after being out is queried once, and not at every ball.
 fn returning_after_dismissal(innings: Innings, place: Place, batters: Pair) -> Player? {
@@ -44,8 +40,9 @@ fn was_out(innings: Innings, place: Place, batter: Player) -> Bool {
   is_out(batter, innings.entries_before(place))
 }
 
-// Goes by the innings alone. `query_at` adds the doubts that take the rest of the match.
-pub fn doubt_at(innings: Innings, place: Place) -> Doubt? {
+// Returns what doesn't add up in the innings' own record: a ball's batters, or an over's count.
+// `query_at` adds the doubts that take the team sheet or the target.
+pub fn doubt_in_record(innings: Innings, place: Place) -> Doubt? {
   require innings.has(place)
 
   claim (result is not none) == needs_query(innings, place)
@@ -58,14 +55,14 @@ pub fn doubt_at(innings: Innings, place: Place) -> Doubt? {
     (result is none) == (balls == 6 or (over.agreed_balls is some(agreed) and agreed == balls))
   }
 
-  if innings.lineup_at(place) is some(lineup) { return doubt_about(innings, place, lineup) }
+  if innings.lineup_at(place) is some(lineup) { return doubt_about_batters(innings, place, lineup) }
 
   over = innings.overs[place.over]
   is_finished_over = place.index == over.entries.size and place != innings.end()
   if is_finished_over and not over.is_complete() { :miscounted(over.balls()) } else { none }
 }
 
-fn doubt_about(innings: Innings, place: Place, lineup: Lineup) -> Doubt? {
+fn doubt_about_batters(innings: Innings, place: Place, lineup: Lineup) -> Doubt? {
   proved require is_place(innings, place)
 
   if returning_after_dismissal(innings, place, lineup.batters) is some(batter) {
@@ -80,43 +77,34 @@ fn doubt_about(innings: Innings, place: Place, lineup: Lineup) -> Doubt? {
   }
 }
 
-// Returns the queries in the order of play.
-pub fn open_queries(innings: Innings) -> List<Query> {
-  // None is left out, and none is made up.
-  claim every place: Place {
-    if needs_query(innings, place) { result.any(query => query.place == place) }
-  }
-
-  claim every query in result { needs_query(innings, query.place) }
-
-  innings.places()
-    .filter_map(place => doubt_at(innings, place).map(doubt => Query { place, doubt }))
-}
-
 // Whose turn it was depends on who had batted, so that has to be settled first.
 fn turn_in_doubt(innings: Innings, place: Place, side_size: Size) -> Turn? {
   turn = try missed_turn(innings, place, side_size)
   for earlier in innings.places() {
     if earlier >= place or not innings.takes_batters(earlier) { continue }
-    if doubt_at(innings, earlier) is not none { return none }
+    if doubt_in_record(innings, earlier) is not none { return none }
     if missed_turn(innings, earlier, side_size) is not none { return none }
   }
 
   turn
 }
 
-fn doubt_within_innings(game: Game, side: Side, place: Place) -> Doubt? {
-  innings = game.innings[side]
-  if doubt_at(innings, place) is some(doubt) { return doubt }
-  :out_of_turn(try turn_in_doubt(innings, place, game.side_size(side)))
+// Returns what the scorer is asked at this place.
+pub fn query_at(game: Game, side: Side, place: Place) -> Doubt? {
+  first_doubt(game, side, place, surplus_in(game, side))
 }
 
-// Returns what the scorer is asked at this place, which is one thing at a time.
-pub fn query_at(game: Game, side: Side, place: Place) -> Doubt? {
-  if doubt_within_innings(game, side, place) is some(doubt) { return doubt }
-  if side == 0 { return none }
-  surplus = try game.first_surplus()
-  if surplus.place == place { :after_the_win(surplus) } else { none }
+// A place may have several kinds of doubt, and the scorer is asked about one at a time, in this
+// order. `surplus` is passed in so that a list of places needs only one search for it.
+fn first_doubt(game: Game, side: Side, place: Place, surplus: Surplus?) -> Doubt? {
+  innings = game.innings[side]
+  if doubt_in_record(innings, place) is some(doubt) { return doubt }
+  if turn_in_doubt(innings, place, game.side_size(side)) is some(turn) { return :out_of_turn(turn) }
+  if surplus is some(found) and found.place == place { :after_the_win(found) } else { none }
+}
+
+fn surplus_in(game: Game, side: Side) -> Surplus? {
+  if side == 1 { game.first_surplus() } else { none }
 }
 
 pub spec fn is_queried(game: Game, side: Side, place: Place) -> Bool {
@@ -136,19 +124,24 @@ pub fn queried_places(game: Game, side: Side) -> List<Place> {
 }
 
 pub fn queried_among(game: Game, side: Side, places: [Place]) -> List<Place> {
-  surplus = if side == 1 { game.first_surplus() } else { none }
-  places.filter(
-    place => surplus?.place == place or doubt_within_innings(game, side, place) is not none
-  )
+  surplus = surplus_in(game, side)
+  places.filter(place => first_doubt(game, side, place, surplus) is not none)
 }
 
 // With no query open, nobody bats after being out, whatever the scorer has kept.
-pub proof fn nobody_bats_when_out(innings: Innings, place: Place, batter: Player) {
-  require is_ball(innings, place),
-    innings.overs[place.over].entries[place.index].batters is some(pair) and is_in(batter, pair)
+pub proof fn nobody_bats_when_out(game: Game, side: Side, place: Place, batter: Player) {
+  require is_ball(game.innings[side], place),
+    game.innings[side].overs[place.over].entries[place.index].batters is some(pair)
+      and is_in(batter, pair)
 
-  claim if open_queries(innings).is_empty() { not is_out_before(innings, place, batter) }
+  claim if queried_places(game, side) returns queried {
+    // A query about a batter's turn or the chase's end makes no difference.
+    if queried.all(other => not needs_query(game.innings[side], other)) {
+      not is_out_before(game.innings[side], place, batter)
+    }
+  }
 
+  innings = game.innings[side]
   if every other: Place { not needs_query(innings, other) } { stays_out(innings, place, batter) }
 }
 

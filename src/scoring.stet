@@ -9,7 +9,7 @@ import ./untouched {
   bowlers_are_kept, leaves_room, settles_nothing, chosen_batters_are_kept, each_ball,
   is_vouched_for, has_bowler, keeps_bowler, miscount_is_queried, other_overs_are_kept,
 }
-import ./queries { doubt_at }
+import ./queries { doubt_in_record }
 import ./strike { batters_for_insert, bowler_at, crease_at, follows_from, sent_in_for }
 
 pub type Refusal = no_batter | no_bowler
@@ -225,7 +225,7 @@ pub fn keep_miscount(edit innings: Innings, over: Size) {
   claim chosen_batters_are_kept(old innings, innings)
 
   // It settles this query, and agrees to no other miscount.
-  claim doubt_at(innings, innings.end_of(over)) is none
+  claim doubt_in_record(innings, innings.end_of(over)) is none
   claim other_overs_are_kept(old innings, innings, over)
 
   innings.overs[over].agreed_balls = innings.overs[over].balls()
