@@ -5,11 +5,13 @@ import ./rain_rules { keeps_overs, keeps_record }
 pub type Refusal =
   | no_limit
   | abandoned
+  | no_number
   | no_overs
   | above_limit(OverLimit)
   | overs_begun(Side, Int)
   | no_over_finished
   | no_chase
+  | target_out_of_range
 
 // Returns the terms for a change to start from.
 fn revised_terms(game: Game) -> Revised {

@@ -38,14 +38,18 @@ fn App.go_to_query(edit self, query: (Side, Place)) {
 }
 
 fn App.settle_target(edit self, key: Key) {
-  match key {
-    :char('k') => {
-      typed = @book.game.typed_target() else panic("only a typed target is queried")
-      @set_target(typed.runs, "Kept the target at {typed.runs}")
+  {
+    match key {
+      :char('k') => {
+        typed = @book.game.typed_target() else panic("only a typed target is queried")
+        @set_target(typed.runs, "Kept the target at {typed.runs}")
+      }
+      :char('f') => @take_worked_target()
+      :char('g') if @queries().first() is some(first) => @go_to_query(first)
+      else => @browse(key)
     }
-    :char('f') => @take_worked_target()
-    :char('g') if @queries().first() is some(first) => @go_to_query(first)
-    else => @browse(key)
+  } catch refusal {
+    @warn(@reason_for(refusal))
   }
 }
 
