@@ -1,7 +1,6 @@
 // Retiring a batter who reaches the score on the team sheets.
 import ./ball { End, Play, Player, Wicket }
 import ./game { Game, RetiringScore, Side }
-import ./laws
 import ./record { Entry, Innings, Place, balls_per_over }
 import ./retiring_rules {
   costs_nothing, has_just_reached, is_retirement, keeps_balls, keeps_score, keeps_the_rest,

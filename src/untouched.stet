@@ -1,6 +1,7 @@
-// What a change to an innings has to leave alone, for the claims in scoring.stet.
-import ./ball { Play, Player }
-import ./continuity { is_ball, leaver, needs_query }
+// What a change to an innings has to leave alone, and who is down to bowl each over, for the
+// claims. Like laws.stet, it's written apart from the code that it checks.
+import ./ball { Player }
+import ./continuity { leaver, needs_query }
 import ./laws
 import ./record { Entry, Innings, Over, Place }
 
