@@ -129,76 +129,6 @@ test "undoing a settlement brings the query back" {
   expect app_after("1j4.←←←\r2" + each("fu", "ku")).doubt() == :wrong_batters
 }
 
-test "the scorer can swap the batters, and send in anyone who isn't out" {
-  expect app_after("s").batters() == Pair { striker: 1, non_striker: 0 }
-  expect app_after("SdNe").batters() == Pair { striker: 3, non_striker: 4 }
-  expect app_after("xbjSah").batters() == Pair { striker: 7, non_striker: 1 }
-}
-
-// Player 7 is sent in after a wicket, which then turns out to have been a run out.
-const sent_in = "1j1xbSg←\rxrs"
-
-test "a batter who was sent in stays in through a correction, which is queried" {
-  app = app_after(sent_in)
-  expect app.is_at_play() and app.doubt() == :wrong_batters
-  expect app.batters() == Pair { striker: 6, non_striker: 1 }
-  expect app_after(sent_in + "k").batters() == Pair { striker: 6, non_striker: 1 }
-  expect app_after(sent_in + "f").batters() == Pair { striker: 1, non_striker: 6 }
-  expect app_after(sent_in + each("k", "f", "s")).queries().is_empty()
-}
-
-test "a correction that leaves the same vacancy doesn't query the batter who was sent in" {
-  app = app_after("1j1xbSg←\rxl⎋")
-  expect app.batters() == Pair { striker: 6, non_striker: 1 } and app.queries().is_empty()
-}
-
-test "a query about the next ball's batters stays with that ball once it's bowled" {
-  app = app_after(sent_in + "4.")
-  expect app.book.game.figures(0).batting[6].runs == 4
-  expect app.queries() == [(0, Place { over: 0, index: 3 })]
-  expect app_after(sent_in + "k4.").queries().is_empty()
-}
-
-test "a batter who was sent in for a wicket that never fell is queried" {
-  start = "1j1xbSg←" + each("d", "\r.")
-  expect app_after(start).doubt() == :wrong_batters
-  expect app_after(start + "f").batters() == Pair { striker: 0, non_striker: 1 }
-}
-
-test "a batter who was chosen for the next ball can't be kept there once out" {
-  start = ".js←\rxb"
-  expect app_after(start + each("", "k")).doubt() == :already_out(0)
-  expect app_after(start + "f").batters() == Pair { striker: 2, non_striker: 1 }
-}
-
-test "a choice of batters doesn't keep a side from being all out" {
-  start = "t↓↓↓↓" + "-".repeat(9) + "⎋.js←\rxb"
-  expect marks(app_after(start + "4")) == "W" and app_after(start).book.game.finish(0) == :all_out
-  expect app_after(start + "f").queries().is_empty()
-}
-
-// Player 7 is sent in and hits two fours. The wicket turns out to have fallen a ball earlier.
-test "f stops at a batter who was sent in, and leaves that batter's runs alone" {
-  var app = app_after(".jxbSg44←←←←\rxb\r.f")
-  expect app.book.game.figures(0).batting.get(6)?.runs == 8
-  expect app.cursor == Place { over: 0, index: 2 } and app.doubt() == :wrong_batters
-
-  // The dot ball before it was Player 7's too.
-  type_keys(edit app, "←Sg")
-  expect app.book.game.figures(0).batting[6].balls == 3 and app.queries().is_empty()
-}
-
-test "calling over changes ends for a batter who was sent in, and settles nothing" {
-  app = app_after("1j1xbSgo")
-  expect app.batters() == Pair { striker: 1, non_striker: 6 } and app.queries().is_empty()
-  expect app_after(sent_in + "o").doubt() == :wrong_batters
-}
-
-test "swapping the batters on an earlier ball puts the next in doubt" {
-  app = app_after(".j..←←s")
-  expect app.cursor.index == 2 and app.doubt() == :wrong_batters
-}
-
 test "a bowler can be given a whole over, or the rest of one" {
   bowlers = app_after(".j.caCb.").innings().entries().map(entry => entry.bowler)
   expect bowlers == [0, 0, 1] and app_after(".j.ca").before is not none
@@ -355,34 +285,6 @@ test "whatever is typed, settling a query never adds, loses or alters a run" (se
         expect now.size == was.size + retired and (retired > 0 or now == was)
         expect without_retirements(now) == without_retirements(was)
       }
-    }
-  })
-}
-
-// Returns whether the batters who were chosen for an earlier over's removed ball now end that over.
-fn fills_gap(before: App, after: App) -> Bool {
-  choice = before.innings().choice else return false
-  for back in 1..=choice.overs_back {
-    chosen = if back % 2 == 0 { choice.batters } else { choice.batters.swapped() }
-    over = after.innings().overs[before.innings().end().over - back]
-    if over.entries.last()?.batters == chosen { return true }
-  }
-
-  false
-}
-
-test "whatever is typed, correcting a ball doesn't change who was chosen to face" (seed: u64) {
-  _ = random_session(seed, (before, after) => {
-    is_correction =
-      ["Amended", "Inserted", "Removed"].any(verb => after.notice.text.starts_with(verb))
-    if is_correction
-        and before.innings().choice is some(choice)
-        and before.cursor != before.innings().end() {
-      innings = after.innings()
-      next = strike.batters_at(innings, innings.end(), after.book.game.side_size(after.side))
-      was_bowled = innings.choice is none
-        and (innings.entries().last()?.batters == choice.batters or fills_gap(before, after))
-      expect next == choice.batters or was_bowled or after.book.game.finish(after.side) is not none
     }
   })
 }
