@@ -1,4 +1,4 @@
-import ./record { Crease, Entry }
+import ./record { Crease }
 import ./typing { app_after, limited_app, marks, random_session, runs_on, screen_of, type_keys }
 
 test "the first ball of each opening over asks for its bowler" {
@@ -263,7 +263,7 @@ fn is_retracing(app: App) -> Bool {
 }
 
 // Returns all that's been scored in the match, and off whom, but not by whom.
-fn runs_and_wickets(app: App) -> List<Text> {
+fn marks_with_bowlers(app: App) -> List<Text> {
   entries = app.book.game.innings[0].entries() + app.book.game.innings[1].entries()
   entries.map(entry => "{entry.play.mark()} off {entry.bowler else -1}")
 }
@@ -278,7 +278,7 @@ test "whatever is typed, settling a query never adds, loses or alters a run" (se
       for key in ["k", "f", "s", "o"] {
         var settled = copy after
         type_keys(edit settled, key)
-        (was, now) = (runs_and_wickets(after), runs_and_wickets(settled))
+        (was, now) = (marks_with_bowlers(after), marks_with_bowlers(settled))
         retired = settled.notice.text.count("has retired")
         expect now.size == was.size + retired and (retired > 0 or now == was)
         expect without_retirements(now) == without_retirements(was)

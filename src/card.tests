@@ -4,7 +4,7 @@ import ./samples { at, hit, hits, innings_of, out }
 import ./scoring
 import ./typing { limited_app, lines_of, random_session }
 
-fn game_of(plays: [Play]) -> Game {
+fn named_game(plays: [Play]) -> Game {
   var played = Game { innings: [innings_of(plays), Innings {}] }
   played.terms.teams[0].name = "Upper Wold"
   for place, name in ["Ann", "Bob", "Cat", "Dev"] { played.terms.teams[0].players[place] = name }
@@ -17,7 +17,7 @@ test "the scorecard" {
   caught = Play { kind: :hit, wicket: Wicket { how: :caught, fielder: 10 } }
   plays = hits([4, 1, 6, 0])
     + [Play { kind: :wide }, caught, hit(0), Play { kind: :bye, runs: 2 }, out(:lbw)]
-  expect scorecard(game_of(plays)) == """
+  expect scorecard(named_game(plays)) == """
     Upper Wold v Second side
     In progress
 
@@ -58,7 +58,7 @@ test "the scorecard says how each batter was out" {
 }
 
 test "a four that was really leg byes changes the batter, the bowler and the extras" {
-  before = game_of(hits([4, 0, 0, 0, 0, 0]))
+  before = named_game(hits([4, 0, 0, 0, 0, 0]))
   var after = copy before
   scoring.amend(edit after.innings[0], at(0, 0), Play { kind: :leg_bye, runs: 4 }, 11)
   expect changes(Card.of(before, 0), Card.of(after, 0))
@@ -66,7 +66,7 @@ test "a four that was really leg byes changes the batter, the bowler and the ext
 }
 
 test "a wicket that's taken away" {
-  expect changes(Card.of(game_of([out(:bowled)]), 0), Card.of(game_of([hit(0)]), 0)) == [
+  expect changes(Card.of(named_game([out(:bowled)]), 0), Card.of(named_game([hit(0)]), 0)) == [
     "Ann b Yates→not out",
     "Cat removed",
     "Yates wickets 1→0",
@@ -76,7 +76,7 @@ test "a wicket that's taken away" {
 }
 
 test "a scorecard with an open query says so" {
-  var played = game_of(hits([1, 0]))
+  var played = named_game(hits([1, 0]))
   scoring.amend(edit played.innings[0], at(0, 0), hit(2), 11)
   expect scorecard(played).contains("Provisional: 1 query to settle")
 }

@@ -47,7 +47,9 @@ test "a bowler has to be on the fielding side's sheet" {
 }
 
 // The rest of this file goes by the runs and wickets alone, as the scoreboard does.
-fn runs_and_wickets(innings: Innings) -> List<(Int, Int)> {
+
+// Returns the runs and the wickets at the start, and after each entry.
+fn running_scores(innings: Innings) -> List<(Int, Int)> {
   var scores: List<(Int, Int)> = [(0, 0)]
   for entry in innings.entries() {
     (runs, wickets) = scores[scores.size - 1]
@@ -61,7 +63,7 @@ fn runs_and_wickets(innings: Innings) -> List<(Int, Int)> {
 }
 
 fn total_by_hand(innings: Innings) -> Int {
-  (runs_and_wickets(innings).last() else panic("there's always a score")).0
+  (running_scores(innings).last() else panic("there's always a score")).0
 }
 
 fn overs_by_hand(game: Game, side: Side) -> Int? {
@@ -98,7 +100,7 @@ fn result_by_hand(game: Game) -> Text? {
 }
 
 fn outcome_by_hand(game: Game, to_beat: Int) -> Text? {
-  scores = runs_and_wickets(game.innings[1])
+  scores = running_scores(game.innings[1])
   all_wickets = game.side_size(1) - 1
   (runs, wickets) = scores[scores.size - 1]
   overs_bowled = game.innings[1].overs.size - 1

@@ -2,7 +2,7 @@
 import ./card { scorecard }
 import ./typing { app_after, limited_app, screen_of, the_21 }
 
-fn screen_after(keys: Str) -> Text { screen_of(limited_app(keys)) }
+fn limited_screen(keys: Str) -> Text { screen_of(limited_app(keys)) }
 
 test "a chase with a limit shows the rate required and the par" {
   (keys, line) = each(
@@ -15,7 +15,7 @@ test "a chase with a limit shows the rate required and the par" {
     ("O2\r1j..", "need 10 to win from 9 balls at 6.67 an over, par 2"),
     ("O1\r.j....", "need 6 to win from the last ball at 36.00 an over, par 4"),
   )
-  expect screen_after(the_21 + keys).lines()[1].trim() == "Second side {line}"
+  expect limited_screen(the_21 + keys).lines()[1].trim() == "Second side {line}"
 }
 
 test "a chase with no limit shows neither" {
@@ -23,29 +23,29 @@ test "a chase with no limit shows neither" {
 }
 
 test "a long name doesn't push the par off the screen" {
-  expect screen_after("t↓↓↓→{"Wold ".repeat(9)}⎋" + the_21).contains("at 5.50 an over, par 0")
+  expect limited_screen("t↓↓↓→{"Wold ".repeat(9)}⎋" + the_21).contains("at 5.50 an over, par 0")
 }
 
 test "the heading gives a revised target" {
-  expect screen_after(the_21 + "O3\r").contains("overs 0 of 3   target 16")
-  expect not screen_after(the_21).contains("target")
+  expect limited_screen(the_21 + "O3\r").contains("overs 0 of 3   target 16")
+  expect not limited_screen(the_21).contains("target")
 }
 
 test "a correction lists a revised target among the changed figures" {
   rained = "4j4....4k4....4..er\t←d"
-  expect screen_after(rained).contains("Changed: Target 17→18; ")
-  expect screen_after(rained + "u").contains("Target 18→17")
+  expect limited_screen(rained).contains("Changed: Target 17→18; ")
+  expect limited_screen(rained + "u").contains("Target 18→17")
 }
 
 test "it's listed when the change is made at the point of play too" {
-  expect screen_after(the_21 + "O3\r").contains("Changed: Target 22→16.")
-  expect screen_after(the_21 + "4j4.....k..er←I.").contains("Target 8→9")
-  expect screen_after(the_21.trim_suffix("e") + "O3\rp5").contains("Target 16→20")
+  expect limited_screen(the_21 + "O3\r").contains("Changed: Target 22→16.")
+  expect limited_screen(the_21 + "4j4.....k..er←I.").contains("Target 8→9")
+  expect limited_screen(the_21.trim_suffix("e") + "O3\rp5").contains("Target 16→20")
 }
 
 test "a target that isn't revised, or hasn't moved, isn't listed" {
   keys = each(the_21 + "\t←\r4", the_21 + "O3\r4j←\r6", "O3\r4j←\r6", "4j.....er")
-  expect not screen_after(keys).contains("Target")
+  expect not limited_screen(keys).contains("Target")
 }
 
 test "the scorecard gives a revised target, and each side's overs" {

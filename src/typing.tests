@@ -63,11 +63,13 @@ pub fn side_of(players: Int) -> Text { "t↓↓↓↓{"-".repeat(11 - players)}�
 // The first side makes 21-0 in its four overs, and the chase begins.
 pub const the_21 = "4j4....4k4....4.....1.....e"
 
-pub fn screen_of(app: App) -> Text {
-  var frame = Frame.new((80, 24))
+pub fn frame_of(app: App, size: (Int, Int) = (80, 24)) -> Frame {
+  var frame = Frame.new(size)
   view.draw(edit frame, app)
-  frame.text()
+  frame
 }
+
+pub fn screen_of(app: App) -> Text { frame_of(app).text() }
 
 // Returns the innings that's on the screen, with a bar between overs.
 pub fn marks(app: App) -> Text {

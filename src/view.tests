@@ -1,18 +1,12 @@
 import ./record { Entry }
-import ./typing { random_session, type_keys, village_app }
+import ./typing { frame_of, random_session, screen_of, type_keys, village_app }
 
-fn frame_of(app: App, size: (Int, Int) = (80, 24)) -> Frame {
-  var frame = Frame.new(size)
-  draw(edit frame, app)
-  frame
-}
-
-fn screen_after(keys: Str) -> Text { frame_of(village_app(keys)).text() }
+fn village_screen(keys: Str) -> Text { screen_of(village_app(keys)) }
 
 const two_overs = "4j1.w.6xcc2.kl1nb4x1rn4.1"
 
 test "the screen shows the batting card, the bowling figures and the overs" {
-  lines = screen_after(two_overs).lines().filter(line => not line.is_blank())
+  lines = village_screen(two_overs).lines().filter(line => not line.is_blank())
   expect lines[..14].join("\n") == """
      Upper Wold  26-2   overs 2 of 20                                  v Nether End
      Batting                         R   B 4s 6s   Bowling        O  M   R  W wd nb
@@ -32,14 +26,14 @@ test "the screen shows the batting card, the bowling figures and the overs" {
 }
 
 test "a ball that's half keyed offers only what can come next" {
-  screen = screen_after("4jnx")
+  screen = village_screen("4jnx")
   expect screen.contains("How out, after nb?") and screen.contains("r run out")
   expect not screen.contains("bowled")
-  expect screen_after("4jxr").contains("s striker, Abbot  n non-striker, Baker")
+  expect village_screen("4jxr").contains("s striker, Abbot  n non-striker, Baker")
 }
 
 test "a very long over scrolls to its end" {
-  expect screen_after("4j" + "w.".repeat(30) + "6").contains("wd  6  _")
+  expect village_screen("4j" + "w.".repeat(30) + "6").contains("wd  6  _")
 }
 
 test "a screen of any size can be drawn" {
@@ -58,48 +52,48 @@ test "a four that was really leg byes shows which figures changed" {
 }
 
 test "a query is marked in its over, and explained" {
-  screen = screen_after("1j4.←←←\r2")
+  screen = village_screen("1j4.←←←\r2")
   expect screen.contains("2  4?  •")
   expect screen.contains("Who faced this? The ball before leaves Abbot on strike, with Baker.")
   expect screen.contains("f fix: Abbot faced, and follow on  k keep: the book is right")
 }
 
 test "a query about the next ball's batters is explained" {
-  screen = screen_after("1j1xbSg←\rxrs")
+  screen = village_screen("1j1xbSg←\rxrs")
   expect screen.contains("Next: Yates to Gale, with Baker at the other end")
   expect screen.contains("Who faces next? The ball before leaves Baker on strike, with Gale.")
   expect screen.contains("f fix: Baker faces  k keep: the book is right")
 }
 
 test "a short over stays on the screen after going back to play" {
-  expect screen_after(".j......k↑d").contains("Over 1 has 5 legal balls.")
-  expect screen_after(".j......k↑d⎋").contains("1 query to settle, from over 1. Press g")
+  expect village_screen(".j......k↑d").contains("Over 1 has 5 legal balls.")
+  expect village_screen(".j......k↑d⎋").contains("1 query to settle, from over 1. Press g")
 }
 
 test "the chase shows what's needed, and then the result" {
-  expect screen_after("4jed1j").contains("Nether End need 4 to win from 119 balls")
-  expect screen_after("4jed6j").contains("Nether End won by 10 wickets")
+  expect village_screen("4jed1j").contains("Nether End need 4 to win from 119 balls")
+  expect village_screen("4jed6j").contains("Nether End won by 10 wickets")
 }
 
 test "the screen says that the rest of a winning no-ball didn't count" {
-  expect screen_after("4jed4jn4").contains("The rest of the ball didn't count")
+  expect village_screen("4jed4jn4").contains("The rest of the ball didn't count")
 }
 
 test "penalty runs are shown with no players, and are on offer after the innings" {
-  expect screen_after("4jp5←").contains("Over 1, ball 2: penalty runs")
-  expect screen_after("4jed6j").contains("p penalty")
+  expect village_screen("4jp5←").contains("Over 1, ball 2: penalty runs")
+  expect village_screen("4jed6j").contains("p penalty")
 }
 
 test "the team sheets show each player's letter" {
-  screen = screen_after("t↓↓↓→s")
+  screen = village_screen("t↓↓↓→s")
   expect screen.contains("Overs 20") and screen.contains("Team Nether Ends_")
   expect screen.contains("j Yates")
 }
 
 test "the help fits the screen, and the key that closes it records nothing" {
-  expect screen_after("?").contains("end the innings")
-  for item in ball_keys + correcting_keys { expect screen_after("?").contains(item.meaning) }
-  expect screen_after("?4") == screen_after("")
+  expect village_screen("?").contains("end the innings")
+  for item in ball_keys + correcting_keys { expect village_screen("?").contains(item.meaning) }
+  expect village_screen("?4") == village_screen("")
 }
 
 test "whatever is typed, the screen can be drawn" (seed: u64) {
@@ -112,8 +106,7 @@ test "whatever is typed, the screen says so while a query is open, and only then
   set_time_limit(120s)
   _ = random_session(seed, (before, after) => {
     if after.mode is :browsing and (after.book != before.book or after.cursor != before.cursor) {
-      is_shown = frame_of(after)
-        .text()
+      is_shown = screen_of(after)
         .lines()
         .any(line => line.starts_with(" ? ") and not line.starts_with(" ? all keys"))
       expect is_shown == (not after.queries().is_empty() or after.book.game.is_target_queried())
@@ -123,29 +116,29 @@ test "whatever is typed, the screen says so while a query is open, and only then
 
 test "a query in the other innings is shown, and g goes to it" {
   keys = "1j4.ed\t←←←\r2⎋"
-  expect screen_after(keys).contains("1 query to settle, from over 1 of Upper Wold's innings.")
-  expect screen_after(keys + "g").contains("Who faced this?")
+  expect village_screen(keys).contains("1 query to settle, from over 1 of Upper Wold's innings.")
+  expect village_screen(keys + "g").contains("Who faced this?")
 }
 
 test "a batter who bats on after being out is named, and can't be kept" {
-  screen = screen_after(".j4←←\rxb")
+  screen = village_screen(".j4←←\rxb")
   expect screen.contains("Abbot is batting here, but was already out.")
   expect screen.contains("f fix: Cole faced") and not screen.contains("k keep")
 }
 
 test "after a run out, the scorer is asked to check the ends" {
-  expect screen_after(".jxrs").contains("Check who's on strike")
+  expect village_screen(".jxrs").contains("Check who's on strike")
 }
 
 // Abbot takes a single off the first ball, so Baker faces any that comes straight after it.
 test "a run out that's inserted after a ball offers the batters who would be there" {
-  screen = screen_after("1j.←←Ixr")
+  screen = village_screen("1j.←←Ixr")
   expect screen.contains("s striker, Baker  n non-striker, Abbot")
   expect screen.contains("Yates to Baker, with Abbot")
 }
 
 test "a run out that's keyed while looking back names nobody, since it could go anywhere" {
-  expect screen_after("1j←xr").contains("s striker  n non-striker")
+  expect village_screen("1j←xr").contains("s striker  n non-striker")
 }
 
 // No random session keys a seven, so that marks out the ball which a test has just added.
@@ -155,7 +148,7 @@ fn check_run_out(start: App, opening: Str, end: Str) {
   var app = copy start
   type_keys(edit app, opening + "x7r")
   :keying(purpose, _) = app.mode else return
-  screen = frame_of(app).text()
+  screen = screen_of(app)
   type_keys(edit app, end)
 
   placings = if purpose is :undecided { "\rin" } else { " " }
