@@ -1,5 +1,8 @@
 import ./record { Crease }
-import ./typing { app_after, limited_app, marks, random_session, runs_on, screen_of, type_keys }
+import ./typing {
+  app_after, is_retracing, leave_prompt, limited_app, marks, random_session, runs_on, screen_of,
+  type_keys,
+}
 
 test "the first ball of each opening over asks for its bowler" {
   expect app_after("4").mode is :picking(_) and marks(app_after("4")) == ""
@@ -258,10 +261,6 @@ test "whatever is typed, a change that raises a query leaves the cursor on one" 
   })
 }
 
-fn is_retracing(app: App) -> Bool {
-  app.notice.text.starts_with("Undid") or app.notice.text.starts_with("Redid")
-}
-
 // Returns all that's been scored in the match, and off whom, but not by whom.
 fn marks_with_bowlers(app: App) -> List<Text> {
   entries = app.book.game.innings[0].entries() + app.book.game.innings[1].entries()
@@ -307,7 +306,7 @@ test "whatever is typed, f settles the query that it's pressed on, or says why n
 
 test "whatever is typed, every query can be settled" (seed: u64) {
   var app = random_session(seed, (_, _) => {})
-  type_keys(edit app, "⎋⌫⎋")
+  leave_prompt(edit app)
   for _ in 0..300 {
     if app.queries().is_empty() { break }
     type_keys(edit app, "g")

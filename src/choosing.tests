@@ -5,8 +5,8 @@ import ./card { scorecard }
 import ./samples { at, pair }
 import ./strike
 import ./typing {
-  app_after, batting, card_of, fix_all, key_ball, league_app, limited_app, marks, random_session,
-  restarted, screen_of, side_of, type_keys,
+  app_after, batting, card_of, fix_all, key_ball, league_app, limited_app, marks, one_of,
+  random_session, restarted, screen_of, side_of, type_keys,
 }
 
 // A choice, and the corrections that put it in doubt.
@@ -181,10 +181,10 @@ test "keying any ball and removing it leaves the same batters to face" (seed: u6
   var rng = random.new(seed), app = app_after("t↓5⎋")
   for _ in 0..30 {
     if app.book.game.finish(0) is not none { break }
-    key_ball(edit app, choices_before_removal[rng.below(choices_before_removal.size)])
+    key_ball(edit app, one_of(edit rng, choices_before_removal))
 
     var mistaken = copy app
-    key_ball(edit mistaken, balls_to_remove[rng.below(balls_to_remove.size)])
+    key_ball(edit mistaken, one_of(edit rng, balls_to_remove))
 
     // If it retired a batter, either of the two may be removed first.
     if mistaken.notice.text.contains("has retired") and rng.below(2) == 0 {
@@ -199,7 +199,7 @@ test "keying any ball and removing it leaves the same batters to face" (seed: u6
     if mistaken.doubt() is some(:miscounted(_)) { type_keys(edit mistaken, "f") }
     type_keys(edit mistaken, "⎋")
     expect mistaken.batters() == app.batters() and mistaken.queries().is_empty()
-    key_ball(edit app, balls_to_remove[rng.below(balls_to_remove.size)])
+    key_ball(edit app, one_of(edit rng, balls_to_remove))
   }
 }
 
@@ -259,7 +259,7 @@ test "whoever is replaced at play, the card has just those who went in, and the 
     is_choice = rng.below(2) == 0
     gestures = if is_choice { replacements } else { balls_and_stoppages }
     written = app.innings().entries().size
-    key_ball(edit app, gestures[rng.below(gestures.size)])
+    key_ball(edit app, one_of(edit rng, gestures))
     for entry in app.innings().entries()[written..] {
       if entry.play.kind.is_delivery { gone_in.extend([was.striker, was.non_striker]) }
       if entry.departed() is some(batter) { gone_in.add(batter) }
@@ -337,9 +337,9 @@ const balls: List<Text> = [
 // Makes one correction to any ball, and follows on from it. Any over that it spoils is kept.
 fn correct(edit app: App, edit rng: random.Rng) {
   type_keys(edit app, "←".repeat(1 + rng.below(app.innings().entries().size)))
-  ball = balls[rng.below(balls.size)]
+  ball = one_of(edit rng, balls)
   if app.innings().entry_at(app.cursor) is not none {
-    key_ball(edit app, ["d", "\r{ball}", "i{ball}"][rng.below(3)])
+    key_ball(edit app, one_of(edit rng, ["d", "\r{ball}", "i{ball}"]))
   }
 
   for _ in app.queries() {
@@ -357,7 +357,7 @@ const long_side = "t↓10↓↓↓{"+".repeat(15)}⎋"
 test "after any corrections and f at each query, everyone has batted in turn" (seed: u64) {
   var rng = random.new(seed), app = app_after(long_side)
   for _ in 0..14 {
-    key_ball(edit app, balls[rng.below(balls.size)])
+    key_ball(edit app, one_of(edit rng, balls))
     if rng.below(8) == 0 { type_keys(edit app, "s") }
   }
 

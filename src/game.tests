@@ -1,6 +1,6 @@
 import ./ball { Play }
 import ./samples { hit, hits, innings_of, out }
-import ./typing { app_after, random_session, type_keys, wet_session }
+import ./typing { app_after, is_retracing, leave_prompt, random_session, type_keys, wet_session }
 
 // The first side has made 10.
 fn chase(plays: [Play]) -> Game {
@@ -146,7 +146,7 @@ test "whatever is typed, a typed target is queried just while its facts differ" 
     said = after.notice.text
     if ["Set the target", "Kept the target"].any(words => said.starts_with(words)) {
       when_typed = facts
-    } else if ["Undid", "Redid", "Returned to the worked"].any(words => said.starts_with(words)) {
+    } else if is_retracing(after) or said.starts_with("Returned to the worked") {
       if game.typed_target() != before.book.game.typed_target() { when_typed = none }
     } else {
       expect game.typed_target() == before.book.game.typed_target()
@@ -164,7 +164,7 @@ test "whatever is typed, a book with no query has the result that its scores giv
   })
 
   // Few sessions get as far as a collapse, so this plays one out.
-  type_keys(edit app, "⎋⌫⎋")
+  leave_prompt(edit app)
   for _ in 0..12 {
     type_keys(edit app, if app.book.game.finish(app.side) is none { "xbb⎋" } else { "e" })
     if app.queries().is_empty() {

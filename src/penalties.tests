@@ -2,7 +2,9 @@
 import random
 import ./app { App }
 import ./samples { at }
-import ./typing { app_after, card_of, lines_of, marks, random_session, runs_on, type_keys }
+import ./typing {
+  app_after, card_of, leave_prompt, lines_of, marks, one_of, random_session, runs_on, type_keys,
+}
 
 test "penalty runs before the openers are chosen ask for no bowler, and add no batter" {
   var app = app_after("p5")
@@ -52,7 +54,7 @@ test "whatever is typed, penalty runs can be inserted anywhere, and touch no pla
 
 test "whatever is typed, penalty runs in a chase that has begun touch no player" (seed: u64) {
   var app = random_session(seed, (_, _) => {})
-  type_keys(edit app, "⎋⌫⎋")
+  leave_prompt(edit app)
 
   // A match that's abandoned in its first innings has no chase, until that's undone.
   while app.book.game.endings[0] == :abandoned { type_keys(edit app, "u") }
@@ -79,7 +81,7 @@ test "an innings goes just the same for its players with penalty runs as without
       type_keys(edit awarded, "p5")
     }
 
-    keys = gestures[rng.below(gestures.size)]
+    keys = one_of(edit rng, gestures)
     type_keys(edit plain, keys)
     type_keys(edit awarded, keys)
     expect awarded.batters() == plain.batters() and awarded.bowler() == plain.bowler()

@@ -1,8 +1,8 @@
 // An innings that rain ends.
 import ./card { scorecard }
-import ./typing { app_after, card_of, limited_app, restarted, screen_of, the_21, type_keys }
-
-const rained_at_20 = "4j4....4k4....4..er"
+import ./typing {
+  app_after, card_of, limited_app, rained_at_20, restarted, screen_of, the_21, type_keys,
+}
 
 test "after rain in the first innings, the chase gets the overs that were finished" {
   app = limited_app(rained_at_20)

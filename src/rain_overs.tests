@@ -1,6 +1,7 @@
 // Cutting the overs, and the target that's worked out from them.
 import ./typing {
-  app_after, card_of, limited_app, marks, restarted, screen_of, the_21, type_keys, wet_session,
+  app_after, card_of, is_retracing, limited_app, marks, restarted, screen_of, the_21, type_keys,
+  wet_session,
 }
 
 const three_overs = the_21 + "O3\r"
@@ -177,7 +178,7 @@ test "whatever is typed, only O and rain change the overs that a side was given"
     (was, now) = (before.book.game, after.book.game)
     is_asked_for = before.mode is :setting(:overs, _) | :ending
       or (before.mode is :teams(_) and was.terms.revised is none)
-      or ["Undid", "Redid"].any(verb => after.notice.text.starts_with(verb))
+      or is_retracing(after)
     expect is_asked_for or [0, 1].all(side => now.overs_given(side) == was.overs_given(side))
   })
 }

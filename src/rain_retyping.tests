@@ -1,6 +1,6 @@
 // Typing a number again, after O or T has refused one.
 import random
-import ./typing { app_after, limited_app, screen_of, the_21, type_keys, wet_session }
+import ./typing { app_after, limited_app, one_of, screen_of, the_21, type_keys, wet_session }
 
 test "a number that's typed again sets the overs or the target, and isn't scored" {
   var app = app_after("t20⎋4jO" + each("25", "") + "\r15\r")
@@ -35,7 +35,7 @@ test "whatever is typed, a refused number changes nothing, and the next is taken
 
       // No number will do if more overs than the limit have been begun.
       for _ in 0..8 {
-        keys = numbers[rng.below(numbers.size)] + "\r"
+        keys = one_of(edit rng, numbers) + "\r"
         var first_try = copy after
         type_keys(edit first_try, keys)
         type_keys(edit retrying, keys)

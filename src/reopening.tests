@@ -2,7 +2,7 @@
 import random
 import ./app { App, Picker, letter }
 import ./ball { Player }
-import ./typing { app_after, card_of, lines_of, marks, restarted, type_keys }
+import ./typing { app_after, card_of, lines_of, marks, one_of, restarted, type_keys }
 
 // Player 2 is chosen for over 3, and then over 2 loses a ball and is reopened.
 const reopened = ".j......k.....cb←df⎋"
@@ -69,7 +69,7 @@ test "however overs are reopened, each goes to its chosen bowler or is asked abo
       else => {
         // `chosen` goes by number, and removing an earlier over would renumber the rest.
         has_no_ball_near = app.innings().overs.last_items(2).all(over => over.entries.is_empty())
-        type_keys(edit app, if has_no_ball_near { "d" } else { gestures[rng.below(gestures.size)] })
+        type_keys(edit app, if has_no_ball_near { "d" } else { one_of(edit rng, gestures) })
       }
     }
 

@@ -5,8 +5,8 @@ import ./card { scorecard }
 import ./record { Place }
 import ./samples { at }
 import ./typing {
-  app_after, batting, card_of, key_ball, limited_app, marks, random_session, restarted, screen_of,
-  the_21, type_keys,
+  app_after, batting, card_of, key_ball, leave_prompt, limited_app, marks, one_of, random_session,
+  restarted, screen_of, the_21, type_keys,
 }
 
 // The first side make 8 in their one over, and after the match that turns out to have been 4.
@@ -134,7 +134,7 @@ fn key_chase(edit app: App, chase: [Text]) -> Place? {
 
 test "a corrected chase is queried just where play would have stopped it" (seed: u64) {
   var rng = random.new(seed), chase = List<Text>()
-  for _ in 0..=rng.below(7) { chase.push(balls[rng.below(balls.size)]) }
+  for _ in 0..=rng.below(7) { chase.push(one_of(edit rng, balls)) }
   for runs in 1..=9 {
     var rightly = app_after("p{runs}ed"), late = app_after("p{runs}p9p9p9p9ed")
     expect key_chase(edit late, chase) is none
@@ -148,7 +148,7 @@ test "whatever is typed, and however many wickets turn up, nobody wins by 0 wick
   seed: u64,
 ) {
   var app = random_session(seed, (_, _) => {})
-  type_keys(edit app, "⎋⌫⎋")
+  leave_prompt(edit app)
   for _ in 0..6 {
     key_ball(edit app, "⎋" + "↑".repeat(9) + "←".repeat(20) + "ixb")
     result = app.book.game.result() else ""

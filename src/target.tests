@@ -1,6 +1,6 @@
 // How the target is shown, on the screen and the scorecard.
 import ./card { scorecard }
-import ./typing { app_after, limited_app, screen_of, the_21 }
+import ./typing { app_after, limited_app, rained_at_20, screen_of, the_21 }
 
 fn limited_screen(keys: Str) -> Text { screen_of(limited_app(keys)) }
 
@@ -32,7 +32,7 @@ test "the heading gives a revised target" {
 }
 
 test "a correction lists a revised target among the changed figures" {
-  rained = "4j4....4k4....4..er\t←d"
+  rained = rained_at_20 + "\t←d"
   expect limited_screen(rained).contains("Changed: Target 17→18; ")
   expect limited_screen(rained + "u").contains("Target 18→17")
 }
@@ -51,7 +51,7 @@ test "a target that isn't revised, or hasn't moved, isn't listed" {
 test "the scorecard gives a revised target, and each side's overs" {
   (keys, line) = each(
     (the_21 + "O3\r", "Target 16, worked out. Overs: First side 4, Second side 3"),
-    ("4j4....4k4....4..er", "Target 17, worked out. Overs: First side 2.3, Second side 2"),
+    (rained_at_20, "Target 17, worked out. Overs: First side 2.3, Second side 2"),
     (the_21 + "4j4.....k.er", "Target 8, worked out. Overs: First side 4, Second side 1.2"),
     ("O2\r4j.....4k.....e", ""),
   )

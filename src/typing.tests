@@ -35,6 +35,11 @@ pub fn key_ball(edit app: App, keys: Str) {
   if app.mode is :picking(_) { type_keys(edit app, "⎋") }
 }
 
+// Leaves whatever a random session was in the middle of. Esc alone may not do it, since the team
+// sheets stay open while a number on them is refused, so this rubs out a digit and presses it
+// again.
+pub fn leave_prompt(edit app: App) { type_keys(edit app, "⎋⌫⎋") }
+
 // Presses f at each query, and returns to play.
 pub fn fix_all(edit app: App) {
   for _ in 0..100 {
@@ -62,6 +67,9 @@ pub fn side_of(players: Int) -> Text { "t↓↓↓↓{"-".repeat(11 - players)}�
 
 // The first side makes 21-0 in its four overs, and the chase begins.
 pub const the_21 = "4j4....4k4....4.....1.....e"
+
+// Rain ends the first side's innings at 20-0, after 2.3 of its four overs.
+pub const rained_at_20 = "4j4....4k4....4..er"
 
 pub fn frame_of(app: App, size: (Int, Int) = (80, 24)) -> Frame {
   var frame = Frame.new(size)
@@ -92,6 +100,11 @@ pub fn runs_on(app: App) -> Bool {
     .any(((side, place)) => query_at(app.book.game, side, place) is some(:after_the_win(_)))
 }
 
+// Returns whether the last key undid or redid a change.
+pub fn is_retracing(app: App) -> Bool {
+  app.notice.text.starts_with("Undid") or app.notice.text.starts_with("Redid")
+}
+
 // Returns the app as it would be after quitting and starting again.
 pub fn restarted(app: App) -> App { App.new(Book.from_json(app.book.to_json())) }
 
@@ -118,6 +131,8 @@ pub fn village_app(keys: Str) -> App {
   type_keys(edit app, keys)
   app
 }
+
+pub fn one_of(edit rng: random.Rng, choices: [Text]) -> Text { choices[rng.below(choices.size)] }
 
 // Whole actions make a random session go deep, and single keys break into them.
 const gestures: List<Text> = [
@@ -170,7 +185,7 @@ fn play_session(seed: u64, is_wet: Bool, is_league: Bool, check: fn(App, App)) -
       gestures
     }
 
-    var keys = copy choices[rng.below(choices.size)]
+    var keys = one_of(edit rng, choices)
     if app.mode is :picking(_) { keys = "b" + keys }
     for char in keys.chars {
       before = copy app

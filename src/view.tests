@@ -1,5 +1,5 @@
 import ./record { Entry }
-import ./typing { frame_of, random_session, screen_of, type_keys, village_app }
+import ./typing { frame_of, leave_prompt, random_session, screen_of, type_keys, village_app }
 
 fn village_screen(keys: Str) -> Text { screen_of(village_app(keys)) }
 
@@ -172,7 +172,7 @@ fn check_run_out(start: App, opening: Str, end: Str) {
 test "wherever a ball is keyed, it goes to the players whom the screen named" (seed: u64) {
   set_time_limit(120s)
   var app = random_session(seed, (_, _) => {})
-  type_keys(edit app, "⎋⌫⎋")
+  leave_prompt(edit app)
   for _ in 0..8 {
     for opening in ["", "\r", "i", "I"] {
       for end in ["s", "n"] { check_run_out(app, opening, end) }
