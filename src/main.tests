@@ -37,6 +37,38 @@ test "a match is saved with its scorecard, and q quits" with scenarios {
   })
 }
 
+test "README.md's first match runs as shown" with scenarios {
+  scenarios.run(main, autostart: false, () => {
+    (up, right, left) = ("\x1b[A", "\x1b[C", "\x1b[D")
+    scorer = start_command("saturday", has_terminal: true)
+    press(scorer, "", "The teams")
+    press(scorer, "20\r\r\rUpper Wold\r\rAbbot\rBaker\rCole", "Cole_")
+    press(scorer, "{right}{up.repeat(4)}Nether End\r\rOram\rPike\x1b", "Batting")
+    press(scorer, "4a1.w.6xcb21b", "15-1   overs 1.1 of 20")
+    press(scorer, "{up}{left}\rl4", "Changed: Abbot runs 6→2, fours 1→0; Oram conceded")
+    scorer.type_text("\x1bq")
+    expect scorer.wait_for_exit(1s) == 0
+    expect read_file("saturday/scorecard.txt") == """
+      Upper Wold v Nether End
+      In progress
+
+      Upper Wold 15-1 (overs 1.1)
+
+      Batting                   R    B  4s  6s
+      Abbot    not out          2    3   0   0
+      Baker    c Pike b Oram    6    3   0   1
+      Cole     not out          2    1   0   0
+      Extras   5 (lb 4, wd 1)
+      Fall of wickets: 1-12
+
+      Bowling       O   M    R   W  wd  nb
+      Oram          1   0   10   1   1   0
+      Pike        0.1   0    1   0   0   0
+
+      """
+  })
+}
+
 test "after a dead battery, the match carries on and can still be undone" with scenarios {
   scenarios.run(main, autostart: false, () => {
     press(open_match(), "4j6", "10-0")
