@@ -7,7 +7,8 @@ import ./continuity { is_next_ball, needs_query }
 import ./laws
 import ./untouched {
   bowlers_are_kept, leaves_room, settles_nothing, chosen_batters_are_kept, each_ball,
-  is_vouched_for, has_bowler, keeps_bowler, miscount_is_queried, other_overs_are_kept,
+  is_vouched_for, has_bowler, keeps_bowler, miscount_is_queried, other_balls_are_kept,
+  other_overs_are_kept,
 }
 import ./queries { doubt_in_record }
 import ./strike { batters_for_insert, bowler_at, crease_at, follows_from, sent_in_for }
@@ -100,10 +101,13 @@ fn new_entry(innings: Innings, place: Place, play: Play, side_size: Size) -> Ent
 pub fn amend(edit innings: Innings, place: Place, play: Play, side_size: Size) {
   require innings.entry_at(place) is not none
 
+  claim other_balls_are_kept(old innings, innings, place, removed: 0)
+
   if play.kind is :penalty { choosing.pass_on(edit innings, place) }
   replace_play(edit innings, place, play, side_size)
 }
 
+// This is the amendment alone, with nothing passed on, so it can claim more exactly.
 fn replace_play(edit innings: Innings, place: Place, play: Play, side_size: Size) {
   require innings.entry_at(place) is not none
 
@@ -151,10 +155,13 @@ fn replace_play(edit innings: Innings, place: Place, play: Play, side_size: Size
 pub fn remove(edit innings: Innings, place: Place) {
   require innings.entry_at(place) is not none
 
+  claim other_balls_are_kept(old innings, innings, place, removed: 1)
+
   choosing.pass_on(edit innings, place)
   remove_entry(edit innings, place)
 }
 
+// This is the removal alone, with nothing passed on, so it can claim more exactly.
 fn remove_entry(edit innings: Innings, place: Place) {
   require innings.entry_at(place) is not none
 

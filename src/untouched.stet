@@ -66,15 +66,27 @@ pub spec fn chosen_batters_are_kept(was: Innings, now: Innings) -> Bool {
   now.openers == was.openers and now.choice == was.choice
 }
 
+// They differ at most in the scorer's word on the batters.
+pub spec fn is_same_ball(was: Entry, now: Entry) -> Bool {
+  now.play == was.play and now.batters == was.batters and now.bowler == was.bowler
+}
+
+// Every ball but the one at `changed` has the same runs and players. Those after it in its over
+// have moved back by `removed` places.
+pub spec fn other_balls_are_kept(was: Innings, now: Innings, changed: Place, removed: Int) -> Bool {
+  now.overs.size >= was.overs.size and every over in 0..was.overs.size {
+    every index in 0..was.overs[over].entries.size {
+      moved = if over == changed.over and index > changed.index { index - removed } else { index }
+      Place { over, index } == changed
+        or (now.overs[over].entries.get(moved) is some(ball)
+          and is_same_ball(was.overs[over].entries[index], ball))
+    }
+  }
+}
+
 // They differ at most in the notes of what the scorer has vouched for.
 pub spec fn players_are_kept(was: Innings, now: Innings) -> Bool {
-  each_ball(
-    was,
-    now,
-    (_, before, after) => after.play == before.play
-      and after.batters == before.batters
-      and after.bowler == before.bowler,
-  )
+  each_ball(was, now, (_, before, after) => is_same_ball(before, after))
     and over_notes_are_kept(was, now)
     and now.openers == was.openers
     and now.choice?.batters == was.choice?.batters
